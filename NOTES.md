@@ -1,0 +1,27 @@
+# Notes
+
+## Open questions
+SPEC.md is a short brief, so these were decided here. Where it was a matter of safety, the choice
+is the one that reports more.
+
+- **How does a planner say what's intended?** By `allow T1 -> T2` in the plan. It covers that
+  direction alone, and lasts for the whole plan. Every other path between two tanks is unintended.
+- **Does a pump stop liquid?** No. The brief names only closed valves, one-way valves and
+  crossings, so an unintended path may go through a pump either way, whether or not it's running.
+- **Does a path go on through a tank?** No, it ends there. If T1 can reach T2 and T2 can reach T3,
+  those are two connections, and each has to be allowed. T1 to T3 isn't a third.
+- **What's an open outlet?** A way from the pump's discharge to any tank that can be counted on:
+  through valves known to be open, and forward through one-way valves and running pumps. A valve of
+  unknown position and a stopped pump don't count, and nor does a loop that reaches no tank.
+- **Is a pump that the plan doesn't mention running?** No, it's taken to be stopped.
+- **Should a running pump with a closed inlet be reported?** The brief doesn't ask, so it isn't.
+
+## Rules that must always hold
+1. If liquid could get from one tank to another and I didn't allow it, the review says so.
+2. Liquid never passes a closed valve, runs backward through a one-way valve or turns at an
+   unjoined crossing.
+3. A valve whose position I don't know never hides an unintended path.
+4. A running pump is reported unless it has an outlet that's known to be open.
+5. The starting positions and every step are checked, so a problem that lasts one step is reported.
+6. A diagram or a plan that's broken or unclear is refused. A gap in a pipe, a tag that could belong
+   to two symbols or a misspelled valve never gets a clean review.
