@@ -1,0 +1,209 @@
+// Reads the characters of a diagram as tiles, symbols and labels.
+import ./mistakes { Mistakes, Place }
+
+pub type Axis = across | down
+
+pub table Side | axis: Axis | rows: Int | columns: Int {
+  north        | :down      | -1        | 0
+  east         | :across    | 0         | 1
+  south        | :down      | 1         | 0
+  west         | :across    | 0         | -1
+}
+
+pub table opposite(side: Side) -> Side {
+  :north => :south
+  :east  => :west
+  :south => :north
+  :west  => :east
+}
+
+pub fn beside(place: Place, side: Side) -> Place {
+  Place { row: place.row + side.rows, column: place.column + side.columns }
+}
+
+// What one character stands for, as far as liquid is concerned.
+pub type Tile =
+  | blank
+  | pipe(Axis)
+  | joint
+  | cap
+  | tank
+  | fitting(Axis)  // A valve, a one-way valve or the arrow of a pump.
+  | casing         // A bracket of a pump that's in a horizontal pipe.
+
+pub table Kind | noun: Str {
+  tank         | "tank"
+  valve        | "valve"
+  one_way      | "one-way valve"
+  pump         | "pump"
+}
+
+pub data Symbol {
+  kind: Kind,
+  place: Place,  // Its leftmost character.
+  width: Int = 1,
+  outlet: Side = :east,  // Where its arrow points. A valve's is east or south.
+  tag: Text? = none,
+}
+
+pub fn Symbol.middle(self) -> Place { Place { ..@place, column: @place.column + @width / 2 } }
+
+// A tag that stands outside any tank, and has yet to be attached to its symbol.
+pub data Label { text: Text, place: Place }
+
+pub data Drawing {
+  lines: List<Text>,
+  tiles: List<List<Tile>>,
+  symbols: List<Symbol> = [],
+  labels: List<Label> = [],
+}
+
+// The paper is blank beyond the edges of what was typed.
+pub fn Drawing.tile(self, place: Place) -> Tile {
+  row = @tiles.get(place.row) else return :blank
+  row.get(place.column) else :blank
+}
+
+pub fn read_drawing(text: Str) -> Drawing {
+  var drawing = Drawing { lines: [], tiles: [] }, mistakes = Mistakes()
+  for row, line in text.lines() {
+    (typed, _note) = line.cut('#')
+    drawing.lines.push(line)
+    drawing.tiles.push(List.filled(typed.size, Tile.blank))
+
+    var column = 0
+    while column < typed.size {
+      place = Place { row, column }
+      column += drawing.read_item(place, typed.bytes[column..]) catch Unreadable(problem) {
+        // Columns can't be trusted after a tab or a wide character, so the line ends here.
+        mistakes.add(place, problem.message)
+        break
+      }
+    }
+  }
+
+  mistakes.refuse_if_any()
+  drawing.turn_valves(edit mistakes)
+  mistakes.refuse_if_any()
+  drawing
+}
+
+table Unreadable | message: Str {
+  tab            | "a tab has no fixed width, so use spaces"
+  character      | "this character isn't part of a diagram. Put notes after a #"
+  pump           | "a pump is drawn as (>), (<), (^) or (v)"
+  tank           | "a tank is drawn as [T1] on one line, with nothing inside but its tag and spaces"
+}
+
+table arrow(character: u8) -> Side? {
+  '^'  => :north
+  '>'  => :east
+  'v'  => :south
+  '<'  => :west
+  else => none
+}
+
+// Reads whatever `rest` begins with, and returns its width.
+fn Drawing.read_item(edit self, place: Place, rest: [u8]) -> Int {
+  width = tag_width(rest)
+  if width > 0 {
+    @labels.push(Label { text: rest[..width].utf8_lossy(), place })
+    return width
+  }
+
+  match rest[0] {
+    ' ' => {}
+    '-' => @lay(place, :pipe(:across))
+    '|' => @lay(place, :pipe(:down))
+    '+' => @lay(place, :joint)
+    '*' => @lay(place, :cap)
+    'X' => @add_fitting(Symbol { kind: :valve, place })
+    '(' => return @read_pump(place, rest)
+    '[' => return @read_tank(place, rest)
+    '\t' => fail Unreadable.tab
+    else => {
+      outlet = arrow(rest[0]) else fail Unreadable.character
+      @add_fitting(Symbol { kind: :one_way, place, outlet })
+    }
+  }
+
+  1
+}
+
+fn Drawing.read_pump(edit self, place: Place, rest: [u8]) -> Int {
+  ['(', middle, ')', ..] = rest else fail Unreadable.pump
+  outlet = arrow(middle) else fail Unreadable.pump
+  pump = Symbol { kind: :pump, place, width: 3, outlet }
+  if outlet.axis is :across {
+    for side in [Side.west, Side.east] { @lay(beside(pump.middle(), side), :casing) }
+  }
+
+  @add_fitting(pump)
+  3
+}
+
+fn Drawing.read_tank(edit self, place: Place, rest: [u8]) -> Int {
+  end = rest.find(']') else fail Unreadable.tank
+  inside = rest[1..end].trim_chars(" ")
+  if word_width(inside) != inside.size { fail Unreadable.tank }
+
+  tag: Text? = if inside.is_empty() { none } else { inside.utf8_lossy() }
+  @symbols.push(Symbol { kind: :tank, place, width: end + 1, tag })
+  for offset in 0..=end {
+    @lay(Place { ..place, column: place.column + offset }, :tank)
+  }
+
+  end + 1
+}
+
+fn Drawing.lay(edit self, place: Place, tile: Tile) { @tiles[place.row][place.column] = tile }
+
+fn Drawing.add_fitting(edit self, symbol: Symbol) {
+  @lay(symbol.middle(), :fitting(symbol.outlet.axis))
+  @symbols.push(symbol)
+}
+
+fn is_word_character(text: [u8], at: Int) -> Bool {
+  text.get(at) is some(byte) and (byte.is_letter() or byte.is_digit() or byte == '_')
+}
+
+// A word is made of letters, digits and underscores, with single hyphens between them.
+fn word_width(text: [u8]) -> Size {
+  var width = 0
+  while is_word_character(text, width) {
+    width += 1
+    if text.get(width) == '-' and is_word_character(text, width + 1) { width += 1 }
+  }
+
+  width
+}
+
+// Returns 0 if `text` doesn't begin with a tag. A lone X or v is a symbol, even in X-X, but X-101
+// is a tag.
+fn tag_width(text: [u8]) -> Size {
+  is_symbol = match text {
+    ['X' | 'v', '-', '0'..='9', ..] => false
+    ['X' | 'v', ..] => not is_word_character(text, 1)
+    else => false
+  }
+
+  if is_symbol { 0 } else { word_width(text) }
+}
+
+// An X looks the same either way round, so it takes its direction from the pipe that it's in.
+fn Drawing.turn_valves(edit self, edit mistakes: Mistakes) {
+  for id in 0..@symbols.size {
+    if @symbols[id].kind is not :valve { continue }
+    place = @symbols[id].place
+    piped = Side.all.filter(side => @tile(beside(place, side)) == :pipe(side.axis))
+    is_down = piped.any(side => side.axis is :down)
+    if piped.is_empty() {
+      mistakes.add(place, "this valve needs a - or a | next to it, to show which way it lies")
+    } else if is_down and piped.any(side => side.axis is :across) {
+      mistakes.add(place, "a valve has to be in one straight pipe. Turn or branch at a +")
+    } else if is_down {
+      @symbols[id].outlet = :south
+      @lay(place, :fitting(:down))
+    }
+  }
+}
