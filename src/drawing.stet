@@ -25,6 +25,7 @@ pub fn beside(place: Place, side: Side) -> Place {
 pub type Tile =
   | blank
   | pipe(Axis)
+  | crossing  // Two pipes that pass without joining.
   | joint
   | cap
   | tank
@@ -64,6 +65,18 @@ pub fn Drawing.tile(self, place: Place) -> Tile {
   row.get(place.column) else :blank
 }
 
+// The places that aren't blank, in reading order.
+pub fn Drawing.places(self) -> List<Place> {
+  var places = List<Place>()
+  for row, tiles in @tiles {
+    for column, tile in tiles {
+      if tile is not :blank { places.push(Place { row, column }) }
+    }
+  }
+
+  places
+}
+
 pub fn read_drawing(text: Str) -> Drawing {
   var drawing = Drawing { lines: [], tiles: [] }, mistakes = Mistakes()
   for row, line in text.lines() {
@@ -85,6 +98,7 @@ pub fn read_drawing(text: Str) -> Drawing {
   mistakes.refuse_if_any()
   drawing.turn_valves(edit mistakes)
   mistakes.refuse_if_any()
+  for place in drawing.find_crossings() { drawing.lay(place, :crossing) }
   drawing
 }
 
@@ -206,4 +220,22 @@ fn Drawing.turn_valves(edit self, edit mistakes: Mistakes) {
       @lay(place, :fitting(:down))
     }
   }
+}
+
+// A pipe passes under any others that lie square in its way, if it goes on at their far side.
+fn Drawing.find_crossings(self) -> List<Place> {
+  var crossings = List<Place>()
+  for start in @places() {
+    :pipe(axis) = @tile(start) else continue
+    onward = if axis is :across { Side.east } else { Side.south }
+    var passed = List<Place>(), place = beside(start, onward)
+    while @tile(place) is :pipe(other) and other != axis {
+      passed.push(place)
+      place = beside(place, onward)
+    }
+
+    if @tile(place) == :pipe(axis) { crossings.append(passed) }
+  }
+
+  crossings
 }

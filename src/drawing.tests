@@ -63,3 +63,21 @@ test "refuses a valve whose direction is unclear" {
   expect refusal_of("-X-\n |")
     == ["1:2 a valve has to be in one straight pipe. Turn or branch at a +"]
 }
+
+fn crossings_of(text: Str) -> List<Text> {
+  drawing = read_drawing(text)
+  drawing.places().filter(place => drawing.tile(place) is :crossing).map(place => place.text())
+}
+
+test "either pipe may be drawn on top at a crossing" {
+  expect crossings_of(each(" |\n-|-\n |", " |\n---\n |")) == ["2:2"]
+}
+
+test "a pipe may pass under several others at once" {
+  expect crossings_of(" |||\n-|||-\n |||") == ["2:2", "2:3", "2:4"]
+  expect crossings_of(" |\n---\n---\n |") == ["2:2", "3:2"]
+}
+
+test "a pipe that stops at another doesn't cross it" {
+  expect crossings_of(each(" |\n-|\n |", " |\n---", " |\n-+-\n |")).is_empty()
+}

@@ -1,0 +1,64 @@
+// Decides which neighboring tiles are joined, and refuses pipework that has a loose end. A gap that
+// was let through would look like a closed valve, and could hide a path.
+import ./drawing { Drawing, Side, Tile, beside, opposite }
+import ./mistakes { Mistakes, Place }
+
+// What a tile offers on one of its sides. A pipe has to be joined to something, and the rest don't.
+type End = wall | pipe | joint | tank | cap
+
+fn end_of(tile: Tile, side: Side) -> End {
+  match tile {
+    :blank => :wall
+    :pipe(axis) | :fitting(axis) => if axis == side.axis { :pipe } else { :wall }
+    :casing => if side.axis is :across { :pipe } else { :wall }
+    :crossing => :pipe
+    :joint => :joint
+    :tank => :tank
+    :cap => :cap
+  }
+}
+
+table meet(one: End, other: End) -> Bool {
+  :wall  | _               => false
+  _      | :wall           => false
+  :pipe  | _               => true
+  _      | :pipe           => true
+  :joint | :joint or :tank => true
+  :tank  | :joint          => true
+  _      | _               => false
+}
+
+claim every one: End, other: End { meet(one, other) == meet(other, one) }
+
+pub fn is_joined(drawing: Drawing, place: Place, side: Side) -> Bool {
+  neighbor = drawing.tile(beside(place, side))
+  meet(end_of(drawing.tile(place), side), end_of(neighbor, opposite(side)))
+}
+
+pub fn check_ends(drawing: Drawing) {
+  var mistakes = Mistakes()
+  for place in drawing.places() {
+    tile = drawing.tile(place)
+    join_count = Side.all.count(side => is_joined(drawing, place, side))
+    if tile is :joint and join_count < 2 {
+      mistakes.add(place, "a + has to join at least two pipes")
+    } else if tile is :cap and join_count != 1 {
+      mistakes.add(place, "a * has to cap exactly one pipe")
+    }
+
+    for side in Side.all {
+      if end_of(tile, side) is :pipe and not is_joined(drawing, place, side) {
+        mistakes.add(place, "loose end {direction(side)}. Join pipes with a +, or cap one with a *")
+      }
+    }
+  }
+
+  mistakes.refuse_if_any()
+}
+
+table direction(side: Side) -> Str {
+  :north => "above"
+  :east  => "on the right"
+  :south => "below"
+  :west  => "on the left"
+}

@@ -1,0 +1,50 @@
+import ./drawing { read_drawing }
+import ./helpers { mistakes_of }
+
+// Leaves out the advice that follows a message's first sentence.
+fn refusal_of(text: Str) -> List<Text> {
+  mistakes_of(() => check_ends(read_drawing(text))).map(message => message.cut('.').0)
+}
+
+test "accepts pipework whose every end is joined or capped" {
+  expect refusal_of("""
+    [T1]-X-+-(>)->-[T2]
+     |     |        |
+     v   *-|--------+
+    (v)    X
+     |     |
+     +-----+[T3]
+    """)
+    .is_empty()
+}
+
+test "refuses a gap in a pipe" {
+  expect refusal_of("[T1]- -[T2]") == ["1:5 loose end on the right", "1:7 loose end on the left"]
+  expect refusal_of("[T1]\n |\n  |\n[T2]") == ["2:2 loose end below", "3:3 loose end above"]
+}
+
+test "refuses a branch that has no +" {
+  expect refusal_of("*---*\n  |\n  *") == ["2:3 loose end above"]
+}
+
+test "refuses a tag that's typed in the line of a pipe" {
+  expect refusal_of("*-V1-*") == ["1:2 loose end on the right", "1:5 loose end on the left"]
+}
+
+test "refuses a one-way valve or a pump that points across its pipe" {
+  expect not refusal_of(each("*-^-*", "*-(v)-*", " *\n |\n(>)\n |\n *")).is_empty()
+}
+
+test "refuses a crossing with an arm missing" {
+  expect refusal_of("  *\n*-|-*") == ["2:3 loose end below"]
+}
+
+test "refuses a + or a * that's misused" {
+  expect refusal_of("*-+") == ["1:3 a + has to join at least two pipes"]
+  expect refusal_of("*-*-*") == ["1:3 a * has to cap exactly one pipe"]
+}
+
+test "pipes, caps and tanks that only lie side by side aren't joined" {
+  drawing = read_drawing("*-X-[T1]\n*-X-[T2]")
+  expect drawing.places().all(place => not is_joined(drawing, place, :south))
+}
