@@ -1,0 +1,156 @@
+// Reads a plan: the connections that are intended, the starting positions, and then the steps.
+import ./lineup { Action, Lineup, Position, Step }
+import ./mistakes { Mistake, Mistakes, Place }
+import ./network { LinkKind, Network }
+import ./tags { tag_key }
+
+pub data Plan {
+  allowed: Set<(Size, Size)> = Set(),  // Liquid may go from the first tank to the second.
+  start: Lineup = Lineup {},
+  steps: List<Step> = [],
+}
+
+pub fn read_plan(text: Str, network: Network) -> Plan {
+  var reader = Reader { equipment: equipment_by_tag(network) }, mistakes = Mistakes()
+  for row, line in text.lines() {
+    words = split_words(line.cut('#').0, row)
+    if words.is_empty() { continue }
+    reader.read_line(words[0], words[1..]) catch mistake {
+      mistakes.add(mistake.place, mistake.message)
+    }
+  }
+
+  mistakes.refuse_if_any()
+  reader.finish(network)
+}
+
+data Word { text: Text, place: Place }
+
+fn Word.mistake(self, message: Str) -> Mistake { Mistake { place: @place, message } }
+
+const separators = ascii_set(" \t,")
+
+fn split_words(line: Str, row: Int) -> List<Word> {
+  var words = List<Word>(), column = 0
+  for text in line.split_in(separators) {
+    if not text.is_empty() { words.push(Word { text, place: Place { row, column } }) }
+    column += text.size + 1
+  }
+
+  words
+}
+
+// `id` is a tank's node, or a fitting's link.
+data Equipment { kind: LinkKind?, id: Size }
+
+fn equipment_by_tag(network: Network) -> Map<Text, Equipment> {
+  var by_tag = Map<Text, Equipment>()
+  for id, tank in network.tanks { by_tag[tag_key(tank)] = Equipment { kind: none, id } }
+  for id, link in network.links {
+    if link.tag is some(tag) { by_tag[tag_key(tag)] = Equipment { kind: link.kind, id } }
+  }
+
+  by_tag
+}
+
+const a_tank: LinkKind? = none
+
+fn noun(kind: LinkKind?) -> Str { kind?.noun else "tank" }
+
+type Reader {
+  equipment: Map<Text, Equipment>,
+  plan: Plan = Plan {},
+  named: Set<Size> = Set(),  // The links that have been given a starting state.
+  others: Position? = none,  // The starting position that was given for *.
+}
+
+fn Reader.read_line(edit self, verb: Word, rest: [Word]) {
+  keyword = verb.text.lower_ascii()
+  if Action.from_name(keyword) is some(action) { return @read_step(action, verb, rest) }
+  if keyword != "allow" and keyword != "initially" {
+    fail verb.mistake("a line begins with allow, initially, open, close, start or stop")
+  }
+
+  if not @plan.steps.is_empty() {
+    fail verb.mistake("{keyword} has to come before the first step")
+  }
+
+  if keyword == "allow" { @read_allow(verb, rest) } else { @read_initially(verb, rest) }
+}
+
+fn Reader.read_step(edit self, action: Action, verb: Word, rest: [Word]) {
+  kind: LinkKind = match action {
+    :open | :close => :valve
+    :start | :stop => :pump
+  }
+
+  // Two valves never move at quite the same moment, and their order can matter.
+  [tag] = rest else fail verb.mistake("{action} takes one {kind.noun}. Give each its own step")
+  @plan.steps.push(Step { action, link: @find(tag, kind) })
+}
+
+fn Reader.read_allow(edit self, verb: Word, rest: [Word]) {
+  usage = "write allow T1 -> T2, or allow T1 <-> T2 for both ways"
+  [first, arrow, second] = rest else fail verb.mistake(usage)
+  if arrow.text != "->" and arrow.text != "<->" { fail arrow.mistake(usage) }
+
+  from = @find(first, a_tank)
+  to = @find(second, a_tank)
+  if from == to { fail second.mistake("allow takes two different tanks") }
+  @plan.allowed.add((from, to))
+  if arrow.text == "<->" { @plan.allowed.add((to, from)) }
+}
+
+fn Reader.read_initially(edit self, verb: Word, rest: [Word]) {
+  usage = "write initially open, closed, unknown, running or stopped, and then the tags"
+  if rest.size < 2 { fail verb.mistake(usage) }
+  state = rest[0].text.lower_ascii()
+  for tag in rest[1..] {
+    if Position.from_name(state) is some(position) {
+      @set_position(tag, position)
+    } else if state == "running" or state == "stopped" {
+      pump = @find_unnamed(tag, :pump)
+      if state == "running" { @plan.start.running.add(pump) }
+    } else {
+      fail rest[0].mistake(usage)
+    }
+  }
+}
+
+fn Reader.set_position(edit self, tag: Word, position: Position) {
+  if tag.text != "*" {
+    valve = @find_unnamed(tag, :valve)
+    @plan.start.positions[valve] = position
+  } else if @others is none {
+    @others = position
+  } else {
+    fail tag.mistake("* already has a starting state")
+  }
+}
+
+fn Reader.find(self, tag: Word, kind: LinkKind?) -> Size {
+  found = @equipment.get(tag_key(tag.text)) else fail tag.mistake("the diagram has no {tag.text}")
+  if found.kind != kind {
+    fail tag.mistake("{tag.text} is a {noun(found.kind)}, and not a {noun(kind)}")
+  }
+
+  found.id
+}
+
+// Finds a valve or a pump that's being given its starting state, which may only happen once.
+fn Reader.find_unnamed(edit self, tag: Word, kind: LinkKind) -> Size {
+  link = @find(tag, kind)
+  if @named.has(link) { fail tag.mistake("{tag.text} already has a starting state") }
+  @named.add(link)
+  link
+}
+
+fn Reader.finish(take self, network: Network) -> Plan {
+  if @others is some(position) {
+    for id, link in network.links {
+      if link.kind is :valve and not @named.has(id) { @plan.start.positions[id] = position }
+    }
+  }
+
+  @plan
+}

@@ -1,0 +1,85 @@
+import ./helpers { mistakes_of }
+import ./tracing { read_diagram }
+
+// The links are V1, V2, V3, P1 and NRV, from 0 to 4.
+const site = """
+       V1  V2  V3  P1   NRV
+  [T1]-X---X---X---(>)--->--[T2]
+  """
+
+fn plan_of(text: Str) -> Plan { read_plan(text, read_diagram(site).network) }
+
+fn refusal_of(text: Str) -> List<Text> {
+  mistakes_of(() => { _ = plan_of(text) })
+}
+
+fn positions_of(text: Str) -> List<Position> {
+  plan = plan_of(text)
+  List.filled_by(3, valve => plan.start.position(valve))
+}
+
+test "reads the steps in order, in either case, and skips notes" {
+  expect plan_of("# A transfer\nOPEN v2\n\n\tstart P1  # slowly\r\nstop P1\nclose V1").steps == [
+    Step { action: :open, link: 1 },
+    Step { action: :start, link: 3 },
+    Step { action: :stop, link: 3 },
+    Step { action: :close, link: 0 },
+  ]
+}
+
+test "allow covers one direction, unless its arrow has two heads" {
+  expect plan_of("allow T2 -> T1").allowed.keys() == [(1, 0)]
+  expect plan_of("allow T1 <-> T2").allowed.keys() == [(0, 1), (1, 0)]
+}
+
+test "a valve with no starting position is unknown, even if a step moves it later" {
+  expect positions_of("initially open V1\nclose V2") == [:open, :unknown, :unknown]
+  expect positions_of("initially closed V1, V3") == [:closed, :unknown, :closed]
+}
+
+test "a * stands for the valves that no other line names, before it or after" {
+  expect positions_of("initially unknown V1\ninitially closed *\ninitially open V3")
+    == [:unknown, :closed, :open]
+}
+
+test "a pump is stopped unless it's said to be running" {
+  expect plan_of(each("", "initially stopped P1")).start.running.is_empty()
+  expect plan_of("initially running P1").start.running.has(3)
+}
+
+test "refuses a tag that's missing, or is of the wrong kind" {
+  expect refusal_of("allow T1 -> V1\nopen V9\nopen NRV\nstart V1\nclose T1") == [
+    "1:13 V1 is a valve, and not a tank",
+    "2:6 the diagram has no V9",
+    "3:6 NRV is a one-way valve, and not a valve",
+    "4:7 V1 is a valve, and not a pump",
+    "5:7 T1 is a tank, and not a valve",
+  ]
+}
+
+test "refuses two starting states for one thing" {
+  expect refusal_of("initially open V1 *\ninitially closed v1\ninitially closed *")
+    == ["2:18 v1 already has a starting state", "3:18 * already has a starting state"]
+}
+
+test "refuses a heading after the first step" {
+  expect refusal_of("open V1\nallow T1 -> T2\ninitially open V2") == [
+    "2:1 allow has to come before the first step",
+    "3:1 initially has to come before the first step",
+  ]
+}
+
+test "refuses a line that's malformed" {
+  line = each(
+    "shut V1",
+    "open",
+    "open V1 V2",
+    "allow T1",
+    "allow T1 <- T2",
+    "allow T1 -> T1",
+    "initially open",
+    "initially ajar V1",
+    "initially running *",
+  )
+  expect refusal_of(line).size == 1
+}
