@@ -10,7 +10,7 @@ pub fn Lineup.position(self, valve: Size) -> Position { @positions.get(valve) el
 pub type Action = open | close | start | stop
 pub data Step { action: Action, link: Size }
 
-pub fn Lineup.after(self, step: Step) -> Lineup {
+pub fn Lineup.after(take self, step: Step) -> Lineup {
   var next = self
   match step.action {
     :open => next.positions[step.link] = :open

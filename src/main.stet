@@ -1,22 +1,27 @@
-// valvecheck DIAGRAM
+// valvecheck DIAGRAM [PLAN]
 //
 // Reads the files, prints the result and chooses the exit code. No other module uses a port.
 import cli
 import io
 import system
+import ./checks { check_plan }
 import ./listing { list_equipment }
 import ./mistakes { Refusal }
+import ./plan { read_plan }
+import ./review
 import ./tracing { read_diagram }
 
-// Lists the equipment in a piping diagram.
+// Checks a plan of valve changes for unintended paths between tanks.
 data Options {
   diagram: cli.File,  // the typed piping diagram
+  plan: cli.File?,    // the steps to check. With none, the diagram's equipment is listed
 }
 
-Options is cli.Cli { diagram as "DIAGRAM" }
+Options is cli.Cli { diagram as "DIAGRAM", plan as "PLAN" }
 
 table Outcome | exit_code: u8 {
   clear       | 0
+  problems    | 1
   bad_input   | 2
   output_lost | 3
 }
@@ -36,14 +41,30 @@ fn load<T: Owned>(file: cli.File, parse: fn(Str) -> T fails Refusal) -> T {
   }
 }
 
-fn run(options: Options) -> Outcome {
-  diagram = load(options.diagram, text => read_diagram(text))
-  io.with_stdout(add => add(list_equipment(diagram.network))) catch e {
+fn print(text: Str) {
+  io.with_stdout(add => add(text)) catch e {
     complain("valvecheck: the output is incomplete: {e.unquoted()}")
     fail Outcome.output_lost
   }
+}
 
-  :clear
+fn run(options: Options) -> Outcome {
+  diagram = load(options.diagram, text => read_diagram(text))
+  network = diagram.network
+  plan_file = options.plan else {
+    print(list_equipment(network))
+    return :clear
+  }
+
+  plan = load(plan_file, text => read_plan(text, network))
+  checks = check_plan(network, plan)
+  print(review.summary(network, plan, checks))
+  for number, check in checks {
+    print("\n" + review.heading(network, plan, number))
+    print(review.findings(network, check))
+  }
+
+  if checks.any(check => check.has_problem()) { :problems } else { :clear }
 }
 
 fn main() -> u8 {

@@ -56,3 +56,79 @@ test "a wrong command line exits with 2" with scenarios {
     expect run_command("--help").stdout.contains("usage")
   })
 }
+
+fn review_of(plan: Str) -> CommandResult {
+  write_file("plan", plan)
+  run_command("site plan")
+}
+
+test "a safe plan exits with 0" with scenarios {
+  stdout = """
+    DESK REVIEW of 2 steps, on 3 tanks, 3 valves, 1 pump
+    Allowed: T1 -> T3
+
+    No problems found.
+
+    START
+      No tanks are connected.
+
+    STEP 1: open V1
+      allowed  T1 can reach T3 through V1, P1, V3
+
+    STEP 2: start P1
+      allowed  T1 can reach T3 through V1, P1, V3
+      Running: P1
+
+    """
+  plan = "allow T1 -> T3\ninitially open V3\ninitially closed *\nopen V1\nstart P1"
+  with_tool(() => { expect review_of(plan) == CommandResult { stdout } })
+}
+
+test "a plan with problems exits with 1, though its last step is safe" with scenarios {
+  stdout = """
+    DESK REVIEW of 3 steps, on 3 tanks, 3 valves, 1 pump
+    Allowed: T1 -> T2
+
+    2 PROBLEMS FOUND
+      T2 might reach T1: start
+      P1 is running with no open outlet: step 2
+
+    START
+      PROBLEM  T2 might reach T1 through V2 (position unknown), V1
+      allowed  T1 might reach T2 through V1, V2 (position unknown)
+      Position unknown: V2
+
+    STEP 1: close V2
+      No tanks are connected.
+
+    STEP 2: start P1
+      PROBLEM  P1 is running with no open outlet: held in by V3 (closed)
+      No tanks are connected.
+      Running: P1
+
+    STEP 3: stop P1
+      No tanks are connected.
+
+    """
+  plan = "allow T1 -> T2\ninitially open V1\ninitially closed V3\nclose V2\nstart P1\nstop P1"
+  with_tool(() => {
+    expect review_of(plan) == CommandResult { exit_code: 1, stdout }
+  })
+}
+
+test "names a backward pump, a path with no valve and a pump that leads nowhere" with scenarios {
+  with_tool(() => {
+    write_file("site", "    P1\n[A]-(>)-[B]-[C]-(>)-*\n                P2")
+    lines = review_of("initially running P2").stdout.lines()
+    expect lines.has("  PROBLEM  B can reach A through P1 (backward)")
+    expect lines.has("  PROBLEM  B can reach C with no valve to close")
+    expect lines.has("  PROBLEM  P2 is running with no open outlet: its pipes lead to no tank")
+  })
+}
+
+test "a plan that's refused gets no review" with scenarios {
+  with_tool(() => {
+    expect review_of("open V1\nopen V33")
+      == CommandResult { exit_code: 2, stderr: "plan:2:6: the diagram has no V33\n" }
+  })
+}

@@ -1,0 +1,130 @@
+// Writes the desk review: a summary of the problems, and then what was found at each step.
+import ./checks { BlockedPump, Check, Connection }
+import ./flow { Hop }
+import ./lineup { Lineup }
+import ./network { Network }
+import ./plan { Plan }
+
+pub fn summary(network: Network, plan: Plan, checks: [Check]) -> Text {
+  valves = network.links.count(link => link.kind is :valve)
+  pumps = network.links.count(link => link.kind is :pump)
+  counts = [
+    network.tanks.size.with_noun("tank", "tanks"),
+    valves.with_noun("valve", "valves"),
+    pumps.with_noun("pump", "pumps"),
+  ]
+
+  var text = "DESK REVIEW of {plan.steps.size.with_noun("step", "steps")}, on {counts.join(", ")}\n"
+  allowed = plan.allowed.map(((from, to)) => "{network.tanks[from]} -> {network.tanks[to]}")
+  text += "Allowed: {if allowed.is_empty() { "no connections" } else { allowed.join(", ") }}\n\n"
+
+  problems = steps_by_problem(network, checks)
+  if problems.is_empty() { return text + "No problems found.\n" }
+  text += "{problems.size.with_noun("PROBLEM", "PROBLEMS")} FOUND\n"
+  for problem, steps in problems { text += "  {problem}: {describe_steps(steps)}\n" }
+  text
+}
+
+// The problems are in the order in which they first appear. Step 0 is the start.
+fn steps_by_problem(network: Network, checks: [Check]) -> Map<Text, List<Int>> {
+  var problems = Map<Text, List<Int>>()
+  for step, check in checks {
+    for connection in check.connections {
+      if not connection.is_allowed {
+        problems.get_or_insert(connection_headline(network, connection), []).push(step)
+      }
+    }
+
+    for blocked in check.blocked_pumps {
+      problems.get_or_insert(pump_headline(network, blocked), []).push(step)
+    }
+  }
+
+  problems
+}
+
+// Puts rising step numbers as in "start, steps 1-3, step 7".
+fn describe_steps(steps: [Int]) -> Text {
+  var runs = List<(Int, Int)>()
+  for step in steps {
+    if step > 1 and runs.last() is some((first, last)) and last == step - 1 {
+      runs[runs.size - 1] = (first, step)
+    } else {
+      runs.push((step, step))
+    }
+  }
+
+  runs.map(((first, last)) => describe_run(first, last)).join(", ")
+}
+
+fn describe_run(first: Int, last: Int) -> Text {
+  if first == 0 { "start" } else if first == last { "step {first}" } else { "steps {first}-{last}" }
+}
+
+pub fn heading(network: Network, plan: Plan, number: Size) -> Text {
+  if number == 0 { return "START\n" }
+  step = plan.steps[number - 1]
+  "STEP {number}: {step.action} {network.links[step.link].name()}\n"
+}
+
+// One line for each finding, with the problems first.
+pub fn findings(network: Network, check: Check) -> Text {
+  var problems = "", notes = ""
+  for connection in check.connections {
+    route = describe_route(network, check.lineup, connection.route)
+    line = "{connection_headline(network, connection)} {route}\n"
+    if connection.is_allowed {
+      notes += "  allowed  {line}"
+    } else {
+      problems += "  PROBLEM  {line}"
+    }
+  }
+
+  for blocked in check.blocked_pumps {
+    problems += "  PROBLEM  {pump_headline(network, blocked)}: {describe_hold(network, blocked)}\n"
+  }
+
+  if check.connections.is_empty() { notes += "  No tanks are connected.\n" }
+
+  var running = List<Text>(), unknown = List<Text>()
+  for id, link in network.links {
+    if check.lineup.running.has(id) { running.push(link.name()) }
+    if link.kind is :valve and check.lineup.position(id) is :unknown { unknown.push(link.name()) }
+  }
+
+  if not running.is_empty() { notes += "  Running: {running.join(", ")}\n" }
+  if not unknown.is_empty() { notes += "  Position unknown: {unknown.join(", ")}\n" }
+  problems + notes
+}
+
+fn connection_headline(network: Network, connection: Connection) -> Text {
+  verb = if connection.is_certain { "can" } else { "might" }
+  "{network.tanks[connection.from]} {verb} reach {network.tanks[connection.to]}"
+}
+
+fn pump_headline(network: Network, blocked: BlockedPump) -> Text {
+  "{network.links[blocked.pump].name()} is running with no open outlet"
+}
+
+// Names the fittings that have tags. The drawing shows the rest.
+fn describe_route(network: Network, lineup: Lineup, route: [Hop]) -> Text {
+  var names = List<Text>()
+  for hop in route {
+    link = network.links[hop.link]
+    tag = link.tag else continue
+    names.push(match link.kind {
+      :valve if lineup.position(hop.link) is :unknown => "{tag} (position unknown)"
+      :pump if not hop.is_forward(network) => "{tag} (backward)"
+      else => tag
+    })
+  }
+
+  if names.is_empty() { "with no valve to close" } else { "through {names.join(", ")}" }
+}
+
+fn describe_hold(network: Network, blocked: BlockedPump) -> Text {
+  holders = blocked.held_by.map(((link, reason)) => "{network.links[link].name()} ({reason.text})")
+  if holders.is_empty() { "its pipes lead to no tank" } else { "held in by {holders.join(", ")}" }
+}
+
+expect describe_steps([0, 1, 2, 3, 7, 9, 10]) == "start, steps 1-3, step 7, steps 9-10"
