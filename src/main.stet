@@ -1,4 +1,4 @@
-// valvecheck DIAGRAM [PLAN]
+// valvecheck [--brief] DIAGRAM [PLAN]
 //
 // Reads the files, prints the result and chooses the exit code. No other module uses a port.
 import cli
@@ -7,6 +7,7 @@ import system
 import ./checks { check_plan }
 import ./listing { list_equipment }
 import ./mistakes { Refusal }
+import ./picture
 import ./plan { read_plan }
 import ./review
 import ./tracing { read_diagram }
@@ -15,6 +16,7 @@ import ./tracing { read_diagram }
 data Options {
   diagram: cli.File,  // the typed piping diagram
   plan: cli.File?,    // the steps to check. With none, the diagram's equipment is listed
+  brief: Bool,        // leave the drawings out of the review
 }
 
 Options is cli.Cli { diagram as "DIAGRAM", plan as "PLAN" }
@@ -59,8 +61,10 @@ fn run(options: Options) -> Outcome {
   plan = load(plan_file, text => read_plan(text, network))
   checks = check_plan(network, plan)
   print(review.summary(network, plan, checks))
+  if not options.brief { print("\n" + picture.key) }
   for number, check in checks {
     print("\n" + review.heading(network, plan, number))
+    if not options.brief { print("\n{picture.draw(diagram, check)}\n") }
     print(review.findings(network, check))
   }
 

@@ -59,7 +59,7 @@ test "a wrong command line exits with 2" with scenarios {
 
 fn review_of(plan: Str) -> CommandResult {
   write_file("plan", plan)
-  run_command("site plan")
+  run_command("--brief site plan")
 }
 
 test "a safe plan exits with 0" with scenarios {
@@ -130,5 +130,32 @@ test "a plan that's refused gets no review" with scenarios {
   with_tool(() => {
     expect review_of("open V1\nopen V33")
       == CommandResult { exit_code: 2, stderr: "plan:2:6: the diagram has no V33\n" }
+  })
+}
+
+test "the full review draws the diagram" with scenarios {
+  stdout = """
+    DESK REVIEW of 0 steps, on 3 tanks, 3 valves, 1 pump
+    Allowed: T1 -> T3
+
+    No problems found.
+
+    Pipes:  ### part of a problem   ═══ open to a tank   --- shut off
+    Valves: O open   X closed   ? position unknown
+
+    START
+
+             V1      P1         V3
+        [T1]═O═══╦══(>)══>══════O══[T3]
+                 ║
+        [T2]═X═══╝
+             V2
+
+      allowed  T1 can reach T3 through V1, P1, V3
+
+    """
+  with_tool(() => {
+    write_file("plan", "allow T1 -> T3\ninitially open V1 V3\ninitially closed V2")
+    expect run_command("site plan") == CommandResult { stdout }
   })
 }

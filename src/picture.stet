@@ -1,0 +1,104 @@
+// Redraws the diagram for one check. The highlights are characters, so that they survive printing.
+import printf
+import ./checks { Check }
+import ./drawing { Side }
+import ./lineup { Position }
+import ./mistakes { Place }
+import ./tracing { Diagram }
+
+pub const key = """
+  Pipes:  ### part of a problem   ═══ open to a tank   --- shut off
+  Valves: O open   X closed   ? position unknown
+
+  """
+
+type Highlight = shut_off | reached | problem
+
+pub fn draw(diagram: Diagram, check: Check) -> Text {
+  highlights = highlights_by_node(diagram, check)
+  var valves = Map<Place, Position>()
+  for id, link in diagram.network.links {
+    if link.kind is :valve { valves[link.place] = check.lineup.position(id) }
+  }
+
+  var picture = ""
+  for row, line in diagram.drawing.lines {
+    // What comes before a note is ASCII, so each byte is a column.
+    width = diagram.drawing.tiles[row].size
+    var redrawn = "    "
+    for column, typed in line.bytes[..width] {
+      place = Place { row, column }
+      redrawn.push_char(
+        if valves.get(place) is some(position) {
+          valve_glyph(position)
+        } else {
+          pipe_glyph(diagram, highlights, place, Char(typed))
+        }
+      )
+    }
+
+    // A note's # is replaced, since here it would look like a problem.
+    if line.cut('#').1 is some(note) { redrawn += "//{printf.replace_control_chars(note)}" }
+    picture += "{redrawn.trim_end()}\n"
+  }
+
+  picture
+}
+
+fn highlights_by_node(diagram: Diagram, check: Check) -> List<Highlight> {
+  var highlights = List.filled(diagram.network.links_at.size, Highlight.shut_off)
+  for node in check.reached { highlights[node] = :reached }
+  for connection in check.connections {
+    if connection.is_allowed { continue }
+    for hop in connection.route { highlights[hop.to] = :problem }
+  }
+
+  for blocked in check.blocked_pumps {
+    for section in blocked.sections { highlights[section] = :problem }
+  }
+
+  highlights
+}
+
+table valve_glyph(position: Position) -> Char {
+  :open    => 'O'
+  :closed  => 'X'
+  :unknown => '?'
+}
+
+// Anything but a pipe is left as it was typed.
+fn pipe_glyph(diagram: Diagram, highlights: [Highlight], place: Place, typed: Char) -> Char {
+  tile = diagram.drawing.tile(place)
+  if tile is not :pipe(_) | :joint | :crossing { return typed }
+
+  // At a crossing, it's the pipe on top that shows.
+  arms = Side.all.filter(side => {
+    diagram.section_at(place, side) is not none
+      and (tile is not :crossing or (side.axis is :across) == (typed == '-'))
+  })
+
+  section = diagram.section_at(place, arms[0]) else panic("an arm has a section")
+  match highlights[section] {
+    :shut_off => typed
+    :reached => double_line(arms.has(:north), arms.has(:east), arms.has(:south), arms.has(:west))
+
+    // A # there would look like a join.
+    :problem if tile is :crossing => if typed == '-' { '═' } else { '║' }
+    :problem => '#'
+  }
+}
+
+// A pipe always has at least two arms.
+table double_line(north: Bool, east: Bool, south: Bool, west: Bool) -> Char {
+  false | _     | false | _     => '═'
+  _     | false | _     | false => '║'
+  true  | true  | true  | true  => '╬'
+  true  | true  | true  | false => '╠'
+  true  | false | true  | true  => '╣'
+  false | true  | true  | true  => '╦'
+  true  | true  | false | true  => '╩'
+  false | true  | true  | false => '╔'
+  false | false | true  | true  => '╗'
+  true  | true  | false | false => '╚'
+  true  | false | false | true  => '╝'
+}

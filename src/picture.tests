@@ -1,0 +1,42 @@
+import ./checks { check_plan }
+import ./plan { read_plan }
+import ./tracing { read_diagram }
+
+// The picture of a plan's starting positions, without its margin.
+fn picture_of(text: Str, plan: Str) -> Text {
+  diagram = read_diagram(text)
+  check = check_plan(diagram.network, read_plan(plan, diagram.network))[0]
+  draw(diagram, check).lines().map(line => line.trim_prefix("    ")).join("\n")
+}
+
+test "pipes are highlighted as far as liquid could get" {
+  expect picture_of(
+    "    V1  V2  V3  V4\n[A]-X---X---X---X-[B]",
+    "initially open V1\ninitially closed V3 V4",
+  ) == "    V1  V2  V3  V4\n[A]═O═══?═══X---X═[B]"
+}
+
+test "each joint is drawn with the arms that it has" {
+  expect picture_of("[A]---+-+-+\n    +-+-+-+\n    +-+-+-+\n    +-+", "")
+    == "[A]═══╦═╦═╗\n    ╔═╬═╬═╣\n    ╠═╬═╩═╝\n    ╚═╝"
+}
+
+test "only the connection that isn't allowed is marked as a problem" {
+  expect picture_of("[A]->-[B]->-[C]", "allow A -> B") == "[A]═>═[B]#>#[C]"
+}
+
+test "the pipes that a blocked pump pushes into are marked as a problem" {
+  expect picture_of("    P1  V1\n[A]-(>)-X-[B]", "initially closed V1\ninitially running P1")
+    == "    P1  V1\n[A]═(>)#X═[B]"
+}
+
+test "a highlight doesn't spread to the other pipe at a crossing" {
+  expect picture_of("    *\n    |\n[A]-|-[B]\n    |\n    *", "")
+    == "    *\n    |\n[A]#|#[B]\n    |\n    *"
+  expect picture_of("    *\n    |\n[A]---[B]\n    |\n    *", "")
+    == "    *\n    |\n[A]#═#[B]\n    |\n    *"
+}
+
+test "a tag's hyphen isn't highlighted, and a note can't control the terminal" {
+  expect picture_of("[T-1]-* # Süd \u{1b}[2J", "") == "[T-1]═* // Süd \u{fffd}[2J"
+}
