@@ -19,13 +19,12 @@ fn end_of(tile: Tile, side: Side) -> End {
 }
 
 table meet(one: End, other: End) -> Bool {
-  :wall  | _               => false
-  _      | :wall           => false
-  :pipe  | _               => true
-  _      | :pipe           => true
-  :joint | :joint or :tank => true
-  :tank  | :joint          => true
-  _      | _               => false
+  :wall  | _      => false
+  _      | :wall  => false
+  :pipe  | _      => true
+  _      | :pipe  => true
+  :joint | :joint => true
+  _      | _      => false
 }
 
 claim every one: End, other: End { meet(one, other) == meet(other, one) }
@@ -40,7 +39,10 @@ pub fn check_ends(drawing: Drawing) {
   for place in drawing.places() {
     tile = drawing.tile(place)
     join_count = Side.all.count(side => is_joined(drawing, place, side))
-    if tile is :joint and join_count < 2 {
+    if tile is :joint and Side.all.any(side => drawing.tile(beside(place, side)) is :tank) {
+      // It may be a nozzle, or a corner that happens to pass by, and a wrong guess hides a problem.
+      mistakes.add(place, "a + can't touch a tank. Put a pipe or a space between them")
+    } else if tile is :joint and join_count < 2 {
       mistakes.add(place, "a + has to join at least two pipes")
     } else if tile is :cap and join_count != 1 {
       mistakes.add(place, "a * has to cap exactly one pipe")

@@ -13,7 +13,7 @@ test "accepts pipework whose every end is joined or capped" {
      v   *-|--------+
     (v)    X
      |     |
-     +-----+[T3]
+     +-----+-[T3]
     """)
     .is_empty()
 }
@@ -42,6 +42,10 @@ test "refuses a crossing with an arm missing" {
 test "refuses a + or a * that's misused" {
   expect refusal_of("*-+") == ["1:3 a + has to join at least two pipes"]
   expect refusal_of("*-*-*") == ["1:3 a * has to cap exactly one pipe"]
+}
+
+test "refuses a + that touches a tank" {
+  expect refusal_of("[T1]\n*-+-*") == ["2:3 a + can't touch a tank"]
 }
 
 test "pipes, caps and tanks that only lie side by side aren't joined" {

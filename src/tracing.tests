@@ -19,7 +19,7 @@ test "a vertical fitting leads the way that it points" {
 }
 
 test "a + joins two pipes, and a crossing doesn't" {
-  expect links_of("   [A]\n[B]-+-[C]\n   [D]")
+  expect links_of("   [A]\n    |\n[B]-+-[C]\n    |\n   [D]")
     == ["A nozzle 4", "B nozzle 4", "C nozzle 4", "D nozzle 4"]
   expect links_of("   [A]\n    |\n[B]-{each("-", "|")}-[C]\n    |\n   [D]")
     == ["A nozzle 4", "B nozzle 5", "C nozzle 5", "D nozzle 4"]
