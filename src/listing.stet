@@ -3,33 +3,28 @@ import unicode
 import ./network { Link, Network }
 
 pub fn list_equipment(network: Network) -> Text {
-  var rows: List<List<Text>> = [["Tag", "Kind", "At", "Piped to"]]
-  for node, tank in network.tanks {
-    piped = network.links_at[node].flat_map(id => neighbors(network, id, network.links[id].outlet))
-    rows.push([tank, "tank", "", in_a_list(piped)])
+  var rows: List<List<Text>> = [["Tag", "Kind", "At"]]
+  for tank in network.tanks { rows.push([tank, "tank"]) }
+  for link in network.links {
+    if link.kind is not :nozzle {
+      rows.push([link.tag else "", link.kind.noun, link.place.text()])
+    }
   }
 
-  for id, link in network.links {
-    if link.kind is :nozzle { continue }
-    inlet = in_a_list(neighbors(network, id, link.inlet))
-    outlet = in_a_list(neighbors(network, id, link.outlet))
-    arrow = if link.kind is :valve { "<->" } else { "->" }
-    rows.push([link.tag else "", link.kind.noun, link.place.text(), "{inlet} {arrow} {outlet}"])
+  var text = unicode.format_table(rows, []) + "\nWhat each pipe joins\n"
+  for section in network.tanks.size..network.links_at.size {
+    ends = network.links_at[section].map(id => end_name(network, network.links[id], section))
+    text += "  {if ends.is_empty() { "nothing" } else { ends.join(", ") }}\n"
   }
 
-  unicode.format_table(rows, [])
+  text
 }
 
-// The names of whatever shares a section with the link `id`.
-fn neighbors(network: Network, id: Size, section: Size) -> List<Text> {
-  others = network.links_at[section].filter(other => other != id)
-  others.map(other => equipment_name(network, network.links[other]))
-}
-
-fn equipment_name(network: Network, link: Link) -> Text {
-  if link.kind is :nozzle { network.tanks[link.inlet] } else { link.name() }
-}
-
-fn in_a_list(names: [Text]) -> Text {
-  if names.is_empty() { "nothing" } else { Set.of(names).keys().join(", ") }
+fn end_name(network: Network, link: Link, section: Size) -> Text {
+  match link.kind {
+    :nozzle => network.tanks[link.inlet]
+    :valve => link.name()
+    :one_way | :pump if link.inlet == link.outlet => "{link.name()} (bypassed)"
+    :one_way | :pump => "{link.name()} ({if link.inlet == section { "inlet" } else { "outlet" }})"
+  }
 }

@@ -15,15 +15,23 @@ fn with_tool(scene: fn()) {
 
 test "lists a diagram's equipment" with scenarios {
   stdout = """
-    Tag  Kind           At    Piped to
-    T1   tank                 V1
-    T3   tank                 V3
-    T2   tank                 V2
-    V1   valve          2:6   T1 <-> P1, V2
-    P1   pump           2:14  V1, V2 -> one-way valve at 2:18
-         one-way valve  2:18  P1 -> V3
-    V3   valve          2:25  one-way valve at 2:18 <-> T3
-    V2   valve          4:6   T2 <-> V1, P1
+    Tag  Kind           At
+    T1   tank
+    T3   tank
+    T2   tank
+    V1   valve          2:6
+    P1   pump           2:14
+         one-way valve  2:18
+    V3   valve          2:25
+    V2   valve          4:6
+
+    What each pipe joins
+      V1, T1
+      V1, P1 (inlet), V2
+      P1 (outlet), one-way valve at 2:18 (inlet)
+      one-way valve at 2:18 (outlet), V3
+      V3, T3
+      V2, T2
 
     """
   with_tool(() => { expect run_command("site") == CommandResult { stdout } })
