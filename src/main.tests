@@ -1,5 +1,8 @@
 // These tests run the real main on a simulated machine.
+import random
 import server/scenarios { CommandResult, run_command, write_file }
+import ./model { random_trial }
+import ./terminals { random_site }
 
 const site = """
        V1      P1         V3
@@ -165,5 +168,37 @@ test "the full review draws the diagram" with scenarios {
   with_tool(() => {
     write_file("plan", "allow T1 -> T3\ninitially open V1 V3\ninitially closed V2")
     expect run_command("site plan") == CommandResult { stdout }
+  })
+}
+
+// For each step of a review, the first words of its findings, sorted.
+fn findings_in(stdout: Str) -> List<List<Text>> {
+  var steps = List<List<Text>>()
+  for line in stdout.lines() {
+    if line == "START" or line.starts_with("STEP ") { steps.push([]) }
+    if line.starts_with("  PROBLEM") or line.starts_with("  allowed") {
+      words = line.words().list()
+      steps[steps.size - 1].push("{words[0]}  {words[1..5].join(" ")}")
+    }
+  }
+
+  steps.map(lines => lines.sorted())
+}
+
+test "the review agrees with a plain model, on made-up terminals" (seed: u64) with scenarios {
+  set_time_limit(120s)
+  var rng = random.new(seed)
+  terminal = random_site(edit rng)
+  diagram = terminal.diagram(edit rng)
+  trial = random_trial(terminal, edit rng)
+  has_problem = trial.findings.any(lines => lines.any(line => line.starts_with("PROBLEM")))
+  with_tool(() => {
+    write_file("site", diagram)
+    write_file("plan", trial.plan)
+    result = run_command("site plan")
+    expect result.stderr == ""
+    expect findings_in(result.stdout) == trial.findings
+    expect result.exit_code == if has_problem { 1 } else { 0 }
+    expect result.stdout.contains("No problems found.") == not has_problem
   })
 }
