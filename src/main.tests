@@ -202,3 +202,34 @@ test "the review agrees with a plain model, on made-up terminals" (seed: u64) wi
     expect result.stdout.contains("No problems found.") == not has_problem
   })
 }
+
+fn with_typos(text: Str, edit rng: random.Rng) -> List<u8> {
+  keys = "-|+*X<>^v()[]# \t\r\n1Té".bytes
+  var typed = copy text.bytes
+  for _ in 0..rng.below(3) {
+    at = rng.below(typed.size + 1)
+    if at < typed.size and rng.chance(0.7) { _ = typed.remove(at) }
+    if rng.chance(0.9) { typed.insert(at, keys[rng.below(keys.size)]) }
+  }
+
+  typed
+}
+
+test "files with typos get a review or a refusal, and never both" (seed: u64) with scenarios {
+  set_time_limit(120s)
+  var rng = random.new(seed)
+  terminal = random_site(edit rng)
+  diagram = with_typos(terminal.diagram(edit rng), edit rng)
+  plan = with_typos(random_trial(terminal, edit rng).plan, edit rng)
+  with_tool(() => {
+    write_file("site", diagram)
+    write_file("plan", plan)
+    result = run_command("site plan")
+    if result.exit_code == 2 {
+      expect result.stdout == "" and result.stderr != ""
+    } else {
+      expect result.exit_code is 0 | 1
+      expect result.stdout.starts_with("DESK REVIEW") and result.stderr == ""
+    }
+  })
+}

@@ -1,4 +1,6 @@
+import random
 import ./helpers { mistakes_of }
+import ./terminals { random_site }
 
 // Shows each link as "inlet kind outlet", with a tank's tag or a section's node for each end.
 fn links_of(text: Str) -> List<Text> {
@@ -36,4 +38,19 @@ test "a pipe that bypasses a valve puts both its ends in one section" {
 test "refuses a diagram that has no tanks" {
   expect mistakes_of(() => { _ = read_diagram(each("", "# a note", "*--*")) })
     == ["1:1 the diagram has no tanks"]
+}
+
+test "a diagram with any one character of pipework rubbed out is refused" (seed: u64) {
+  var rng = random.new(seed)
+  text = random_site(edit rng).diagram(edit rng)
+  drawing = read_diagram(text).drawing
+
+  // A tank with a letter of its tag rubbed out is still a tank.
+  pipework = drawing.places().filter(place => drawing.tile(place) is not :tank)
+  for place in rng.sample(pipework, min(pipework.size, 5)) {
+    var lines = copy drawing.lines
+    line = drawing.lines[place.row]
+    lines[place.row] = "{line[..place.column]} {line[place.column + 1..]}"
+    expect not mistakes_of(() => { _ = read_diagram(lines.join("\n")) }).is_empty()
+  }
 }
