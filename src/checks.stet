@@ -1,5 +1,5 @@
 // Checks each lineup that a plan passes through, for connected tanks and for pumps with no outlet.
-import ./flow { Hop, Obstacle, hop_from, obstacle, spread_from }
+import ./flow { Hop, Obstacle, Spread, hop_from, obstacle, spread_from }
 import ./lineup { Lineup }
 import ./network { Network }
 import ./plan { Plan }
@@ -8,12 +8,16 @@ import ./plan { Plan }
 // them needs a valve of unknown position to be open.
 pub data Connection { from: Size, to: Size, is_allowed: Bool, is_certain: Bool, route: List<Hop> }
 
+// A running pump's open way to the nearest tank.
+pub data Outlet { pump: Size, tank: Size, route: List<Hop> }
+
 // A running pump with no open outlet. `sections` is all that it pushes into.
 pub data BlockedPump { pump: Size, sections: List<Size>, held_by: List<(Size, Obstacle)> }
 
 pub data Check {
   lineup: Lineup,
   connections: List<Connection>,
+  outlets: List<Outlet>,
   blocked_pumps: List<BlockedPump>,
   reached: Set<Size>,  // The nodes that liquid from any tank could get to.
 }
@@ -36,45 +40,58 @@ pub fn check_plan(network: Network, plan: Plan) -> List<Check> {
 
 fn check_lineup(network: Network, allowed: Set<(Size, Size)>, lineup: Lineup) -> Check {
   var connections = List<Connection>(), reached = Set<Size>()
-  for from in 0..network.tanks.size {
-    possible = spread_from(network, lineup, :possible, from)
-    known = spread_from(network, lineup, :known, from)
+  for tank in 0..network.tanks.size {
+    possible = spread_from(network, lineup, :possible, tank)
     reached.extend(possible.nodes)
-    for to in possible.nodes.filter(node => node != from and network.is_tank(node)).sorted() {
-      // A shorter route through a doubtful valve mustn't draw the eye from one that's surely open.
-      is_certain = known.reaches(to)
-      route = if is_certain { known.route_to(to) } else { possible.route_to(to) }
-      connections.push(Connection {
-        from,
-        to,
-        is_allowed: allowed.has((from, to)),
-        is_certain,
-        route,
-      })
-    }
+    connections.append(connections_in(network, allowed, lineup, possible))
   }
 
-  Check { lineup, connections, blocked_pumps: find_blocked_pumps(network, lineup), reached }
-}
-
-fn find_blocked_pumps(network: Network, lineup: Lineup) -> List<BlockedPump> {
-  var blocked = List<BlockedPump>()
+  var outlets = List<Outlet>(), blocked_pumps = List<BlockedPump>()
   for pump, link in network.links {
     if not lineup.running.has(pump) { continue }
     discharge = spread_from(network, lineup, :outlet, link.outlet)
-    if discharge.nodes.any(node => network.is_tank(node)) { continue }
-
-    var held_by = List<(Size, Obstacle)>()
-    for section in discharge.nodes {
-      for other in network.links_at[section] {
-        hop = hop_from(network, section, other)
-        if other == pump or discharge.reaches(hop.to) { continue }
-        if obstacle(network, lineup, :outlet, hop) is some(reason) { held_by.push((other, reason)) }
-      }
+    if discharge.nodes.first_where(node => network.is_tank(node)) is some(tank) {
+      outlets.push(Outlet { pump, tank, route: discharge.route_to(tank) })
+    } else {
+      held_by = obstacles_around(network, lineup, discharge).filter(((other, _)) => other != pump)
+      blocked_pumps.push(BlockedPump { pump, sections: discharge.nodes, held_by })
     }
-
-    blocked.push(BlockedPump { pump, sections: discharge.nodes, held_by })
   }
 
-  blocked
+  Check { lineup, connections, outlets, blocked_pumps, reached }
+}
+
+// `possible` is everywhere that liquid from one tank might get to.
+fn connections_in(
+  network: Network,
+  allowed: Set<(Size, Size)>,
+  lineup: Lineup,
+  possible: Spread,
+) -> List<Connection> {
+  from = possible.source
+  known = spread_from(network, lineup, :known, from)
+  var connections = List<Connection>()
+  for to in possible.nodes.filter(node => node != from and network.is_tank(node)).sorted() {
+    // A shorter route through a doubtful valve mustn't draw the eye from one that's surely open.
+    is_certain = known.reaches(to)
+    route = if is_certain { known.route_to(to) } else { possible.route_to(to) }
+    is_allowed = allowed.has((from, to))
+    connections.push(Connection { from, to, is_allowed, is_certain, route })
+  }
+
+  connections
+}
+
+// The links that keep a pump's discharge from going any farther.
+fn obstacles_around(network: Network, lineup: Lineup, discharge: Spread) -> List<(Size, Obstacle)> {
+  var obstacles = List<(Size, Obstacle)>()
+  for section in discharge.nodes {
+    for link in network.links_at[section] {
+      hop = hop_from(network, section, link)
+      if discharge.reaches(hop.to) { continue }
+      if obstacle(network, lineup, :outlet, hop) is some(reason) { obstacles.push((link, reason)) }
+    }
+  }
+
+  obstacles
 }

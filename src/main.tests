@@ -88,7 +88,7 @@ test "a safe plan exits with 0" with scenarios {
 
     STEP 2: start P1
       allowed  T1 can reach T3 through V1, P1, V3
-      Running: P1
+      running  P1 has an outlet to T3 through V3
 
     """
   plan = "allow T1 -> T3\ninitially open V3\ninitially closed *\nopen V1\nstart P1"
@@ -115,7 +115,6 @@ test "a plan with problems exits with 1, though its last step is safe" with scen
     STEP 2: start P1
       PROBLEM  P1 is running with no open outlet: held in by V3 (closed)
       No tanks are connected.
-      Running: P1
 
     STEP 3: stop P1
       No tanks are connected.

@@ -86,13 +86,17 @@ pub fn findings(network: Network, check: Check) -> Text {
 
   if check.connections.is_empty() { notes += "  No tanks are connected.\n" }
 
-  var running = List<Text>(), unknown = List<Text>()
+  for outlet in check.outlets {
+    route = describe_route(network, check.lineup, outlet.route)
+    pump = network.links[outlet.pump].name()
+    notes += "  running  {pump} has an outlet to {network.tanks[outlet.tank]} {route}\n"
+  }
+
+  var unknown = List<Text>()
   for id, link in network.links {
-    if check.lineup.running.has(id) { running.push(link.name()) }
     if link.kind is :valve and check.lineup.position(id) is :unknown { unknown.push(link.name()) }
   }
 
-  if not running.is_empty() { notes += "  Running: {running.join(", ")}\n" }
   if not unknown.is_empty() { notes += "  Position unknown: {unknown.join(", ")}\n" }
   problems + notes
 }
