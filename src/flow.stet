@@ -1,6 +1,7 @@
 // Finds where liquid can travel in a network, with its valves and pumps in one lineup.
 import ./lineup { Lineup }
 import ./network { Network }
+import ./routes { is_passable, is_route }
 
 // What a search is for, which decides how it treats a doubt.
 pub type Search =
@@ -50,16 +51,85 @@ pub type Spread {
   pub readonly nodes: List<Size>,  // The source is first, and nearer nodes come before farther.
   arrivals: Map<Size, Hop>,        // How liquid first came to each node but the source.
 }
+  claim every node: Size { @nodes.has(node) == (node == @source or @arrivals.has(node)) }
 
-pub fn Spread.reaches(self, node: Size) -> Bool { node == @source or @arrivals.has(node) }
+pub fn Spread.reaches(self, node: Size) -> Bool {
+  claim result == @nodes.has(node)
+
+  node == @source or @arrivals.has(node)
+}
+
+// Whether liquid really can make each recorded hop, from a node that it has reached and may leave.
+pub spec fn Spread.is_sound(self, network: Network, lineup: Lineup, search: Search) -> Bool {
+  are_sound(network, lineup, search, @source, @arrivals)
+}
+
+spec fn are_sound(
+  network: Network,
+  lineup: Lineup,
+  search: Search,
+  source: Size,
+  arrivals: Map<Size, Hop>,
+) -> Bool {
+  every node, hop in arrivals {
+    hop.to == node
+      and is_passable(network, lineup, search, hop)
+      and (hop.from == source or (arrivals.has(hop.from) and hop.from >= network.tanks.size))
+  }
+}
+
+// Whether the spread has the end of every route from its source.
+pub spec fn Spread.is_complete(self, network: Network, lineup: Lineup, search: Search) -> Bool {
+  every to: Size, route: List<Hop> {
+    if is_route(network, lineup, search, @source, to, route) { @nodes.has(to) }
+  }
+}
+
+// Whether `nodes` has everywhere that's one hop on from the first `done` of them.
+spec fn is_explored(
+  network: Network,
+  lineup: Lineup,
+  search: Search,
+  nodes: [Size],
+  done: Int,
+) -> Bool {
+  every at in 0..min(done, nodes.size), hop: Hop {
+    if hop.from == nodes[at]
+        and (hop.from == nodes[0] or hop.from >= network.tanks.size)
+        and is_passable(network, lineup, search, hop) {
+      nodes.has(hop.to)
+    }
+  }
+}
 
 // Liquid that reaches a tank stays there, so the only tank that it leaves is the source.
 pub fn spread_from(network: Network, lineup: Lineup, search: Search, source: Size) -> Spread {
+  claim result.source == source
+  claim result.is_sound(network, lineup, search)
+  claim result.is_complete(network, lineup, search)
+
   var nodes: List<Size> = [source], arrivals = Map<Size, Hop>(), done = 0
   while done < nodes.size {
+    invariant 0 <= done <= nodes.size and nodes.size > 0 and nodes[0] == source
+    invariant every each: Size { nodes.has(each) == (each == source or arrivals.has(each)) }
+    invariant are_sound(network, lineup, search, source, arrivals)
+    invariant is_explored(network, lineup, search, nodes, done)
+
     node = nodes[done]
     if node == source or not network.is_tank(node) {
-      for link in network.links_at[node] {
+      for at, link in network.links_at[node] {
+        invariant done < nodes.size and nodes[0] == source and nodes[done] == node
+        invariant every each: Size { nodes.has(each) == (each == source or arrivals.has(each)) }
+        invariant are_sound(network, lineup, search, source, arrivals)
+        invariant is_explored(network, lineup, search, nodes, done)
+        invariant every tried in 0..at, hop: Hop {
+          if hop.link == network.links_at[node][tried]
+              and hop.from == node
+              and is_passable(network, lineup, search, hop) {
+            nodes.has(hop.to)
+          }
+        }
+
         hop = hop_from(network, node, link)
         if hop.to == source or arrivals.has(hop.to) { continue }
         if obstacle(network, lineup, search, hop) is none {
@@ -72,15 +142,49 @@ pub fn spread_from(network: Network, lineup: Lineup, search: Search, source: Siz
     done += 1
   }
 
+  prove every to: Size, route: List<Hop> {
+    if is_route(network, lineup, search, source, to, route) { nodes.has(to) }
+  } by {
+    routes_stay_inside(network, lineup, search, nodes, to, route)
+  }
+
   Spread { source, nodes, arrivals }
+}
+
+// If no hop leads out of `nodes`, then no route does.
+proof fn routes_stay_inside(
+  network: Network,
+  lineup: Lineup,
+  search: Search,
+  nodes: [Size],
+  to: Size,
+  route: [Hop],
+) {
+  require nodes.size > 0, is_explored(network, lineup, search, nodes, nodes.size)
+  claim if is_route(network, lineup, search, nodes[0], to, route) { nodes.has(to) }
+
+  if route.last() is some(last) {
+    routes_stay_inside(network, lineup, search, nodes, last.from, route[..route.size - 1])
+  }
 }
 
 // Returns a route from the source that has the fewest hops.
 pub fn Spread.route_to(self, target: Size) -> List<Hop> {
   require @reaches(target)
+  claim every network: Network, lineup: Lineup, search: Search {
+    if @is_sound(network, lineup, search) {
+      is_route(network, lineup, search, @source, target, result)
+    }
+  }
 
   var route = List<Hop>(), node = target
   while node != @source {
+    invariant node == if route.last() is some(last) { last.from } else { target }
+    invariant every i in 0..route.size {
+      to = if i == 0 { target } else { route[i - 1].from }
+      to != @source and @arrivals.get(to) == route[i]
+    }
+
     hop = @arrivals.get(node) else panic("each hop comes from a node that was reached")
     route.push(hop)
     node = hop.from

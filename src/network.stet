@@ -20,10 +20,30 @@ pub type Network {
   pub readonly links: List<Link>,
   pub readonly links_at: List<List<Size>>,  // For each node, the links that have an end there.
 }
+  claim every id in 0..@links.size { is_listed(@links_at, @links[id], id) }
+  claim every node, ids in @links_at {
+    every id in ids { ends_at(@links, id, node) }
+  }
+
+spec fn is_listed(links_at: [List<Size>], link: Link, id: Int) -> Bool {
+  link.inlet < links_at.size
+    and link.outlet < links_at.size
+    and (any listed in links_at[link.inlet] { listed == id })
+    and any listed in links_at[link.outlet] { listed == id }
+}
+
+spec fn ends_at(links: [Link], id: Size, node: Int) -> Bool {
+  id < links.size and (links[id].inlet == node or links[id].outlet == node)
+}
 
 pub fn Network.new(take tanks: List<Text>, section_count: Size, take links: List<Link>) -> Network {
   var links_at = List.filled(tanks.size + section_count, List<Size>())
   for id, link in links {
+    invariant every done in 0..id { is_listed(links_at, links[done], done) }
+    invariant every node, ids in links_at {
+      every listed in ids { ends_at(links, listed, node) }
+    }
+
     links_at[link.inlet].push(id)
     links_at[link.outlet].push(id)
   }
