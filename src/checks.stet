@@ -3,6 +3,7 @@ import ./flow { Hop, Obstacle, Spread, hop_from, obstacle, spread_from }
 import ./lineup { Lineup }
 import ./network { Network }
 import ./plan { Plan }
+import ./routes { is_route }
 
 // Liquid could go from one tank to another by `route`. If it isn't certain, every route between
 // them needs a valve of unknown position to be open.
@@ -26,11 +27,84 @@ pub fn Check.has_problem(self) -> Bool {
   @connections.any(connection => not connection.is_allowed) or not @blocked_pumps.is_empty()
 }
 
+// Whether every other tank that liquid from this one might get to is among the connections.
+spec fn misses_no_connection(
+  connections: [Connection],
+  network: Network,
+  lineup: Lineup,
+  from: Int,
+) -> Bool {
+  every to in 0..network.tanks.size, route: List<Hop> {
+    if to != from and is_route(network, lineup, :possible, from, to, route) {
+      any found in connections { found.from == from and found.to == to }
+    }
+  }
+}
+
+// Whether a connection is between two tanks, by a route that liquid could take, and is rightly
+// marked.
+spec fn Connection.is_real(
+  self,
+  network: Network,
+  allowed: Set<(Size, Size)>,
+  lineup: Lineup,
+) -> Bool {
+  @from < network.tanks.size
+    and @to < network.tanks.size
+    and @from != @to
+    and @is_allowed == allowed.has((@from, @to))
+    and is_route(network, lineup, if @is_certain { :known } else { :possible }, @from, @to, @route)
+}
+
+spec fn is_outlet(network: Network, lineup: Lineup, pump: Size, tank: Size, route: [Hop]) -> Bool {
+  lineup.running.has(pump)
+    and pump < network.links.size
+    and tank < network.tanks.size
+    and is_route(network, lineup, :outlet, network.links[pump].outlet, tank, route)
+}
+
+spec fn is_blocked(network: Network, lineup: Lineup, pump: Size) -> Bool {
+  lineup.running.has(pump)
+    and every tank: Size, route: List<Hop> { not is_outlet(network, lineup, pump, tank, route) }
+}
+
+// Whether a check lists all that's true of its lineup, and nothing that isn't.
+pub spec fn Check.is_right(self, network: Network, allowed: Set<(Size, Size)>) -> Bool {
+  (every from in 0..network.tanks.size {
+    misses_no_connection(@connections, network, @lineup, from)
+  })
+    and (every found in @connections { found.is_real(network, allowed, @lineup) })
+    and (every found in @outlets {
+      is_outlet(network, @lineup, found.pump, found.tank, found.route)
+    })
+    and (every found in @blocked_pumps { is_blocked(network, @lineup, found.pump) })
+    and every pump in 0..network.links.size {
+      if @lineup.running.has(pump) { is_among(pump, @outlets, @blocked_pumps) }
+    }
+}
+
+spec fn is_among(pump: Int, outlets: [Outlet], blocked_pumps: [BlockedPump]) -> Bool {
+  (any found in outlets { found.pump == pump }) or any found in blocked_pumps { found.pump == pump }
+}
+
 // Returns a check of the starting positions, and then one for each step.
 pub fn check_plan(network: Network, plan: Plan) -> List<Check> {
+  claim result.size == plan.steps.size + 1
+  claim identical(result[0].lineup, plan.start)
+  claim every at, step in plan.steps { result[at + 1].lineup.follows(result[at].lineup, step) }
+  claim every check in result { check.is_right(network, plan.allowed) }
+
   var lineup = plan.start
   var checks: List<Check> = [check_lineup(network, plan.allowed, lineup)]
-  for step in plan.steps {
+  for done, step in plan.steps {
+    invariant checks.size == done + 1
+    invariant identical(checks[0].lineup, plan.start) and identical(checks[done].lineup, lineup)
+    invariant every at in 0..done {
+      checks[at + 1].lineup.follows(checks[at].lineup, plan.steps[at])
+    }
+
+    invariant every check in checks { check.is_right(network, plan.allowed) }
+
     lineup = lineup.after(step)
     checks.push(check_lineup(network, plan.allowed, lineup))
   }
@@ -39,8 +113,14 @@ pub fn check_plan(network: Network, plan: Plan) -> List<Check> {
 }
 
 fn check_lineup(network: Network, allowed: Set<(Size, Size)>, lineup: Lineup) -> Check {
+  claim identical(result.lineup, lineup)
+  claim result.is_right(network, allowed)
+
   var connections = List<Connection>(), reached = Set<Size>()
   for tank in 0..network.tanks.size {
+    invariant every from in 0..tank { misses_no_connection(connections, network, lineup, from) }
+    invariant every found in connections { found.is_real(network, allowed, lineup) }
+
     possible = spread_from(network, lineup, :possible, tank)
     reached.extend(possible.nodes)
     connections.append(connections_in(network, allowed, lineup, possible))
@@ -48,6 +128,15 @@ fn check_lineup(network: Network, allowed: Set<(Size, Size)>, lineup: Lineup) ->
 
   var outlets = List<Outlet>(), blocked_pumps = List<BlockedPump>()
   for pump, link in network.links {
+    invariant every found in outlets {
+      is_outlet(network, lineup, found.pump, found.tank, found.route)
+    }
+
+    invariant every found in blocked_pumps { is_blocked(network, lineup, found.pump) }
+    invariant every done in 0..pump {
+      if lineup.running.has(done) { is_among(done, outlets, blocked_pumps) }
+    }
+
     if not lineup.running.has(pump) { continue }
     discharge = spread_from(network, lineup, :outlet, link.outlet)
     if discharge.nodes.first_where(node => network.is_tank(node)) is some(tank) {
@@ -68,10 +157,21 @@ fn connections_in(
   lineup: Lineup,
   possible: Spread,
 ) -> List<Connection> {
+  proved require possible.source < network.tanks.size
+  proved require possible.is_sound(network, lineup, :possible)
+  proved require possible.is_complete(network, lineup, :possible)
+  claim misses_no_connection(result, network, lineup, possible.source)
+  claim every found in result { found.is_real(network, allowed, lineup) }
+
   from = possible.source
   known = spread_from(network, lineup, :known, from)
   var connections = List<Connection>()
-  for to in possible.nodes.filter(node => node != from and network.is_tank(node)).sorted() {
+  tanks = possible.nodes.filter(node => node != from and network.is_tank(node)).sorted()
+  for done, to in tanks {
+    invariant connections.size == done
+    invariant every at, found in connections { found.from == from and found.to == tanks[at] }
+    invariant every found in connections { found.is_real(network, allowed, lineup) }
+
     // A shorter route through a doubtful valve mustn't draw the eye from one that's surely open.
     is_certain = known.reaches(to)
     route = if is_certain { known.route_to(to) } else { possible.route_to(to) }

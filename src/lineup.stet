@@ -10,7 +10,26 @@ pub fn Lineup.position(self, valve: Size) -> Position { @positions.get(valve) el
 pub type Action = open | close | start | stop
 pub data Step { action: Action, link: Size }
 
+// Whether the step's valve or pump has done as it was told, and nothing else has moved.
+pub spec fn Lineup.follows(self, earlier: Lineup, step: Step) -> Bool {
+  every link: Size {
+    position = @positions.get(link)
+    is_running = @running.has(link)
+    position_is_kept = position == earlier.positions.get(link)
+    running_is_kept = is_running == earlier.running.has(link)
+    match step.action {
+      _ if link != step.link => position_is_kept and running_is_kept
+      :open => position == :open and running_is_kept
+      :close => position == :closed and running_is_kept
+      :start => is_running and position_is_kept
+      :stop => not is_running and position_is_kept
+    }
+  }
+}
+
 pub fn Lineup.after(take self, step: Step) -> Lineup {
+  claim result.follows(old self, step)
+
   var next = self
   match step.action {
     :open => next.positions[step.link] = :open
