@@ -1,0 +1,69 @@
+// The harm that must never come to a planner, as claims about the checks that a review is made of.
+import ./checks { Check }
+import ./flow { Hop, Search }
+import ./lineup { Lineup }
+import ./network { Network }
+import ./routes { is_route }
+
+// Whether the plant could really be in the state `actual`, when the plan says `planned`. The valves
+// of unknown position may stand any way at all, and any pump may be running.
+spec fn could_be(actual: Lineup, planned: Lineup) -> Bool {
+  every valve, position in planned.positions {
+    position is :unknown or actual.positions.get(valve) == position
+  }
+}
+
+// However the unknown valves really stand, a step that's passed lets no tank into one that it
+// isn't allowed into.
+pub proof fn a_passed_step_mixes_no_tanks(
+  network: Network,
+  allowed: Set<(Size, Size)>,
+  check: Check,
+  actual: Lineup,
+  from: Size,
+  to: Size,
+  route: List<Hop>,
+) {
+  require check.is_right(network, allowed), could_be(actual, check.lineup)
+  require from < network.tanks.size, to < network.tanks.size, from != to
+  require is_route(network, actual, :known, from, to, route)
+  claim allowed.has((from, to)) or check.has_problem()
+
+  // The real route is a possible one, so the check has listed it.
+  prove is_route(network, check.lineup, :possible, from, to, route)
+  prove any found in check.connections { found.from == from and found.to == to }
+}
+
+// However the unknown valves really stand, each pump that's running in a step that's passed has
+// an open way to a tank.
+pub proof fn a_passed_step_blocks_no_pump(
+  network: Network,
+  allowed: Set<(Size, Size)>,
+  check: Check,
+  actual: Lineup,
+  pump: Size,
+) {
+  require check.is_right(network, allowed), could_be(actual, check.lineup)
+  require pump < network.links.size, check.lineup.running.has(pump)
+  claim check.has_problem() or any outlet in check.outlets {
+    outlet.tank < network.tanks.size
+      and is_route(network, actual, :known, network.links[pump].outlet, outlet.tank, outlet.route)
+  }
+}
+
+// No route has a closed valve in it, or enters a one-way valve by its outlet.
+pub proof fn no_route_is_impossible(
+  network: Network,
+  lineup: Lineup,
+  search: Search,
+  from: Size,
+  to: Size,
+  route: List<Hop>,
+) {
+  require is_route(network, lineup, search, from, to, route)
+  claim every hop in route {
+    link = network.links[hop.link]
+    not (link.kind is :valve and lineup.position(hop.link) is :closed)
+      and not (link.kind is :one_way and hop.from != link.inlet)
+  }
+}
