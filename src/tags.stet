@@ -13,22 +13,20 @@ pub fn tag_key(tag: Str) -> Text { tag.upper_ascii() }
 pub fn attach_tags(edit drawing: Drawing) {
   var mistakes = Mistakes()
   candidates = untagged_by_place(drawing.symbols)
-  for label in drawing.labels {
-    match nearest_symbols(label, candidates) {
-      [] => mistakes.add(label.place, "{label.text} isn't near a symbol that needs a tag")
-      [id] => {
-        edit symbol = drawing.symbols[id]
-        if symbol.tag is some(other) {
-          mistakes.add(label.place, "{label.text} and {other} are both nearest to {locate(symbol)}")
-        } else {
-          symbol.tag = label.text
-        }
-      }
-      [first, second, ..] => {
-        choices = "{locate(drawing.symbols[first])} as to {locate(drawing.symbols[second])}"
-        mistakes.add(label.place, "{label.text} is as near to {choices}")
-      }
+  nearest = drawing.labels.map(label => nearest_symbols(label, candidates))
+  choices = choose_symbols(nearest)
+  for at, label in drawing.labels {
+    if choices[at] is some(id) {
+      drawing.symbols[id].tag = label.text
+      continue
     }
+
+    places = nearest[at].map(id => locate(drawing.symbols[id]))
+    mistakes.add(label.place, match places {
+      [] => "{label.text} isn't near a symbol that needs a tag"
+      [only] => "{label.text} would be a second tag on {only}"
+      else => "{label.text} is as near to {places.join(" as to ")}"
+    })
   }
 
   check_tags(drawing.symbols, edit mistakes)
@@ -71,6 +69,32 @@ fn nearest_symbols(label: Label, candidates: Map<Place, Int>) -> List<Int> {
   }
 
   nearest.keys()
+}
+
+// Given the symbols that are nearest to each label, returns the one that it belongs to, if that's
+// clear. A tie is settled when all the symbols but one have taken other labels, as happens down a
+// stack of valves that each have their tag above them.
+fn choose_symbols(nearest: [List<Int>]) -> List<Int?> {
+  var pending = Deque<Int>(), tied_at = Map<Int, List<Int>>()
+  for label, symbols in nearest {
+    if symbols.size == 1 {
+      pending.push_back(label)
+    } else {
+      for symbol in symbols { tied_at.get_or_insert(symbol, []).push(label) }
+    }
+  }
+
+  var choices = List<Int?>.filled(nearest.size, none), taken = Set<Int>()
+  while pending.pop_front() is some(label) {
+    [symbol] = nearest[label].filter(each => not taken.has(each)) else continue
+    choices[label] = symbol
+    taken.add(symbol)
+    if tied_at.get(symbol) is some(others) {
+      for other in others { pending.push_back(other) }
+    }
+  }
+
+  choices
 }
 
 fn check_tags(symbols: [Symbol], edit mistakes: Mistakes) {

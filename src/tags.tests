@@ -35,13 +35,28 @@ test "an empty tank takes a nearby tag, and one that has its own doesn't" {
 
 test "a one-way valve may have a tag, or none" { expect tags_of("NRV1\n->------>-") == "NRV1 -" }
 
-test "refuses a tag that's as near to two symbols" {
-  expect refusal_of(" V1\n-X-\n V2\n-X-")
-    == ["3:2 V2 is as near to the valve at 2:2 as to the valve at 4:2", "4:2 this valve has no tag"]
+test "a tag between two symbols goes to the one that's left without" {
+  expect tags_of(" V1\n-X-\n V2\n-X-\n V3\n-X-") == "V1 V2 V3"
+  expect tags_of("-X-\n V1\n-X-\n V2\n-X-\n V3") == "V1 V2 V3"
+}
+
+test "refuses a tag that could belong to either of two symbols" {
+  expect refusal_of("-X-\n V1\n-X-") == [
+    "1:2 this valve has no tag",
+    "2:2 V1 is as near to the valve at 1:2 as to the valve at 3:2",
+    "3:2 this valve has no tag",
+  ]
+  expect refusal_of("MOV-1\n-X->-") == [
+    "1:1 MOV-1 is as near to the valve at 2:2 as to the one-way valve at 2:4",
+    "2:2 this valve has no tag",
+  ]
+  expect refusal_of(" V-1\n-X-X-\n V-2").size == 4
 }
 
 test "refuses two tags on one symbol" {
-  expect refusal_of(" V1\n-X-\n V2") == ["3:2 V2 and V1 are both nearest to the valve at 2:2"]
+  expect refusal_of(" V1\n-X-\n V2") == ["3:2 V2 would be a second tag on the valve at 2:2"]
+  expect refusal_of(" V1\n-X-\n V2\n-X-\n V3")
+    == ["3:2 V2 is as near to the valve at 2:2 as to the valve at 4:2"]
 }
 
 test "refuses one tag on two symbols, whatever its case" {
