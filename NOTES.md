@@ -25,3 +25,24 @@ is the one that reports more.
 5. The starting positions and every step are checked, so a problem that lasts one step is reported.
 6. A diagram or a plan that's broken or unclear is refused. A gap in a pipe, a tag that could belong
    to two symbols or a misspelled valve never gets a clean review.
+
+## Other rules
+- Tags and a plan's keywords are matched without regard to case.
+- A tag is ASCII letters, digits and underscores, with single hyphens between them. A lone `X` or
+  `v` is a symbol, even before a hyphen, unless a digit comes next, as in `X-101`.
+- In finding a tag's nearest symbol, a line counts as two columns. A tie is settled if all the
+  symbols but one have taken other tags.
+- A tank that's drawn empty, as `[ ]`, takes a nearby tag.
+- Outside its notes, a diagram is ASCII and has no tabs. Both files have to be UTF-8.
+- A valve needs a `-` or a `|` next to it, and a `+` may not touch a tank.
+- A pipe may cross several neighboring pipes at once, as in `-||-`.
+- A diagram needs at least one tank. A tank needs no pipes, and a plan needs no steps.
+- `allow` and `initially` come before the first step. An `initially` line may have several tags,
+  but nothing may be given two starting states.
+- A step that changes nothing, such as closing a closed valve, is accepted and checked.
+- A problem in the starting positions counts like any other.
+- The path that's shown is one with the fewest fittings, among those known to be open if there are
+  any. Pipes marked `###` are those of that path, or those that a blocked pump pushes into.
+- At a crossing, the review shows the pipe that was typed on top, and never as `#`. It shows a note
+  after `//`.
+- With no plan, nothing is checked, and the exit code is 0 if the diagram could be read.
