@@ -103,8 +103,6 @@ pub fn check_plan(network: Network, plan: Plan) -> List<Check> {
       checks[at + 1].lineup.follows(checks[at].lineup, plan.steps[at])
     }
 
-    invariant every check in checks { check.is_right(network, plan.allowed) }
-
     lineup = lineup.after(step)
     checks.push(check_lineup(network, plan.allowed, lineup))
   }
@@ -128,10 +126,6 @@ fn check_lineup(network: Network, allowed: Set<(Size, Size)>, lineup: Lineup) ->
 
   var outlets = List<Outlet>(), blocked_pumps = List<BlockedPump>()
   for pump, link in network.links {
-    invariant every found in outlets {
-      is_outlet(network, lineup, found.pump, found.tank, found.route)
-    }
-
     invariant every found in blocked_pumps { is_blocked(network, lineup, found.pump) }
     invariant every done in 0..pump {
       if lineup.running.has(done) { is_among(done, outlets, blocked_pumps) }

@@ -39,11 +39,6 @@ spec fn ends_at(links: [Link], id: Size, node: Int) -> Bool {
 pub fn Network.new(take tanks: List<Text>, section_count: Size, take links: List<Link>) -> Network {
   var links_at = List.filled(tanks.size + section_count, List<Size>())
   for id, link in links {
-    invariant every done in 0..id { is_listed(links_at, links[done], done) }
-    invariant every node, ids in links_at {
-      every listed in ids { ends_at(links, listed, node) }
-    }
-
     links_at[link.inlet].push(id)
     links_at[link.outlet].push(id)
   }

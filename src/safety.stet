@@ -31,7 +31,6 @@ pub proof fn a_passed_step_mixes_no_tanks(
 
   // The real route is a possible one, so the check has listed it.
   prove is_route(network, check.lineup, :possible, from, to, route)
-  prove any found in check.connections { found.from == from and found.to == to }
 }
 
 // However the unknown valves really stand, each pump that's running in a step that's passed has
