@@ -15,6 +15,8 @@ is the one that reports more.
   unknown position and a stopped pump don't count, and nor does a loop that reaches no tank.
 - **Is a pump that the plan doesn't mention running?** No, it's taken to be stopped.
 - **Should a running pump with a closed inlet be reported?** The brief doesn't ask, so it isn't.
+- **Is `-+|+-` a crossing, or three pipes side by side?** It could be either, so it's refused. So is
+  any `+` that faces another `+` or a tank with only passing pipes between them.
 
 ## Rules that must always hold
 1. If liquid could get from one tank to another and I didn't allow it, the review says so.

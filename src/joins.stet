@@ -51,11 +51,25 @@ pub fn check_ends(drawing: Drawing) {
     for side in Side.all {
       if end_of(tile, side) is :pipe and not is_joined(drawing, place, side) {
         mistakes.add(place, "loose end {direction(side)}. Join pipes with a +, or cap one with a *")
+      } else if tile is :joint and might_cross(drawing, place, side) {
+        mistakes.add(
+          place,
+          "this + may or may not cross the pipe {direction(side)}. Put a pipe or a space between them",
+        )
       }
     }
   }
 
   mistakes.refuse_if_any()
+}
+
+// Whether nothing but passing pipes lies between a + and another + or a tank, as in -+|+-. That may
+// be a crossing or pipes side by side, and neither reading leaves a loose end.
+fn might_cross(drawing: Drawing, joint: Place, side: Side) -> Bool {
+  first = beside(joint, side)
+  var place = first
+  while drawing.tile(place) is :pipe(axis) and axis != side.axis { place = beside(place, side) }
+  place != first and drawing.tile(place) is :joint | :tank
 }
 
 table direction(side: Side) -> Str {

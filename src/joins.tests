@@ -48,6 +48,19 @@ test "refuses a + that touches a tank" {
   expect refusal_of("[T1]\n*-+-*") == ["2:3 a + can't touch a tank"]
 }
 
+test "refuses a + that faces another + or a tank, with only passing pipes between them" {
+  expect refusal_of("    ***\n    |||\n[A]-+|+-[B]\n    |||\n    ***") == [
+    "3:5 this + may or may not cross the pipe on the right",
+    "3:7 this + may or may not cross the pipe on the left",
+  ]
+  expect refusal_of("*-+-*\n*---*\n*---*\n [A]")
+    == ["1:3 this + may or may not cross the pipe below"]
+}
+
+test "accepts a + beside a passing pipe, if nothing on the far side could be joined to it" {
+  expect refusal_of("  ***\n  |||\n*-+||\n   |+-*\n   *").is_empty()
+}
+
 test "pipes, caps and tanks that only lie side by side aren't joined" {
   drawing = read_drawing("*-X-[T1]\n*-X-[T2]")
   expect drawing.places().all(place => not is_joined(drawing, place, :south))
