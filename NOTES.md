@@ -32,6 +32,8 @@ is the one that reports more.
 - Tags and a plan's keywords are matched without regard to case.
 - A tag is ASCII letters, digits and underscores, with single hyphens between them. A lone `X` or
   `v` is a symbol, even before a hyphen, unless a digit comes next, as in `X-101`.
+- A tag is refused if a `v` in it stands where a one-way valve could, with a `+` or a tank both above
+  and below it.
 - In finding a tag's nearest symbol, a line counts as two columns. A tie is settled if all the
   symbols but one have taken other tags.
 - A tank that's drawn empty, as `[ ]`, takes a nearby tag.

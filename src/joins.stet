@@ -60,6 +60,10 @@ pub fn check_ends(drawing: Drawing) {
     }
   }
 
+  for place in arrows_in_tags(drawing) {
+    mistakes.add(place, "this v may be a one-way valve or part of a tag. Space it out, or write V")
+  }
+
   mistakes.refuse_if_any()
 }
 
@@ -70,6 +74,26 @@ fn might_cross(drawing: Drawing, joint: Place, side: Side) -> Bool {
   var place = first
   while drawing.tile(place) is :pipe(axis) and axis != side.axis { place = beside(place, side) }
   place != first and drawing.tile(place) is :joint | :tank
+}
+
+// A v that touches a letter is read as part of a tag, even in vv. These are the ones that stand
+// where a one-way valve could, and where losing it would leave no loose end.
+fn arrows_in_tags(drawing: Drawing) -> List<Place> {
+  var letters = Set<Place>()
+  for label in drawing.labels {
+    for offset, byte in label.text.bytes {
+      if byte == 'v' {
+        letters.add(Place { ..label.place, column: label.place.column + offset })
+      }
+    }
+  }
+
+  letters.keys().filter(letter => {
+    if drawing.tile(beside(letter, :north)) is not :joint | :tank { return false }
+    var below = letter
+    while letters.has(below) { below = beside(below, :south) }
+    drawing.tile(below) is :joint | :tank
+  })
 }
 
 table direction(side: Side) -> Str {

@@ -61,6 +61,13 @@ test "accepts a + beside a passing pipe, if nothing on the far side could be joi
   expect refusal_of("  ***\n  |||\n*-+||\n   |+-*\n   *").is_empty()
 }
 
+test "refuses a tag whose v stands where a one-way valve could" {
+  doubt = "this v may be a one-way valve or part of a tag"
+  expect refusal_of("[ A ]\n vv^\n[ B ]") == ["2:2 {doubt}", "2:3 {doubt}"]
+  expect refusal_of("*-+-*\n  vN1\n  vN2\n*-+-*") == ["2:3 {doubt}"]
+  expect refusal_of(each("[ A ]\n V1^\n[ B ]", "[ A ]\n v1", " v1\n[ B ]")).is_empty()
+}
+
 test "pipes, caps and tanks that only lie side by side aren't joined" {
   drawing = read_drawing("*-X-[T1]\n*-X-[T2]")
   expect drawing.places().all(place => not is_joined(drawing, place, :south))
