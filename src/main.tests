@@ -188,7 +188,7 @@ test "the review agrees with a plain model, on made-up terminals" (seed: u64) wi
   set_time_limit(120s)
   var rng = random.new(seed)
   terminal = random_site(edit rng)
-  diagram = terminal.diagram(edit rng)
+  diagram = terminal.sheet(edit rng).text()
   trial = random_trial(terminal, edit rng)
   has_problem = trial.findings.any(lines => lines.any(line => line.starts_with("PROBLEM")))
   with_tool(() => {
@@ -218,7 +218,7 @@ test "files with typos get a review or a refusal, and never both" (seed: u64) wi
   set_time_limit(120s)
   var rng = random.new(seed)
   terminal = random_site(edit rng)
-  diagram = with_typos(terminal.diagram(edit rng), edit rng)
+  diagram = with_typos(terminal.sheet(edit rng).text(), edit rng)
   plan = with_typos(random_trial(terminal, edit rng).plan, edit rng)
   with_tool(() => {
     write_file("site", diagram)

@@ -1,5 +1,6 @@
 // Makes up a terminal and types its diagram, for tests. It uses none of the program's code.
 import random
+import ./sheets { Cell, Item, Part, Sheet, Way, blank_sheet }
 
 // A terminal is a lattice of spots, with runs of pipe between some of the neighbors.
 const rows = 3
@@ -49,13 +50,14 @@ fn run_count(runs: [Run], spot: Int) -> Int {
   runs.count(run => run.from == spot or run.to == spot)
 }
 
-fn row_of(spot: Int) -> Int { 1 + spot / columns * 6 }
-fn column_of(spot: Int) -> Int { 7 + spot % columns * 16 }
+fn cell_of(spot: Int) -> Cell {
+  Cell { row: 1 + spot / columns * 6, column: 7 + spot % columns * 16 }
+}
 
 // The tags go on random sides of their symbols, and either pipe may be on top at a crossing.
-pub fn Site.diagram(self, edit rng: random.Rng) -> Text {
-  var paper = List.filled(rows * 6, List.filled(columns * 16, u8(' ')))
-  for run in @runs { type_run(edit paper, edit rng, run) }
+pub fn Site.sheet(self, edit rng: random.Rng) -> Sheet {
+  var sheet = blank_sheet(rows * 6, columns * 16)
+  for run in @runs { type_run(edit sheet, edit rng, run) }
   for spot, kind in @spots {
     symbol: Text = match (kind, run_count(@runs, spot)) {
       (:tank, _) => "[{tank_tag(spot)}]"
@@ -65,41 +67,51 @@ pub fn Site.diagram(self, edit rng: random.Rng) -> Text {
       (:joint, _) => "+"
     }
 
-    type_centered(edit paper, row_of(spot), column_of(spot), symbol)
-  }
-
-  paper.map(line => line.trim_end().utf8_lossy()).join("\n")
-}
-
-fn type_run(edit paper: List<List<u8>>, edit rng: random.Rng, run: Run) {
-  (first, last) = (min(run.from, run.to), max(run.from, run.to))
-  for row in row_of(first)..=row_of(last) {
-    for column in column_of(first)..=column_of(last) {
-      paper[row][column] = if run.is_down { '|' } else { '-' }
+    cells = type_centered(edit sheet, cell_of(spot), symbol)
+    if kind is :tank {
+      sheet.items.push(Item { part: :tank, tag: tank_tag(spot), cells })
+      sheet.arms.retain(arm => not (cells.has(arm.cell) and cells.has(arm.cell.next(arm.way))))
     }
   }
 
-  arrows = if run.is_down { ["v", "^"] } else { [">", "<"] }
-  arrow = arrows[if run.from == first { 0 } else { 1 }]
-  symbol: Text = match run.fitting {
-    :plain => return
-    :valve => "X"
-    :one_way => arrow
-    :pump => "({arrow})"
-  }
-
-  row = (row_of(first) + row_of(last)) / 2
-  column = (column_of(first) + column_of(last)) / 2
-  type_centered(edit paper, row, column, symbol)
-
-  side = if rng.chance(0.5) { 1 } else { -1 }
-  if run.is_down {
-    type_centered(edit paper, row, column + 4 * side, run.tag)
-  } else {
-    type_centered(edit paper, row + side, column, run.tag)
-  }
+  sheet
 }
 
-fn type_centered(edit paper: List<List<u8>>, row: Int, column: Int, text: Str) {
-  for offset, byte in text.bytes { paper[row][column - text.size / 2 + offset] = byte }
+fn type_run(edit sheet: Sheet, edit rng: random.Rng, run: Run) {
+  (from, to) = (cell_of(run.from), cell_of(run.to))
+  onward: Way = if run.is_down { :down } else { :right }
+  way = if run.from < run.to { onward } else { onward.back() }
+  var cell = from
+  while cell != to {
+    sheet.write(cell, [way.pipe])
+    sheet.join(cell, way)
+    cell = cell.next(way)
+  }
+
+  (part, symbol): (Part, Text) = match run.fitting {
+    :plain => return
+    :valve => (:valve, "X")
+    :one_way => (:one_way, way.arrow)
+    :pump => (:pump, "({way.arrow})")
+  }
+
+  middle = Cell { row: (from.row + to.row) / 2, column: (from.column + to.column) / 2 }
+  cells = type_centered(edit sheet, middle, symbol)
+  sheet.items.push(Item { part, tag: run.tag, cells, way })
+
+  side = if rng.chance(0.5) { 1 } else { -1 }
+  label = if run.is_down {
+    Cell { ..middle, column: middle.column + 4 * side }
+  } else {
+    Cell { ..middle, row: middle.row + side }
+  }
+
+  _ = type_centered(edit sheet, label, run.tag)
+}
+
+// Returns the cells that it typed in.
+fn type_centered(edit sheet: Sheet, middle: Cell, text: Str) -> List<Cell> {
+  first = Cell { ..middle, column: middle.column - text.size / 2 }
+  sheet.write(first, text)
+  first.span(text.size)
 }

@@ -1,5 +1,6 @@
 import random
 import ./helpers { mistakes_of }
+import ./sheets { Arm, Cell, Sheet, Way }
 import ./terminals { random_site }
 
 // Shows each link as "inlet kind outlet", with a tank's tag or a section's node for each end.
@@ -42,7 +43,7 @@ test "refuses a diagram that has no tanks" {
 
 test "a diagram with any one character of pipework rubbed out is refused" (seed: u64) {
   var rng = random.new(seed)
-  text = random_site(edit rng).diagram(edit rng)
+  text = random_site(edit rng).sheet(edit rng).text()
   drawing = read_diagram(text).drawing
 
   // A tank with a letter of its tag rubbed out is still a tank.
@@ -53,4 +54,51 @@ test "a diagram with any one character of pipework rubbed out is refused" (seed:
     lines[place.row] = "{line[..place.column]} {line[place.column + 1..]}"
     expect not mistakes_of(() => { _ = read_diagram(lines.join("\n")) }).is_empty()
   }
+}
+
+fn place_of(cell: Cell) -> Place { Place { row: cell.row, column: cell.column } }
+
+table side_of(way: Way) -> Side {
+  :up    => :north
+  :right => :east
+  :down  => :south
+  :left  => :west
+}
+
+// The diagram has just the joins, sections, tanks and fittings that the sheet's author meant.
+fn expect_read_as_meant(diagram: Diagram, sheet: Sheet) {
+  expect 2 * diagram.sections.size == sheet.arms.size
+
+  var nodes = Map<Int, Size>()
+  sections = sheet.sections()
+  for arm, section in sections {
+    node =
+      diagram.section_at(place_of(arm.cell), side_of(arm.way)) else panic("{arm} wasn't traced")
+    first = nodes.get_or_insert(section, node)
+    expect node == first
+  }
+
+  expect Set.of(nodes.values()).size == nodes.size
+  expect diagram.network.tanks == sheet.all_of([:tank]).filter_map(tank => tank.tag)
+
+  links = diagram.network.links.filter(link => link.kind is not :nozzle)
+  fittings = sheet.all_of([:valve, :one_way, :pump])
+  expect links.size == fittings.size
+  for at, fitting in fittings {
+    link = links[at]
+    expect link.kind.name == fitting.part.name and link.place == place_of(fitting.middle())
+    expect link.tag == fitting.tag
+
+    ends = [fitting.way.back(), fitting.way].map(
+      way => nodes[sections[Arm { cell: fitting.middle(), way }]]
+    )
+    expect ends == [link.inlet, link.outlet]
+      or (link.kind is :valve and ends == [link.outlet, link.inlet])
+  }
+}
+
+test "a widely spaced diagram is read as it was meant" (seed: u64) {
+  var rng = random.new(seed)
+  sheet = random_site(edit rng).sheet(edit rng)
+  expect_read_as_meant(read_diagram(sheet.text()), sheet)
 }
