@@ -1,4 +1,5 @@
 import random
+import ./crowded { crowded_draft }
 import ./helpers { mistakes_of }
 import ./sheets { Arm, Cell, Sheet, Way }
 import ./terminals { random_site }
@@ -101,4 +102,17 @@ test "a widely spaced diagram is read as it was meant" (seed: u64) {
   var rng = random.new(seed)
   sheet = random_site(edit rng).sheet(edit rng)
   expect_read_as_meant(read_diagram(sheet.text()), sheet)
+}
+
+test "a crowded diagram is read as it was meant, or refused if it's ambiguous" (seed: u64) {
+  set_time_limit(120s)
+  var rng = random.new(seed)
+  for is_careful in [true, false] {
+    draft = crowded_draft(edit rng, is_careful)
+    if draft.is_ambiguous() {
+      expect not mistakes_of(() => { _ = read_diagram(draft.sheet.text()) }).is_empty()
+    } else {
+      expect_read_as_meant(read_diagram(draft.sheet.text()), draft.sheet)
+    }
+  }
 }
