@@ -1,7 +1,10 @@
 // These tests run the real main on a simulated machine.
 import random
 import server/scenarios { CommandResult, run_command, write_file }
+import ./crowded { crowded_draft }
+import ./expected { expected_review }
 import ./model { random_trial }
+import ./sheets { Sheet }
 import ./terminals { random_site }
 
 const site = """
@@ -170,36 +173,42 @@ test "the full review draws the diagram" with scenarios {
   })
 }
 
-// For each step of a review, the first words of its findings, sorted.
-fn findings_in(stdout: Str) -> List<List<Text>> {
-  var steps = List<List<Text>>()
-  for line in stdout.lines() {
-    if line == "START" or line.starts_with("STEP ") { steps.push([]) }
-    if line.starts_with("  PROBLEM") or line.starts_with("  allowed") {
-      words = line.words().list()
-      steps[steps.size - 1].push("{words[0]}  {words[1..5].join(" ")}")
-    }
-  }
+type Spacing = wide | crowded
 
-  steps.map(lines => lines.sorted())
+fn random_sheet(spacing: Spacing, edit rng: random.Rng) -> Sheet {
+  match spacing {
+    :wide => random_site(edit rng).sheet(edit rng)
+    :crowded => crowded_draft(edit rng, is_careful: true).sheet
+  }
 }
 
-test "the review agrees with a plain model, on made-up terminals" (seed: u64) with scenarios {
+// The lines of a review that aren't blank, and aren't part of a drawing or its key.
+fn words_of(review: Str) -> List<Str> {
+  review.lines().filter(
+    line => not line.is_empty()
+      and not ["    ", "Pipes:", "Valves:"].any(start => line.starts_with(start))
+  )
+}
+
+test "the whole review agrees with a plain model, on made-up terminals" (seed: u64) with scenarios {
   set_time_limit(120s)
   var rng = random.new(seed)
-  terminal = random_site(edit rng)
-  diagram = terminal.sheet(edit rng).text()
-  trial = random_trial(terminal, edit rng)
-  has_problem = trial.findings.any(lines => lines.any(line => line.starts_with("PROBLEM")))
-  with_tool(() => {
-    write_file("site", diagram)
-    write_file("plan", trial.plan)
-    result = run_command("site plan")
-    expect result.stderr == ""
-    expect findings_in(result.stdout) == trial.findings
-    expect result.exit_code == if has_problem { 1 } else { 0 }
-    expect result.stdout.contains("No problems found.") == not has_problem
-  })
+  with_tool(
+    () => for spacing in Spacing.all {
+      sheet = random_sheet(spacing, edit rng)
+      trial = random_trial(sheet, edit rng)
+      write_file("site", sheet.text())
+      write_file("plan", trial.plan)
+      result = run_command("site plan")
+      review = expected_review(trial, result.stdout)
+      expect result.stderr == ""
+      expect result.stdout == review.text
+      expect result.exit_code == if review.has_problem { 1 } else { 0 }
+
+      brief = run_command("--brief site plan")
+      expect brief.exit_code == result.exit_code and words_of(brief.stdout) == words_of(review.text)
+    }
+  )
 }
 
 fn with_typos(text: Str, edit rng: random.Rng) -> List<u8> {
@@ -217,18 +226,18 @@ fn with_typos(text: Str, edit rng: random.Rng) -> List<u8> {
 test "files with typos get a review or a refusal, and never both" (seed: u64) with scenarios {
   set_time_limit(120s)
   var rng = random.new(seed)
-  terminal = random_site(edit rng)
-  diagram = with_typos(terminal.sheet(edit rng).text(), edit rng)
-  plan = with_typos(random_trial(terminal, edit rng).plan, edit rng)
-  with_tool(() => {
-    write_file("site", diagram)
-    write_file("plan", plan)
-    result = run_command("site plan")
-    if result.exit_code == 2 {
-      expect result.stdout == "" and result.stderr != ""
-    } else {
-      expect result.exit_code is 0 | 1
-      expect result.stdout.starts_with("DESK REVIEW") and result.stderr == ""
+  with_tool(
+    () => for spacing in Spacing.all {
+      sheet = random_sheet(spacing, edit rng)
+      write_file("site", with_typos(sheet.text(), edit rng))
+      write_file("plan", with_typos(random_trial(sheet, edit rng).plan, edit rng))
+      result = run_command("site plan")
+      if result.exit_code == 2 {
+        expect result.stdout == "" and result.stderr != ""
+      } else {
+        expect result.exit_code is 0 | 1
+        expect result.stdout.starts_with("DESK REVIEW") and result.stderr == ""
+      }
     }
-  })
+  )
 }

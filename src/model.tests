@@ -1,44 +1,85 @@
-// A slow, plain model of the rules in SPEC.md and NOTES.md. It works on the lattice that a diagram
-// was typed from, so it shares no tracing and no searching with the program.
+// A slow, plain model of the rules in SPEC.md and NOTES.md. It works on what a sheet's author
+// meant, so it shares no tracing and no searching with the program.
 import random
-import ./terminals { Run, Site, tank_tag }
+import ./sheets { Arm, Item, Sheet, Way }
 
-// `states` holds a word such as "open" or "running" for each tag that has one.
-pub data Model { site: Site, allowed: List<(Int, Int)> = [], states: Map<Text, Text> = Map() }
+// One way through a fitting, between two sections.
+pub data Pass { fitting: Item, is_forward: Bool, from: Int, to: Int }
+pub data Trail { sections: List<Int>, passes: List<Pass> = [] }
 
-// A plan's text, and the findings that are expected at the start and after each step.
-pub data Trial { plan: Text, findings: List<List<Text>> }
+pub fn Trail.end(self) -> Int { @sections[@sections.size - 1] }
 
-pub fn random_trial(site: Site, edit rng: random.Rng) -> Trial {
-  var model = Model { site }, plan = ""
-  for (from, to) in model.tank_pairs() {
-    if rng.chance(0.6) { continue }
-    model.allowed.push((from, to))
-    plan += "allow {tank_tag(from)} -> {tank_tag(to)}\n"
-  }
-
-  movable = site.runs.filter(run => run.fitting is :valve | :pump)
-  for run in movable {
-    if rng.chance(0.3) { continue }
-    (_, state) = random_move(run, edit rng)
-    model.states[run.tag] = state
-    plan += "initially {state} {run.tag}\n"
-  }
-
-  var findings: List<List<Text>> = [model.findings()]
-  for _ in 0..6 {
-    run = rng.choice(movable) else break
-    (verb, state) = random_move(run, edit rng)
-    model.states[run.tag] = state
-    plan += "{verb} {run.tag}\n"
-    findings.push(model.findings())
-  }
-
-  Trial { plan, findings }
+// The terminal at one step. `states` holds a word such as "open" for each tag that has one.
+pub data Model {
+  sheet: Sheet,
+  sections: Map<Arm, Int>,
+  heading: Text = "START",
+  allowed: List<(Text, Text)> = [],
+  states: Map<Text, Text> = Map(),
 }
 
-fn random_move(run: Run, edit rng: random.Rng) -> (Text, Text) {
-  match (run.fitting, rng.chance(0.5)) {
+// A plan's text, and the terminal at the start and after each step.
+pub data Trial { plan: Text, steps: List<Model> }
+
+pub fn random_trial(sheet: Sheet, edit rng: random.Rng) -> Trial {
+  var model = Model { sheet, sections: sheet.sections() }
+  var plan = model.allow_some(edit rng)
+  plan += model.start_somehow(edit rng)
+
+  var steps: List<Model> = [model]
+  for number in 1..=6 {
+    item = rng.choice(sheet.all_of([:valve, :pump])) else break
+    (verb, state) = random_move(item, edit rng)
+    model.states[item.name()] = state
+    model.heading = "STEP {number}: {verb} {item.name()}"
+    plan += "{verb} {item.name()}\n"
+    steps.push(model)
+  }
+
+  Trial { plan: [plan, plan.lower_ascii(), plan.upper_ascii()][rng.below(3)], steps }
+}
+
+// Returns the plan's lines. Some plans allow everything, so that some reviews are clean.
+fn Model.allow_some(edit self, edit rng: random.Rng) -> Text {
+  share = if rng.chance(0.25) { 1.0 } else { 0.3 }
+  var lines = ""
+  for (from, to) in @tank_pairs() {
+    if not rng.chance(share) { continue }
+    is_mutual = rng.chance(0.2)
+    @allowed.push_unique((from.name(), to.name()))
+    if is_mutual { @allowed.push_unique((to.name(), from.name())) }
+    lines += "allow {from.name()} {if is_mutual { "<->" } else { "->" }} {to.name()}\n"
+  }
+
+  lines
+}
+
+// Returns the plan's lines, in any order.
+fn Model.start_somehow(edit self, edit rng: random.Rng) -> Text {
+  others = ["open", "closed", "unknown"].get(rng.below(6))
+  var lines = List<Text>()
+  if others is some(state) { lines.push("initially {state} *\n") }
+  for item in @sheet.all_of([:valve, :pump]) {
+    if rng.chance(0.7) {
+      state: Text = if item.part is :valve and rng.chance(0.1) {
+        "unknown"
+      } else {
+        random_move(item, edit rng).1
+      }
+
+      @states[item.name()] = state
+      lines.push("initially {state} {item.name()}\n")
+    } else if item.part is :valve and others is some(state) {
+      @states[item.name()] = state
+    }
+  }
+
+  rng.shuffle(edit lines)
+  lines.join("")
+}
+
+fn random_move(item: Item, edit rng: random.Rng) -> (Text, Text) {
+  match (item.part, rng.chance(0.5)) {
     (:pump, true) => ("start", "running")
     (:pump, false) => ("stop", "stopped")
     (_, true) => ("open", "open")
@@ -46,72 +87,71 @@ fn random_move(run: Run, edit rng: random.Rng) -> (Text, Text) {
   }
 }
 
-fn Model.tank_pairs(self) -> List<(Int, Int)> {
-  tanks = List.filled_by(@site.spots.size, spot => spot).filter(spot => @site.spots[spot] is :tank)
+pub fn Model.tank_pairs(self) -> List<(Item, Item)> {
+  tanks = @sheet.all_of([:tank])
   tanks.flat_map(from => tanks.filter(to => to != from).map(to => (from, to)))
 }
 
-fn Model.is_now(self, run: Run, state: Str) -> Bool {
-  @states.get(run.tag) is some(now) and now == state
+pub fn Model.state(self, item: Item) -> Text {
+  @states.get(item.name()) else if item.part is :pump { "stopped" } else { "unknown" }
 }
 
-// Sorted lines such as "PROBLEM  T0 might reach T5".
-fn Model.findings(self) -> List<Text> {
-  var lines = List<Text>()
-  for (from, to) in @tank_pairs() {
-    is_reached_if = [false, true].map(is_unknown_open => {
-      wet = @wet_from((from, false), (run, is_forward) => match run.fitting {
-        :plain | :pump => true
-        :one_way => is_forward
-        :valve => @is_now(run, "open") or (is_unknown_open and not @is_now(run, "closed"))
-      })
-
-      wet.has((to, false))
-    })
-
-    verb = if is_reached_if[0] { "can" } else if is_reached_if[1] { "might" } else { continue }
-    verdict = if @allowed.has((from, to)) { "allowed" } else { "PROBLEM" }
-    lines.push("{verdict}  {tank_tag(from)} {verb} reach {tank_tag(to)}")
-  }
-
-  for run in @site.runs {
-    if @is_now(run, "running") and not @has_outlet(run) {
-      lines.push("PROBLEM  {run.tag} is running with")
-    }
-  }
-
-  lines.sorted()
+// The sections that meet a tank.
+pub fn Model.sections_at(self, tank: Item) -> List<Int> {
+  tank.cells.flat_map(cell => Way.all.filter_map(way => @sections.get(Arm { cell, way })))
 }
 
-fn Model.has_outlet(self, pump: Run) -> Bool {
-  wet = @wet_from(@lane(pump.to, pump), (run, is_forward) => match run.fitting {
-    :plain => true
-    :one_way => is_forward
-    :pump => is_forward and @is_now(run, "running")
-    :valve => @is_now(run, "open")
+pub fn Model.passes(self) -> List<Pass> {
+  @sheet.all_of([:valve, :one_way, :pump])
+    .flat_map(fitting => [fitting.way, fitting.way.back()].map(way => {
+      cell = fitting.middle()
+      (from, to) = (@sections[Arm { cell, way: way.back() }], @sections[Arm { cell, way }])
+      Pass { fitting, is_forward: way == fitting.way, from, to }
+    }))
+}
+
+pub fn Model.trails_from_tank(self, tank: Item, is_unknown_open: Bool) -> List<Trail> {
+  @shortest_trails(@sections_at(tank), pass => match pass.fitting.part {
+    :valve =>
+      @state(pass.fitting) == "open" or (is_unknown_open and @state(pass.fitting) == "unknown")
+    :one_way => pass.is_forward
+    else => true
   })
-
-  wet.any(((spot, _)) => @site.spots[spot] is :tank)
 }
 
-// A crossing has two lanes that don't mix, and any other spot has one.
-fn Model.lane(self, spot: Int, run: Run) -> (Int, Bool) {
-  (spot, @site.spots[spot] is :crossing and run.is_down)
+pub fn Model.trails_from_pump(self, pump: Item) -> List<Trail> {
+  @shortest_trails(
+    [@sections[Arm { cell: pump.middle(), way: pump.way }]],
+    pass => @hold(pass) is none,
+  )
 }
 
-fn Model.wet_from(self, start: (Int, Bool), passes: fn(Run, Bool) -> Bool) -> List<(Int, Bool)> {
-  var wet: List<(Int, Bool)> = [start], known = 0
-  while wet.size > known {
-    known = wet.size
-    for run in @site.runs {
-      for (from, to) in [(run.from, run.to), (run.to, run.from)] {
-        can_leave = from == start.0 or @site.spots[from] is not :tank
-        if can_leave and wet.has(@lane(from, run)) and passes(run, from == run.from) {
-          wet.push_unique(@lane(to, run))
-        }
-      }
-    }
+// Why a pump can't count on a pass, if it can't.
+pub fn Model.hold(self, pass: Pass) -> Text? {
+  state = @state(pass.fitting)
+  match pass.fitting.part {
+    :valve if state == "unknown" => "position unknown"
+    :one_way | :pump if not pass.is_forward => "facing the other way"
+    _ if state == "closed" or state == "stopped" => state
+    else => none
+  }
+}
+
+// For each section that's reached, all the trails to it that have the fewest fittings.
+fn Model.shortest_trails(self, starts: [Int], can_pass: fn(Pass) -> Bool) -> List<Trail> {
+  passes = @passes().filter(can_pass)
+  var all = List<Trail>(), newest = starts.map(start => Trail { sections: [start] })
+  while not newest.is_empty() {
+    all.extend(newest)
+    newest = newest.flat_map(trail => {
+      onward =
+        passes.filter(pass => pass.from == trail.end() and all.all(seen => seen.end() != pass.to))
+      onward.map(pass => Trail {
+        sections: trail.sections + [pass.to],
+        passes: trail.passes + [pass],
+      })
+    })
   }
 
-  wet
+  all
 }

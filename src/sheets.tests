@@ -31,6 +31,10 @@ pub data Item { part: Part, tag: Text?, cells: List<Cell>, way: Way = :right }
 
 pub fn Item.middle(self) -> Cell { @cells[@cells.size / 2] }
 
+pub fn Item.name(self) -> Text {
+  @tag else "one-way valve at {@middle().row + 1}:{@middle().column + 1}"
+}
+
 pub data Sheet { paper: List<List<u8>>, arms: Set<Arm> = Set(), items: List<Item> = [] }
 
 pub fn blank_sheet(rows: Int, columns: Int) -> Sheet {

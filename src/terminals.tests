@@ -6,14 +6,14 @@ import ./sheets { Cell, Item, Part, Sheet, Way, blank_sheet }
 const rows = 3
 const columns = 4
 
-pub type Spot = tank | joint | crossing
-pub type Fitting = plain | valve | one_way | pump
+type Spot = tank | joint | crossing
+type Fitting = plain | valve | one_way | pump
 
 // An arrow on a run points from `from` to `to`.
-pub data Run { tag: Text, fitting: Fitting, from: Int, to: Int, is_down: Bool }
-pub data Site { spots: List<Spot>, runs: List<Run> }
+data Run { tag: Text, fitting: Fitting, from: Int, to: Int, is_down: Bool }
+pub type Site { spots: List<Spot>, runs: List<Run> }
 
-pub fn tank_tag(spot: Int) -> Text { "T{spot}" }
+fn tank_tag(spot: Int) -> Text { "T{spot}" }
 
 pub fn random_site(edit rng: random.Rng) -> Site {
   var runs = List<Run>()
