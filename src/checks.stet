@@ -54,6 +54,8 @@ spec fn Connection.is_real(
     and @from != @to
     and @is_allowed == allowed.has((@from, @to))
     and is_route(network, lineup, if @is_certain { :known } else { :possible }, @from, @to, @route)
+    and (@is_certain
+      or every route: List<Hop> { not is_route(network, lineup, :known, @from, @to, route) })
 }
 
 spec fn is_outlet(network: Network, lineup: Lineup, pump: Size, tank: Size, route: [Hop]) -> Bool {

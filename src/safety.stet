@@ -33,6 +33,24 @@ pub proof fn a_passed_step_mixes_no_tanks(
   prove is_route(network, check.lineup, :possible, from, to, route)
 }
 
+// A connection is played down as "might" just when its route has a valve of unknown position.
+pub proof fn a_doubt_needs_an_unknown_valve(
+  network: Network,
+  allowed: Set<(Size, Size)>,
+  check: Check,
+  at: Size,
+) {
+  require check.is_right(network, allowed), at < check.connections.size
+
+  spec found = check.connections[at]
+  claim found.is_certain == not any hop in found.route {
+    network.links[hop.link].kind is :valve and check.lineup.position(hop.link) is :unknown
+  }
+
+  prove found.is_certain
+    == is_route(network, check.lineup, :known, found.from, found.to, found.route)
+}
+
 // However the unknown valves really stand, each pump that's running in a step that's passed has
 // an open way to a tank.
 pub proof fn a_passed_step_blocks_no_pump(
