@@ -1,9 +1,9 @@
 // Checks each lineup that a plan passes through, for connected tanks and for pumps with no outlet.
 import ./flow { Hop, Obstacle, Spread, hop_from, obstacle, spread_from }
 import ./lineup { Lineup }
-import ./network { Network }
+import ./network { Link, Network }
 import ./plan { Plan }
-import ./routes { is_route }
+import ./routes { has_route, is_passable, is_route }
 
 // Liquid could go from one tank to another by `route`. If it isn't certain, every route between
 // them needs a valve of unknown position to be open.
@@ -70,6 +70,46 @@ spec fn is_blocked(network: Network, lineup: Lineup, pump: Size) -> Bool {
     and every tank: Size, route: List<Hop> { not is_outlet(network, lineup, pump, tank, route) }
 }
 
+// Whether a blocked pump has just the sections that it pushes into, and just the links that lead
+// out of them, each with the true reason why it holds.
+spec fn BlockedPump.is_explained(self, network: Network, lineup: Lineup) -> Bool {
+  pump = network.links.get(@pump) else return false
+  (every node: Size {
+    @sections.has(node) == has_route(network, lineup, :outlet, pump.outlet, node)
+  })
+    and (every held in @held_by { holds_in(network, lineup, @sections, held.0, held.1) })
+    and every id, link in network.links {
+      if id != @pump and @sections.has(link.inlet) != @sections.has(link.outlet) {
+        any held in @held_by { held.0 == id }
+      }
+    }
+}
+
+spec fn holds_in(
+  network: Network,
+  lineup: Lineup,
+  sections: [Size],
+  id: Size,
+  reason: Obstacle,
+) -> Bool {
+  link = network.links.get(id) else return false
+  position = lineup.positions.get(id)
+  sections.has(link.inlet) != sections.has(link.outlet) and match reason {
+    :closed => link.kind is :valve and position == :closed
+    :unknown => link.kind is :valve and position != :closed and position != :open
+    :backward => link.kind is :one_way | :pump and sections.has(link.outlet)
+    :stopped => link.kind is :pump and sections.has(link.inlet) and not lineup.running.has(id)
+  }
+}
+
+// Whether `reached` is just where liquid might get to from the first `tank_count` tanks.
+spec fn is_reach_of(reached: Set<Size>, network: Network, lineup: Lineup, tank_count: Int) -> Bool {
+  every node: Size {
+    reached.has(node)
+      == any tank in 0..tank_count { has_route(network, lineup, :possible, tank, node) }
+  }
+}
+
 // Whether a check lists all that's true of its lineup, and nothing that isn't.
 pub spec fn Check.is_right(self, network: Network, allowed: Set<(Size, Size)>) -> Bool {
   (every from in 0..network.tanks.size {
@@ -80,6 +120,8 @@ pub spec fn Check.is_right(self, network: Network, allowed: Set<(Size, Size)>) -
       is_outlet(network, @lineup, found.pump, found.tank, found.route)
     })
     and (every found in @blocked_pumps { is_blocked(network, @lineup, found.pump) })
+    and (every found in @blocked_pumps { found.is_explained(network, @lineup) })
+    and is_reach_of(@reached, network, @lineup, network.tanks.size)
     and every pump in 0..network.links.size {
       if @lineup.running.has(pump) { is_among(pump, @outlets, @blocked_pumps) }
     }
@@ -120,6 +162,7 @@ fn check_lineup(network: Network, allowed: Set<(Size, Size)>, lineup: Lineup) ->
   for tank in 0..network.tanks.size {
     invariant every from in 0..tank { misses_no_connection(connections, network, lineup, from) }
     invariant every found in connections { found.is_real(network, allowed, lineup) }
+    invariant is_reach_of(reached, network, lineup, tank)
 
     possible = spread_from(network, lineup, :possible, tank)
     reached.extend(possible.nodes)
@@ -129,6 +172,7 @@ fn check_lineup(network: Network, allowed: Set<(Size, Size)>, lineup: Lineup) ->
   var outlets = List<Outlet>(), blocked_pumps = List<BlockedPump>()
   for pump, link in network.links {
     invariant every found in blocked_pumps { is_blocked(network, lineup, found.pump) }
+    invariant every found in blocked_pumps { found.is_explained(network, lineup) }
     invariant every done in 0..pump {
       if lineup.running.has(done) { is_among(done, outlets, blocked_pumps) }
     }
@@ -138,8 +182,7 @@ fn check_lineup(network: Network, allowed: Set<(Size, Size)>, lineup: Lineup) ->
     if discharge.nodes.first_where(node => network.is_tank(node)) is some(tank) {
       outlets.push(Outlet { pump, tank, route: discharge.route_to(tank) })
     } else {
-      held_by = obstacles_around(network, lineup, discharge).filter(((other, _)) => other != pump)
-      blocked_pumps.push(BlockedPump { pump, sections: discharge.nodes, held_by })
+      blocked_pumps.push(explain_block(network, lineup, pump, discharge))
     }
   }
 
@@ -178,16 +221,50 @@ fn connections_in(
   connections
 }
 
-// The links that keep a pump's discharge from going any farther.
-fn obstacles_around(network: Network, lineup: Lineup, discharge: Spread) -> List<(Size, Obstacle)> {
-  var obstacles = List<(Size, Obstacle)>()
-  for section in discharge.nodes {
-    for link in network.links_at[section] {
+// Finds the links that keep a pump's discharge from going any farther.
+fn explain_block(network: Network, lineup: Lineup, pump: Size, discharge: Spread) -> BlockedPump {
+  proved require pump < network.links.size and discharge.source == network.links[pump].outlet
+  proved require discharge.is_exact(network, lineup, :outlet)
+  proved require discharge.is_closed(network, lineup, :outlet)
+  proved require every node in discharge.nodes { node >= network.tanks.size }
+  claim result.pump == pump and result.is_explained(network, lineup)
+
+  sections = discharge.nodes
+  var held_by = List<(Size, Obstacle)>()
+  for done, section in sections {
+    invariant every held in held_by { holds_in(network, lineup, sections, held.0, held.1) }
+    invariant every at in 0..done, id in 0..network.links.size {
+      if id != pump and leads_out(network.links[id], sections[at], sections) {
+        any held in held_by { held.0 == id }
+      }
+    }
+
+    for tried, link in network.links_at[section] {
+      invariant every held in held_by { holds_in(network, lineup, sections, held.0, held.1) }
+      invariant every at in 0..done, id in 0..network.links.size {
+        if id != pump and leads_out(network.links[id], sections[at], sections) {
+          any held in held_by { held.0 == id }
+        }
+      }
+
+      invariant every at in 0..tried {
+        id = network.links_at[section][at]
+        if id != pump and leads_out(network.links[id], section, sections) {
+          any held in held_by { held.0 == id }
+        }
+      }
+
       hop = hop_from(network, section, link)
-      if discharge.reaches(hop.to) { continue }
-      if obstacle(network, lineup, :outlet, hop) is some(reason) { obstacles.push((link, reason)) }
+      if link == pump or discharge.reaches(hop.to) { continue }
+      prove not is_passable(network, lineup, :outlet, hop)
+      if obstacle(network, lineup, :outlet, hop) is some(reason) { held_by.push((link, reason)) }
     }
   }
 
-  obstacles
+  BlockedPump { pump, sections, held_by }
+}
+
+spec fn leads_out(link: Link, section: Size, sections: [Size]) -> Bool {
+  (link.inlet == section and not sections.has(link.outlet))
+    or (link.outlet == section and not sections.has(link.inlet))
 }

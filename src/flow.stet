@@ -1,7 +1,7 @@
 // Finds where liquid can travel in a network, with its valves and pumps in one lineup.
 import ./lineup { Lineup }
 import ./network { Network }
-import ./routes { is_passable, is_route }
+import ./routes { has_route, is_passable, is_route }
 
 // What a search is for, which decides how it treats a doubt.
 pub type Search =
@@ -85,6 +85,25 @@ pub spec fn Spread.is_complete(self, network: Network, lineup: Lineup, search: S
   }
 }
 
+// Whether the spread has just the nodes that a route leads to from its source.
+pub spec fn Spread.is_exact(self, network: Network, lineup: Lineup, search: Search) -> Bool {
+  every node: Size {
+    @nodes.has(node) == has_route(network, lineup, search, @source, node)
+  }
+}
+
+// Whether no hop leads out of the spread, except from a tank.
+pub spec fn Spread.is_closed(self, network: Network, lineup: Lineup, search: Search) -> Bool {
+  is_explored(network, lineup, search, @nodes, @nodes.size)
+}
+
+// Whether each node but the first was reached from one that comes before it.
+spec fn are_in_order(nodes: [Size], arrivals: Map<Size, Hop>) -> Bool {
+  every at in 1..nodes.size {
+    arrivals.get(nodes[at]) is some(hop) and any earlier in 0..at { nodes[earlier] == hop.from }
+  }
+}
+
 // Whether `nodes` has everywhere that's one hop on from the first `done` of them.
 spec fn is_explored(
   network: Network,
@@ -107,6 +126,8 @@ pub fn spread_from(network: Network, lineup: Lineup, search: Search, source: Siz
   claim result.source == source
   claim result.is_sound(network, lineup, search)
   claim result.is_complete(network, lineup, search)
+  claim result.is_exact(network, lineup, search)
+  claim result.is_closed(network, lineup, search)
 
   var nodes: List<Size> = [source], arrivals = Map<Size, Hop>(), done = 0
   while done < nodes.size {
@@ -114,6 +135,7 @@ pub fn spread_from(network: Network, lineup: Lineup, search: Search, source: Siz
     invariant every each: Size { nodes.has(each) == (each == source or arrivals.has(each)) }
     invariant are_sound(network, lineup, search, source, arrivals)
     invariant is_explored(network, lineup, search, nodes, done)
+    invariant are_in_order(nodes, arrivals)
 
     node = nodes[done]
     if node == source or not network.is_tank(node) {
@@ -122,6 +144,7 @@ pub fn spread_from(network: Network, lineup: Lineup, search: Search, source: Siz
         invariant every each: Size { nodes.has(each) == (each == source or arrivals.has(each)) }
         invariant are_sound(network, lineup, search, source, arrivals)
         invariant is_explored(network, lineup, search, nodes, done)
+        invariant are_in_order(nodes, arrivals)
         invariant every tried in 0..at, hop: Hop {
           if hop.link == network.links_at[node][tried]
               and hop.from == node
@@ -148,7 +171,41 @@ pub fn spread_from(network: Network, lineup: Lineup, search: Search, source: Siz
     routes_stay_inside(network, lineup, search, nodes, to, route)
   }
 
+  prove every at in 0..nodes.size { has_route(network, lineup, search, source, nodes[at]) } by {
+    route_back_is_real(network, lineup, search, nodes, arrivals, at)
+  }
+
   Spread { source, nodes, arrivals }
+}
+
+spec fn route_back(nodes: [Size], arrivals: Map<Size, Hop>, at: Int) -> [Hop] {
+  decreases max(at, 0)
+  claim result.size <= max(at, 0)
+
+  if at <= 0 or at >= nodes.size { return [] }
+  hop = arrivals.get(nodes[at]) else return []
+  earlier = nodes[..at].find(hop.from) else return []
+  route_back(nodes, arrivals, earlier) + [hop]
+}
+
+proof fn route_back_is_real(
+  network: Network,
+  lineup: Lineup,
+  search: Search,
+  nodes: [Size],
+  arrivals: Map<Size, Hop>,
+  at: Int,
+) {
+  require 0 <= at < nodes.size, are_in_order(nodes, arrivals)
+  require are_sound(network, lineup, search, nodes[0], arrivals)
+  decreases at
+  claim is_route(network, lineup, search, nodes[0], nodes[at], route_back(nodes, arrivals, at))
+
+  if at > 0
+      and arrivals.get(nodes[at]) is some(hop)
+      and nodes[..at].find(hop.from) is some(earlier) {
+    route_back_is_real(network, lineup, search, nodes, arrivals, earlier)
+  }
 }
 
 // If no hop leads out of `nodes`, then no route does.

@@ -37,3 +37,13 @@ pub spec fn is_route(
       route[i].from == route[i - 1].to and route[i].from >= network.tanks.size
     }
 }
+
+pub spec fn has_route(
+  network: Network,
+  lineup: Lineup,
+  search: Search,
+  from: Int,
+  to: Int,
+) -> Bool {
+  any route: List<Hop> { is_route(network, lineup, search, from, to, route) }
+}
