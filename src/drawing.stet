@@ -1,5 +1,6 @@
 // Reads the characters of a diagram as tiles, symbols and labels.
 import ./mistakes { Mistakes, Place }
+import ./pipework { tile_at }
 
 pub type Axis = across | down
 
@@ -67,9 +68,23 @@ pub fn Drawing.tile(self, place: Place) -> Tile {
 
 // The places that aren't blank, in reading order.
 pub fn Drawing.places(self) -> List<Place> {
+  claim every place: Place {
+    result.has(place) == (tile_at(self, place.row, place.column) is not :blank)
+  }
+
   var places = List<Place>()
   for row, tiles in @tiles {
+    invariant every place: Place {
+      places.has(place)
+        == (place.row < row and tile_at(self, place.row, place.column) is not :blank)
+    }
+
     for column, tile in tiles {
+      invariant every place: Place {
+        is_passed = place.row < row or (place.row == row and place.column < column)
+        places.has(place) == (is_passed and tile_at(self, place.row, place.column) is not :blank)
+      }
+
       if tile is not :blank { places.push(Place { row, column }) }
     }
   }

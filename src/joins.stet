@@ -2,6 +2,7 @@
 // was let through would look like a closed valve, and could hide a path.
 import ./drawing { Drawing, Side, Tile, beside, opposite }
 import ./mistakes { Mistakes, Place }
+import ./pipework { has_arm }
 
 // What a tile offers on one of its sides. A pipe has to be joined to something, and the rest don't.
 type End = wall | pipe | joint | tank | cap
@@ -30,6 +31,8 @@ table meet(one: End, other: End) -> Bool {
 claim every one: End, other: End { meet(one, other) == meet(other, one) }
 
 pub fn is_joined(drawing: Drawing, place: Place, side: Side) -> Bool {
+  claim result == has_arm(drawing, place, side)
+
   neighbor = drawing.tile(beside(place, side))
   meet(end_of(drawing.tile(place), side), end_of(neighbor, opposite(side)))
 }

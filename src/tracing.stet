@@ -3,14 +3,22 @@ import ./drawing { Drawing, Side, Symbol, Tile, beside, opposite, read_drawing }
 import ./joins { check_ends, is_joined }
 import ./mistakes { Mistakes, Place }
 import ./network { Link, LinkKind, Network }
+import ./pipework {
+  Move, are_sections, is_join, is_piped, are_connected, leads_on, pipe_leads_both_ways, has_arm,
+  keeps_apart, keeps_together,
+}
 import ./tags { attach_tags }
 
 // The line between a tile and its neighbor to the east or the south. Sections are made of borders
 // and not of tiles, since a crossing's tile is in two sections, and two fittings that touch have a
 // section between them but no tile.
-data Border { place: Place, side: Side }
+pub data Border { place: Place, side: Side }
 
-fn border(place: Place, side: Side) -> Border {
+pub fn border(place: Place, side: Side) -> Border {
+  claim result.side == if side is :east | :west { Side.east } else { Side.south }
+  claim result.place.row == if side is :north { place.row - 1 } else { place.row }
+  claim result.place.column == if side is :west { place.column - 1 } else { place.column }
+
   match side {
     :east | :south => Border { place, side }
     :west | :north => Border { place: beside(place, side), side: opposite(side) }
@@ -22,6 +30,7 @@ pub type Diagram {
   pub readonly network: Network,
   sections: Map<Border, Size>,
 }
+  claim are_sections(@drawing, @sections)
 
 // Returns the node of the pipe that leaves a tile by one side, if any does.
 pub fn Diagram.section_at(self, place: Place, side: Side) -> Size? {
@@ -63,9 +72,25 @@ fn carries(tile: Tile, from: Side, to: Side) -> Bool {
 
 // Gives every joined border the node of its section, and counts the sections.
 fn trace_sections(drawing: Drawing, first_node: Size) -> (Map<Border, Size>, Size) {
+  claim are_sections(drawing, result.0)
+  claim every _, node in result.0 { node >= first_node }
+
   var sections = Map<Border, Size>(), count = 0
-  for place in drawing.places() {
-    for side in [Side.east, Side.south] {
+  places = drawing.places()
+  for done, place in places {
+    invariant count >= 0 and is_traced_so_far(drawing, sections, first_node, first_node + count)
+    invariant every at in 0..done, line: Border {
+      if line.place == places[at] and is_join(drawing, line) { sections.has(line) }
+    }
+
+    spec earlier = sections
+    for tried, side in [Side.east, Side.south] {
+      invariant count >= 0 and is_traced_so_far(drawing, sections, first_node, first_node + count)
+      invariant every line: Border {
+        is_tried = line.place == place and tried > if line.side is :east { 0 } else { 1 }
+        if earlier.has(line) or (is_tried and is_join(drawing, line)) { sections.has(line) }
+      }
+
       start = Border { place, side }
       if sections.has(start) or not is_joined(drawing, place, side) { continue }
       trace_section(drawing, start, first_node + count, edit sections)
@@ -76,18 +101,87 @@ fn trace_sections(drawing: Drawing, first_node: Size) -> (Map<Border, Size>, Siz
   (sections, count)
 }
 
+// Whether these are whole sections, though there may be more to find.
+spec fn is_traced_so_far(
+  drawing: Drawing,
+  sections: Map<Border, Size>,
+  first_node: Int,
+  next_node: Int,
+) -> Bool {
+  (every line, node in sections { is_join(drawing, line) and first_node <= node < next_node })
+    and keeps_together(drawing, sections)
+    and keeps_apart(drawing, sections)
+}
+
 fn trace_section(drawing: Drawing, start: Border, node: Size, edit sections: Map<Border, Size>) {
+  proved require is_join(drawing, start) and not sections.has(start)
+  proved require is_traced_so_far(drawing, sections, 0, node)
+  claim sections.has(start) and adds_only(old sections, sections, node)
+  claim is_traced_so_far(drawing, sections, 0, node + 1)
+
+  spec earlier = sections
   var pending: List<Border> = [start]
   while pending.pop() is some(next) {
+    invariant sections.has(start) or pending.has(start)
+    invariant adds_only(earlier, sections, node)
+    invariant every line: Border {
+      if pending.has(line) or sections.get(line) == node {
+        is_join(drawing, line) and not earlier.has(line)
+      }
+    }
+
+    invariant every line: Border {
+      if pending.has(line) or sections.get(line) == node { are_connected(drawing, start, line) }
+    }
+
+    invariant every line: Border, onward: Border {
+      if sections.get(line) == node and leads_on(drawing, line, onward) {
+        sections.get(onward) == node or pending.has(onward)
+      }
+    }
+
     if sections.has(next) { continue }
     sections[next] = node
-    far_tile = (beside(next.place, next.side), opposite(next.side))
-    for (place, from) in [(next.place, next.side), far_tile] {
-      for to in Side.all {
-        if carries(drawing.tile(place), from, to) and is_joined(drawing, place, to) {
-          pending.push(border(place, to))
-        }
-      }
+    push_onward(drawing, next, edit pending)
+  }
+
+  prove every one: Border, other: Border {
+    if leads_on(drawing, one, other) { sections.get(one) == sections.get(other) }
+  } by {
+    pipe_leads_both_ways(drawing, one, other)
+  }
+}
+
+spec fn adds_only(earlier: Map<Border, Size>, sections: Map<Border, Size>, node: Size) -> Bool {
+  every line: Border {
+    sections.get(line) == earlier.get(line)
+      or (not earlier.has(line) and sections.get(line) == node)
+  }
+}
+
+// Adds the borders that are one tile of plain pipe away from this one.
+fn push_onward(drawing: Drawing, line: Border, edit pending: List<Border>) {
+  proved require is_join(drawing, line)
+  claim every onward: Border {
+    pending.has(onward) == ((old pending).has(onward) or leads_on(drawing, line, onward))
+  }
+
+  push_exits(drawing, line.place, line.side, edit pending)
+  push_exits(drawing, beside(line.place, line.side), opposite(line.side), edit pending)
+}
+
+fn push_exits(drawing: Drawing, place: Place, from: Side, edit pending: List<Border>) {
+  proved require has_arm(drawing, place, from)
+  claim every exit: Border {
+    pending.has(exit)
+      == ((old pending).has(exit) or any to: Side {
+        is_piped(drawing, Move { place, from, to }) and exit == border(place, to)
+      })
+  }
+
+  for to in Side.all {
+    if carries(drawing.tile(place), from, to) and is_joined(drawing, place, to) {
+      pending.push(border(place, to))
     }
   }
 }

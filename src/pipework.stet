@@ -1,0 +1,113 @@
+// Says how the tiles of a drawing are joined, in the words of README.md, for the claims of other
+// modules. Nothing here is built into the program, and nothing here calls the tracing that it
+// judges.
+import ./drawing { Axis, Drawing, Side, Tile }
+import ./mistakes { Place }
+import ./tracing { Border, border }
+
+pub spec fn tile_at(drawing: Drawing, row: Int, column: Int) -> Tile {
+  is_typed = 0 <= row < drawing.tiles.size and 0 <= column < drawing.tiles[row].size
+  if is_typed { drawing.tiles[row][column] } else { :blank }
+}
+
+pub spec fn has_pipe_along(tile: Tile, axis: Axis) -> Bool {
+  match tile {
+    :pipe(along) | :fitting(along) => along == axis
+    :casing => axis is :across
+    :crossing => true
+    :blank | :joint | :cap | :tank => false
+  }
+}
+
+// Whether a tile is joined to its neighbor on one side.
+pub spec fn has_arm(drawing: Drawing, place: Place, side: Side) -> Bool {
+  here = tile_at(drawing, place.row, place.column)
+  match side {
+    :north => are_joined(here, tile_at(drawing, place.row - 1, place.column), :down)
+    :south => are_joined(here, tile_at(drawing, place.row + 1, place.column), :down)
+    :west => are_joined(here, tile_at(drawing, place.row, place.column - 1), :across)
+    :east => are_joined(here, tile_at(drawing, place.row, place.column + 1), :across)
+  }
+}
+
+spec fn are_joined(one: Tile, other: Tile, axis: Axis) -> Bool {
+  runs_into(one, other, axis) or runs_into(other, one, axis) or (one is :joint and other is :joint)
+}
+
+spec fn runs_into(pipe: Tile, other: Tile, axis: Axis) -> Bool {
+  has_pipe_along(pipe, axis) and (has_pipe_along(other, axis) or other is :joint | :cap | :tank)
+}
+
+// Liquid comes into a tile by one side, and leaves by another.
+pub data Move { place: Place, from: Side, to: Side }
+
+// Whether a move is through plain pipe. Liquid turns only at a +, and never at a crossing.
+pub spec fn is_piped(drawing: Drawing, move: Move) -> Bool {
+  tile = tile_at(drawing, move.place.row, move.place.column)
+  has_arm(drawing, move.place, move.from)
+    and has_arm(drawing, move.place, move.to)
+    and (tile is :joint
+      or (tile is :pipe(_) | :casing | :crossing and move.from.axis == move.to.axis))
+}
+
+pub spec fn is_join(drawing: Drawing, line: Border) -> Bool {
+  line.side is :east | :south and has_arm(drawing, line.place, line.side)
+}
+
+// Whether one tile of plain pipe leads from one border to the other.
+pub spec fn leads_on(drawing: Drawing, one: Border, other: Border) -> Bool {
+  any move: Move {
+    is_piped(drawing, move)
+      and one == border(move.place, move.from)
+      and other == border(move.place, move.to)
+  }
+}
+
+pub proof fn pipe_leads_both_ways(drawing: Drawing, one: Border, other: Border) {
+  claim if leads_on(drawing, one, other) { leads_on(drawing, other, one) }
+
+  prove every move: Move {
+    if is_piped(drawing, move) {
+      leads_on(drawing, border(move.place, move.to), border(move.place, move.from))
+    }
+  } by {
+    prove is_piped(drawing, Move { place: move.place, from: move.to, to: move.from })
+  }
+}
+
+// Whether no plain pipe leads into a region or out of it.
+pub spec fn is_sealed(drawing: Drawing, region: Set<Border>) -> Bool {
+  every one: Border, other: Border {
+    if leads_on(drawing, one, other) { region.has(one) == region.has(other) }
+  }
+}
+
+// Whether plain pipe runs from one border to the other, so that they can't be sealed apart.
+pub spec fn are_connected(drawing: Drawing, one: Border, other: Border) -> Bool {
+  every region: Set<Border> {
+    if is_sealed(drawing, region) { region.has(one) == region.has(other) }
+  }
+}
+
+// Whether pipe that's joined is all in one section.
+pub spec fn keeps_together(drawing: Drawing, sections: Map<Border, Size>) -> Bool {
+  every one: Border, other: Border {
+    if leads_on(drawing, one, other) { sections.get(one) == sections.get(other) }
+  }
+}
+
+// Whether pipes that aren't connected are in different sections.
+pub spec fn keeps_apart(drawing: Drawing, sections: Map<Border, Size>) -> Bool {
+  every one: Border, other: Border {
+    if sections.has(one) and sections.get(one) == sections.get(other) {
+      are_connected(drawing, one, other)
+    }
+  }
+}
+
+// Whether every join has a section, and two have the same one just when plain pipe connects them.
+pub spec fn are_sections(drawing: Drawing, sections: Map<Border, Size>) -> Bool {
+  (every line: Border { sections.has(line) == is_join(drawing, line) })
+    and keeps_together(drawing, sections)
+    and keeps_apart(drawing, sections)
+}
