@@ -18,6 +18,8 @@ pub table opposite(side: Side) -> Side {
   :west  => :east
 }
 
+claim every side: Side { opposite(side) != side and opposite(side).axis == side.axis }
+
 pub fn beside(place: Place, side: Side) -> Place {
   Place { row: place.row + side.rows, column: place.column + side.columns }
 }

@@ -37,6 +37,8 @@ spec fn ends_at(links: [Link], id: Size, node: Int) -> Bool {
 }
 
 pub fn Network.new(take tanks: List<Text>, section_count: Size, take links: List<Link>) -> Network {
+  claim result.tanks == old tanks and result.links == old links
+
   var links_at = List.filled(tanks.size + section_count, List<Size>())
   for id, link in links {
     links_at[link.inlet].push(id)

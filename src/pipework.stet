@@ -1,9 +1,10 @@
 // Says how the tiles of a drawing are joined, in the words of README.md, for the claims of other
 // modules. Nothing here is built into the program, and nothing here calls the tracing that it
 // judges.
-import ./drawing { Axis, Drawing, Side, Tile }
+import ./drawing { Axis, Drawing, Side, Symbol, Tile, opposite }
 import ./mistakes { Place }
-import ./tracing { Border, border }
+import ./network { Link, Network }
+import ./tracing { Border }
 
 pub spec fn tile_at(drawing: Drawing, row: Int, column: Int) -> Tile {
   is_typed = 0 <= row < drawing.tiles.size and 0 <= column < drawing.tiles[row].size
@@ -38,6 +39,16 @@ spec fn runs_into(pipe: Tile, other: Tile, axis: Axis) -> Bool {
   has_pipe_along(pipe, axis) and (has_pipe_along(other, axis) or other is :joint | :cap | :tank)
 }
 
+// The line on one side of a tile. Those that are off the paper are never joined, so they may
+// coincide.
+pub spec fn border_at(place: Place, side: Side) -> Border {
+  match side {
+    :east | :south => Border { place, side }
+    :west => Border { place: Place { ..place, column: max(place.column, 0) - 1 }, side: :east }
+    :north => Border { place: Place { ..place, row: max(place.row, 0) - 1 }, side: :south }
+  }
+}
+
 // Liquid comes into a tile by one side, and leaves by another.
 pub data Move { place: Place, from: Side, to: Side }
 
@@ -58,8 +69,8 @@ pub spec fn is_join(drawing: Drawing, line: Border) -> Bool {
 pub spec fn leads_on(drawing: Drawing, one: Border, other: Border) -> Bool {
   any move: Move {
     is_piped(drawing, move)
-      and one == border(move.place, move.from)
-      and other == border(move.place, move.to)
+      and one == border_at(move.place, move.from)
+      and other == border_at(move.place, move.to)
   }
 }
 
@@ -68,7 +79,7 @@ pub proof fn pipe_leads_both_ways(drawing: Drawing, one: Border, other: Border) 
 
   prove every move: Move {
     if is_piped(drawing, move) {
-      leads_on(drawing, border(move.place, move.to), border(move.place, move.from))
+      leads_on(drawing, border_at(move.place, move.to), border_at(move.place, move.from))
     }
   } by {
     prove is_piped(drawing, Move { place: move.place, from: move.to, to: move.from })
@@ -110,4 +121,64 @@ pub spec fn are_sections(drawing: Drawing, sections: Map<Border, Size>) -> Bool 
   (every line: Border { sections.has(line) == is_join(drawing, line) })
     and keeps_together(drawing, sections)
     and keeps_apart(drawing, sections)
+}
+
+// Tank n is node n of the network.
+pub spec fn tanks_of(drawing: Drawing) -> [Symbol] {
+  drawing.symbols.filter(symbol => symbol.kind is :tank)
+}
+
+// Fitting n is link n of the network.
+pub spec fn fittings_of(drawing: Drawing) -> [Symbol] {
+  drawing.symbols.filter(symbol => symbol.kind is not :tank)
+}
+
+pub spec fn is_middle_of(symbol: Symbol, place: Place) -> Bool {
+  place.row == symbol.place.row and place.column == symbol.place.column + symbol.width / 2
+}
+
+pub spec fn covers(symbol: Symbol, place: Place) -> Bool {
+  place.row == symbol.place.row and 0 <= place.column - symbol.place.column < symbol.width
+}
+
+// Whether a link has a fitting's kind and tag, and leads from the section behind it to the one
+// ahead.
+pub spec fn is_link_of(fitting: Symbol, sections: Map<Border, Size>, link: Link) -> Bool {
+  (fitting.kind, link.kind) is (:valve, :valve) | (:one_way, :one_way) | (:pump, :pump)
+    and link.tag == fitting.tag
+    and is_middle_of(fitting, link.place)
+    and sections.get(border_at(link.place, opposite(fitting.outlet))) == link.inlet
+    and sections.get(border_at(link.place, fitting.outlet)) == link.outlet
+}
+
+pub spec fn meets(tank: Symbol, sections: Map<Border, Size>, section: Size) -> Bool {
+  any place: Place, side: Side {
+    covers(tank, place) and sections.get(border_at(place, side)) == section
+  }
+}
+
+// Whether these are nozzles from each tank to just the sections that meet it.
+pub spec fn are_nozzles(tanks: [Symbol], sections: Map<Border, Size>, links: [Link]) -> Bool {
+  (every link in links {
+    link.kind is :nozzle
+      and link.inlet < tanks.size
+      and meets(tanks[link.inlet], sections, link.outlet)
+  })
+    and every node in 0..tanks.size, section: Size {
+      if meets(tanks[node], sections, section) {
+        any link in links { link.inlet == node and link.outlet == section }
+      }
+    }
+}
+
+// Whether the network has the drawing's tanks and fittings, between these sections, and no more.
+pub spec fn is_network_of(drawing: Drawing, sections: Map<Border, Size>, network: Network) -> Bool {
+  tanks = tanks_of(drawing)
+  fittings = fittings_of(drawing)
+  network.tanks.size == tanks.size
+    and (every node, tank in tanks { tank.tag == network.tanks[node] })
+    and (every _, node in sections { node >= tanks.size })
+    and network.links.size >= fittings.size
+    and (every id, fitting in fittings { is_link_of(fitting, sections, network.links[id]) })
+    and are_nozzles(tanks, sections, network.links[fittings.size..])
 }

@@ -4,8 +4,8 @@ import ./joins { check_ends, is_joined }
 import ./mistakes { Mistakes, Place }
 import ./network { Link, LinkKind, Network }
 import ./pipework {
-  Move, are_sections, is_join, is_piped, are_connected, leads_on, pipe_leads_both_ways, has_arm,
-  keeps_apart, keeps_together,
+  Move, are_nozzles, are_sections, border_at, covers, is_link_of, is_network_of, meets, is_join,
+  is_piped, are_connected, leads_on, pipe_leads_both_ways, has_arm, keeps_apart, keeps_together,
 }
 import ./tags { attach_tags }
 
@@ -14,10 +14,8 @@ import ./tags { attach_tags }
 // section between them but no tile.
 pub data Border { place: Place, side: Side }
 
-pub fn border(place: Place, side: Side) -> Border {
-  claim result.side == if side is :east | :west { Side.east } else { Side.south }
-  claim result.place.row == if side is :north { place.row - 1 } else { place.row }
-  claim result.place.column == if side is :west { place.column - 1 } else { place.column }
+fn border(place: Place, side: Side) -> Border {
+  claim if place.row >= 0 and place.column >= 0 { result == border_at(place, side) }
 
   match side {
     :east | :south => Border { place, side }
@@ -28,9 +26,10 @@ pub fn border(place: Place, side: Side) -> Border {
 pub type Diagram {
   pub readonly drawing: Drawing,
   pub readonly network: Network,
-  sections: Map<Border, Size>,
+  pub readonly sections: Map<Border, Size>,
 }
   claim are_sections(@drawing, @sections)
+  claim is_network_of(@drawing, @sections, @network)
 
 // Returns the node of the pipe that leaves a tile by one side, if any does.
 pub fn Diagram.section_at(self, place: Place, side: Side) -> Size? {
@@ -51,9 +50,8 @@ pub fn read_diagram(text: Str) -> Diagram {
   mistakes.refuse_if_any()
 
   (sections, section_count) = trace_sections(drawing, tanks.size)
-  var links = drawing.symbols.filter_map(symbol => fitting_link(symbol, sections))
-  for node, tank in tanks { links.append(nozzles(tank, node, sections)) }
-
+  fittings = drawing.symbols.filter(symbol => symbol.kind is not :tank)
+  links = fittings.map(fitting => fitting_link(fitting, sections)) + all_nozzles(tanks, sections)
   names = tanks.map(tank => tank.tag else panic("attach_tags refuses a tank that has no tag"))
   Diagram { drawing, network: Network(names, section_count, links), sections }
 }
@@ -175,7 +173,7 @@ fn push_exits(drawing: Drawing, place: Place, from: Side, edit pending: List<Bor
   claim every exit: Border {
     pending.has(exit)
       == ((old pending).has(exit) or any to: Side {
-        is_piped(drawing, Move { place, from, to }) and exit == border(place, to)
+        is_piped(drawing, Move { place, from, to }) and exit == border_at(place, to)
       })
   }
 
@@ -186,9 +184,16 @@ fn push_exits(drawing: Drawing, place: Place, from: Side, edit pending: List<Bor
   }
 }
 
-fn fitting_link(symbol: Symbol, sections: Map<Border, Size>) -> Link? {
+spec fn are_on_paper(sections: Map<Border, Size>) -> Bool {
+  every line, _ in sections { line.place.row >= 0 and line.place.column >= 0 }
+}
+
+fn fitting_link(symbol: Symbol, sections: Map<Border, Size>) -> Link {
+  proved require are_on_paper(sections)
+  claim is_link_of(symbol, sections, result)
+
   kind: LinkKind = match symbol.kind {
-    :tank => return none
+    :tank => panic("a tank isn't a fitting")
     :valve => :valve
     :one_way => :one_way
     :pump => :pump
@@ -200,9 +205,46 @@ fn fitting_link(symbol: Symbol, sections: Map<Border, Size>) -> Link? {
   Link { kind, tag: symbol.tag, place, inlet, outlet }
 }
 
+fn all_nozzles(tanks: [Symbol], sections: Map<Border, Size>) -> List<Link> {
+  proved require are_on_paper(sections)
+  claim are_nozzles(tanks, sections, result)
+
+  var links = List<Link>()
+  for node, tank in tanks {
+    invariant are_nozzles(tanks[..node], sections, links)
+
+    links.append(nozzles(tank, node, sections))
+  }
+
+  links
+}
+
 fn nozzles(tank: Symbol, node: Size, sections: Map<Border, Size>) -> List<Link> {
+  proved require are_on_paper(sections)
+  claim every link in result {
+    link.kind is :nozzle and link.inlet == node and meets(tank, sections, link.outlet)
+  }
+
+  claim every section: Size {
+    if meets(tank, sections, section) {
+      any link in result { link.outlet == section }
+    }
+  }
+
   var links = List<Link>()
   for offset in 0..tank.width {
+    invariant every link in links {
+      link.kind is :nozzle and link.inlet == node and meets(tank, sections, link.outlet)
+    }
+
+    invariant every passed: Place, side: Side {
+      if covers(tank, passed)
+          and passed.column < tank.place.column + offset
+          and sections.get(border_at(passed, side)) is some(section) {
+        any link in links { link.outlet == section }
+      }
+    }
+
     place = Place { ..tank.place, column: tank.place.column + offset }
     for side in Side.all {
       section = sections.get(border(place, side)) else continue
