@@ -2,7 +2,7 @@
 // was let through would look like a closed valve, and could hide a path.
 import ./drawing { Drawing, Side, Tile, beside, opposite }
 import ./mistakes { Mistakes, Place }
-import ./pipework { has_arm }
+import ./pipework { has_arm, has_no_loose_end }
 
 // What a tile offers on one of its sides. A pipe has to be joined to something, and the rest don't.
 type End = wall | pipe | joint | tank | cap
@@ -38,8 +38,17 @@ pub fn is_joined(drawing: Drawing, place: Place, side: Side) -> Bool {
 }
 
 pub fn check_ends(drawing: Drawing) {
+  claim if succeeds {
+    every place: Place { has_no_loose_end(drawing, place) }
+  }
+
   var mistakes = Mistakes()
-  for place in drawing.places() {
+  places = drawing.places()
+  for done, place in places {
+    invariant if mistakes.found.is_empty() {
+      every at in 0..done { has_no_loose_end(drawing, places[at]) }
+    }
+
     tile = drawing.tile(place)
     join_count = Side.all.count(side => is_joined(drawing, place, side))
     if tile is :joint and Side.all.any(side => drawing.tile(beside(place, side)) is :tank) {

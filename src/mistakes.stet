@@ -13,7 +13,7 @@ pub data Mistake { place: Place, message: Text }
 pub data Refusal { mistakes: List<Mistake> }
 
 // Collects mistakes, so that a planner can mend many of them after one run.
-pub type Mistakes { found: List<Mistake> }
+pub type Mistakes { pub readonly found: List<Mistake> }
 
 pub fn Mistakes.new() -> Mistakes { Mistakes { found: [] } }
 
@@ -22,6 +22,8 @@ pub fn Mistakes.add(edit self, place: Place, message: Str) {
 }
 
 pub fn Mistakes.refuse_if_any(self) {
+  claim succeeds == @found.is_empty()
+
   if @found.is_empty() { return }
   fail Refusal { mistakes: @found.sorted_by(mistake => (mistake.place.row, mistake.place.column)) }
 }

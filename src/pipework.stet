@@ -39,6 +39,14 @@ spec fn runs_into(pipe: Tile, other: Tile, axis: Axis) -> Bool {
   has_pipe_along(pipe, axis) and (has_pipe_along(other, axis) or other is :joint | :cap | :tank)
 }
 
+pub spec fn has_no_loose_end(drawing: Drawing, place: Place) -> Bool {
+  every side: Side {
+    if has_pipe_along(tile_at(drawing, place.row, place.column), side.axis) {
+      has_arm(drawing, place, side)
+    }
+  }
+}
+
 // The line on one side of a tile. Those that are off the paper are never joined, so they may
 // coincide.
 pub spec fn border_at(place: Place, side: Side) -> Border {

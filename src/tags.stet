@@ -11,6 +11,8 @@ pub fn tag_key(tag: Str) -> Text { tag.upper_ascii() }
 
 // When this succeeds, only one-way valves may still lack a tag, and no two symbols share one.
 pub fn attach_tags(edit drawing: Drawing) {
+  claim drawing.tiles == old drawing.tiles
+
   var mistakes = Mistakes()
   candidates = untagged_by_place(drawing.symbols)
   nearest = drawing.labels.map(label => nearest_symbols(label, candidates))

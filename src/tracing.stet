@@ -5,7 +5,8 @@ import ./mistakes { Mistakes, Place }
 import ./network { Link, LinkKind, Network }
 import ./pipework {
   Move, are_nozzles, are_sections, border_at, covers, is_link_of, is_network_of, meets, is_join,
-  is_piped, are_connected, leads_on, pipe_leads_both_ways, has_arm, keeps_apart, keeps_together,
+  is_piped, are_connected, leads_on, pipe_leads_both_ways, has_arm, has_no_loose_end, keeps_apart,
+  keeps_together,
 }
 import ./tags { attach_tags }
 
@@ -28,6 +29,7 @@ pub type Diagram {
   pub readonly network: Network,
   pub readonly sections: Map<Border, Size>,
 }
+  claim every place: Place { has_no_loose_end(@drawing, place) }
   claim are_sections(@drawing, @sections)
   claim is_network_of(@drawing, @sections, @network)
 
