@@ -73,10 +73,34 @@ fn nearest_symbols(label: Label, candidates: Map<Place, Int>) -> List<Int> {
   nearest.keys()
 }
 
+// Whether `owners` gives each label one of its nearest symbols, and no symbol two labels.
+spec fn is_reading(nearest: [List<Int>], owners: [Int]) -> Bool {
+  owners.size == nearest.size and every label, owner in owners {
+    nearest[label].has(owner)
+      and every other in 0..owners.size { other == label or owners[other] != owner }
+  }
+}
+
+// Whether each choice is one of the label's nearest symbols, is its alone, and is the only one that
+// it could have in any reading of all the labels.
+spec fn are_beyond_doubt(nearest: [List<Int>], choices: [Int?]) -> Bool {
+  choices.size == nearest.size and every label, choice in choices {
+    if choice is some(symbol) {
+      nearest[label].has(symbol)
+        and (every other in 0..choices.size { other == label or choices[other] != symbol })
+        and every owners: List<Int> {
+          if is_reading(nearest, owners) { owners[label] == symbol }
+        }
+    }
+  }
+}
+
 // Given the symbols that are nearest to each label, returns the one that it belongs to, if that's
 // clear. A tie is settled when all the symbols but one have taken other labels, as happens down a
 // stack of valves that each have their tag above them.
 fn choose_symbols(nearest: [List<Int>]) -> List<Int?> {
+  claim are_beyond_doubt(nearest, result)
+
   var pending = Deque<Int>(), tied_at = Map<Int, List<Int>>()
   for label, symbols in nearest {
     if symbols.size == 1 {
@@ -88,7 +112,22 @@ fn choose_symbols(nearest: [List<Int>]) -> List<Int?> {
 
   var choices = List<Int?>.filled(nearest.size, none), taken = Set<Int>()
   while pending.pop_front() is some(label) {
+    invariant are_beyond_doubt(nearest, choices)
+    invariant every each: Int {
+      taken.has(each) == any choice in choices { choice == each }
+    }
+
+    invariant every at, choice in choices {
+      choice is none or every each in nearest[at] { taken.has(each) }
+    }
+
     [symbol] = nearest[label].filter(each => not taken.has(each)) else continue
+    prove choices[label] is none
+    prove every each in nearest[label] { each == symbol or taken.has(each) }
+    prove every owners: List<Int> {
+      if is_reading(nearest, owners) { owners[label] == symbol }
+    }
+
     choices[label] = symbol
     taken.add(symbol)
     if tied_at.get(symbol) is some(others) {
