@@ -51,6 +51,13 @@ fn print(text: Str) {
 }
 
 fn run(options: Options) -> Outcome {
+  // A plan is passed just when it was checked, and no check has a problem.
+  claim if succeeds and options.plan is not none {
+    any check_plan returned found {
+      (result is :clear) == every check in found { not check.has_problem() }
+    }
+  }
+
   diagram = load(options.diagram, text => read_diagram(text))
   network = diagram.network
   plan_file = options.plan else {

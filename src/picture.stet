@@ -1,6 +1,6 @@
 // Redraws the diagram for one check. The highlights are characters, so that they survive printing.
 import printf
-import ./checks { Check }
+import ./checks { BlockedPump, Check, Connection }
 import ./drawing { Side }
 import ./lineup { Position }
 import ./mistakes { Place }
@@ -45,19 +45,68 @@ pub fn draw(diagram: Diagram, check: Check) -> Text {
   picture
 }
 
-fn highlights_by_node(diagram: Diagram, check: Check) -> List<Highlight> {
-  var highlights = List.filled(diagram.network.links_at.size, Highlight.shut_off)
-  for node in check.reached { highlights[node] = :reached }
-  for connection in check.connections {
-    if connection.is_allowed { continue }
-    for hop in connection.route { highlights[hop.to] = :problem }
+spec fn highlight_of(
+  node: Size,
+  reached: Set<Size>,
+  connections: [Connection],
+  blocked_pumps: [BlockedPump],
+) -> Highlight {
+  is_on_path = any found in connections {
+    not found.is_allowed and any hop in found.route { hop.to == node }
   }
 
-  for blocked in check.blocked_pumps {
-    for section in blocked.sections { highlights[section] = :problem }
+  is_pushed_into = any blocked in blocked_pumps { blocked.sections.has(node) }
+  if is_on_path or is_pushed_into {
+    :problem
+  } else if reached.has(node) {
+    :reached
+  } else {
+    :shut_off
+  }
+}
+
+fn highlights_by_node(diagram: Diagram, check: Check) -> List<Highlight> {
+  claim every node, highlight in result {
+    highlight == highlight_of(node, check.reached, check.connections, check.blocked_pumps)
+  }
+
+  var highlights = List.filled(diagram.network.links_at.size, Highlight.shut_off)
+  for node in check.reached {
+    invariant every each, highlight in highlights {
+      highlight
+        == if _rest.has(each) { :shut_off } else { highlight_of(each, check.reached, [], []) }
+    }
+
+    highlights[node] = :reached
+  }
+
+  for done, connection in check.connections {
+    invariant every node, highlight in highlights {
+      highlight == highlight_of(node, check.reached, check.connections[..done], [])
+    }
+
+    if not connection.is_allowed {
+      mark_problem(edit highlights, connection.route.map(hop => hop.to))
+    }
+  }
+
+  for done, blocked in check.blocked_pumps {
+    invariant every node, highlight in highlights {
+      highlight == highlight_of(node, check.reached, check.connections, check.blocked_pumps[..done])
+    }
+
+    mark_problem(edit highlights, blocked.sections)
   }
 
   highlights
+}
+
+fn mark_problem(edit highlights: [Highlight], nodes: [Size]) {
+  claim every node, highlight in highlights {
+    highlight == if nodes.has(node) { :problem } else { (old highlights)[node] }
+  }
+
+  for node in nodes { highlights[node] = :problem }
 }
 
 table valve_glyph(position: Position) -> Char {

@@ -27,20 +27,51 @@ pub fn summary(network: Network, plan: Plan, checks: [Check]) -> Text {
 
 // The problems are in the order in which they first appear. Step 0 is the start.
 fn steps_by_problem(network: Network, checks: [Check]) -> Map<Text, List<Int>> {
+  claim every step: Int {
+    lists_step(result, step) == (0 <= step < checks.size and checks[step].has_problem())
+  }
+
   var problems = Map<Text, List<Int>>()
   for step, check in checks {
-    for connection in check.connections {
-      if not connection.is_allowed {
-        problems.get_or_insert(connection_headline(network, connection), []).push(step)
-      }
+    invariant every each: Int {
+      lists_step(problems, each) == (0 <= each < step and checks[each].has_problem())
     }
 
-    for blocked in check.blocked_pumps {
-      problems.get_or_insert(pump_headline(network, blocked), []).push(step)
+    for done, headline in problem_headlines(network, check) {
+      invariant every each: Int {
+        lists_step(problems, each)
+          == ((0 <= each < step and checks[each].has_problem()) or (each == step and done > 0))
+      }
+
+      add_step(edit problems, headline, step)
     }
   }
 
   problems
+}
+
+spec fn lists_step(problems: Map<Text, List<Int>>, step: Int) -> Bool {
+  any headline: Text { problems.get(headline) is some(steps) and steps.has(step) }
+}
+
+fn add_step(edit problems: Map<Text, List<Int>>, headline: Text, step: Int) {
+  claim every each: Int {
+    lists_step(problems, each) == (each == step or lists_step(old problems, each))
+  }
+
+  problems.get_or_insert(headline, []).push(step)
+}
+
+fn problem_headlines(network: Network, check: Check) -> List<Text> {
+  claim result.is_empty() == not check.has_problem()
+
+  connections = check.connections.filter_map(found => if found.is_allowed {
+    none
+  } else {
+    connection_headline(network, found)
+  })
+
+  connections + check.blocked_pumps.map(blocked => pump_headline(network, blocked))
 }
 
 // Puts rising step numbers as in "start, steps 1-3, step 7".
