@@ -43,6 +43,14 @@ test "lists a diagram's equipment" with scenarios {
   with_tool(() => { expect run_command("site") == CommandResult { stdout } })
 }
 
+test "lists a fitting that's bypassed, and a pipe that joins nothing" with scenarios {
+  with_tool(() => {
+    write_file("site", "      N1\n[A]-+->-+ *-*\n    +---+")
+    expect run_command("site").stdout
+      .ends_with("joins\n  N1 (bypassed), N1 (bypassed), A\n  nothing\n")
+  })
+}
+
 test "a diagram that's refused exits with 2, and says where each mistake is" with scenarios {
   stderr = """
     bad:1:6: V1 isn't near a symbol that needs a tag
