@@ -1,6 +1,6 @@
 // Reads the characters of a diagram as tiles, symbols and labels.
 import ./mistakes { Mistakes, Place }
-import ./pipework { tile_at }
+import ./pipework { is_short_of, passes_under, tile_along, tile_at }
 
 pub type Axis = across | down
 
@@ -241,18 +241,44 @@ fn Drawing.turn_valves(edit self, edit mistakes: Mistakes) {
 
 // A pipe passes under any others that lie square in its way, if it goes on at their far side.
 fn Drawing.find_crossings(self) -> List<Place> {
+  claim every place: Place {
+    result.has(place) == any start: Place { passes_under(self, start, place) }
+  }
+
   var crossings = List<Place>()
-  for start in @places() {
-    :pipe(axis) = @tile(start) else continue
-    onward = if axis is :across { Side.east } else { Side.south }
-    var passed = List<Place>(), place = beside(start, onward)
-    while @tile(place) is :pipe(other) and other != axis {
-      passed.push(place)
-      place = beside(place, onward)
+  starts = @places()
+  for done, start in starts {
+    invariant every place: Place {
+      crossings.has(place) == any at in 0..done { passes_under(self, starts[at], place) }
     }
 
-    if @tile(place) == :pipe(axis) { crossings.append(passed) }
+    if @tile(start) is :pipe(axis) { crossings.append(@crossings_after(start, axis)) }
   }
 
   crossings
+}
+
+fn Drawing.crossings_after(self, start: Place, axis: Axis) -> List<Place> {
+  proved require tile_at(self, start.row, start.column) == :pipe(axis)
+  claim every each: Place { result.has(each) == passes_under(self, start, each) }
+
+  onward = if axis is :across { Side.east } else { Side.south }
+  var passed = List<Place>(), place = beside(start, onward)
+  while @tile(place) is :pipe(other) and other != axis {
+    invariant place.row == start.row + if axis is :down { passed.size + 1 } else { 0 }
+    invariant place.column == start.column + if axis is :across { passed.size + 1 } else { 0 }
+    invariant every each: Place {
+      passed.has(each) == is_short_of(start, axis, passed.size + 1, each)
+    }
+
+    invariant every nearer in 1..=passed.size {
+      tile_along(self, start, axis, nearer) is :pipe(square) and square != axis
+    }
+
+    passed.push(place)
+    place = beside(place, onward)
+  }
+
+  prove tile_along(self, start, axis, passed.size + 1) == @tile(place)
+  if @tile(place) == :pipe(axis) { passed } else { [] }
 }

@@ -76,6 +76,7 @@ test "either pipe may be drawn on top at a crossing" {
 test "a pipe may pass under several others at once" {
   expect crossings_of(" |||\n-|||-\n |||") == ["2:2", "2:3", "2:4"]
   expect crossings_of(" |\n---\n---\n |") == ["2:2", "3:2"]
+  expect crossings_of("-{"|".repeat(40)}-").size == 40
 }
 
 test "a pipe that stops at another doesn't cross it" {

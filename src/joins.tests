@@ -39,6 +39,10 @@ test "refuses a crossing with an arm missing" {
   expect refusal_of("  *\n*-|-*") == ["2:3 loose end below"]
 }
 
+test "refuses a crossing that has no pipe on its far side" {
+  expect refusal_of("  *\n*-|+-*\n  *|\n   *") == ["2:2 loose end on the right"]
+}
+
 test "refuses a + or a * that's misused" {
   expect refusal_of("*-+") == ["1:3 a + has to join at least two pipes"]
   expect refusal_of("*-*-*") == ["1:3 a * has to cap exactly one pipe"]

@@ -11,6 +11,33 @@ pub spec fn tile_at(drawing: Drawing, row: Int, column: Int) -> Tile {
   if is_typed { drawing.tiles[row][column] } else { :blank }
 }
 
+pub spec fn tile_along(drawing: Drawing, start: Place, axis: Axis, distance: Int) -> Tile {
+  match axis {
+    :across => tile_at(drawing, start.row, start.column + distance)
+    :down => tile_at(drawing, start.row + distance, start.column)
+  }
+}
+
+// Whether a place comes after `start` along an axis, and is nearer than `distance`.
+pub spec fn is_short_of(start: Place, axis: Axis, distance: Int, place: Place) -> Bool {
+  match axis {
+    :across => place.row == start.row and 0 < place.column - start.column < distance
+    :down => place.column == start.column and 0 < place.row - start.row < distance
+  }
+}
+
+// Whether the pipe at `start` meets a run of others that lie square to it, one of them at `place`,
+// and goes on at their far side.
+pub spec fn passes_under(drawing: Drawing, start: Place, place: Place) -> Bool {
+  tile_at(drawing, start.row, start.column) is :pipe(axis) and any distance: Int {
+    is_short_of(start, axis, distance, place)
+      and tile_along(drawing, start, axis, distance) == :pipe(axis)
+      and every nearer in 1..distance {
+        tile_along(drawing, start, axis, nearer) is :pipe(other) and other != axis
+      }
+  }
+}
+
 pub spec fn has_pipe_along(tile: Tile, axis: Axis) -> Bool {
   match tile {
     :pipe(along) | :fitting(along) => along == axis
