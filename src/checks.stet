@@ -143,9 +143,6 @@ pub fn check_plan(network: Network, plan: Plan) -> List<Check> {
   for done, step in plan.steps {
     invariant checks.size == done + 1
     invariant identical(checks[0].lineup, plan.start) and identical(checks[done].lineup, lineup)
-    invariant every at in 0..done {
-      checks[at + 1].lineup.follows(checks[at].lineup, plan.steps[at])
-    }
 
     lineup = lineup.after(step)
     checks.push(check_lineup(network, plan.allowed, lineup))
@@ -160,8 +157,6 @@ fn check_lineup(network: Network, allowed: Set<(Size, Size)>, lineup: Lineup) ->
 
   var connections = List<Connection>(), reached = Set<Size>()
   for tank in 0..network.tanks.size {
-    invariant every from in 0..tank { misses_no_connection(connections, network, lineup, from) }
-    invariant every found in connections { found.is_real(network, allowed, lineup) }
     invariant is_reach_of(reached, network, lineup, tank)
 
     possible = spread_from(network, lineup, :possible, tank)
@@ -172,10 +167,6 @@ fn check_lineup(network: Network, allowed: Set<(Size, Size)>, lineup: Lineup) ->
   var outlets = List<Outlet>(), blocked_pumps = List<BlockedPump>()
   for pump, link in network.links {
     invariant every found in blocked_pumps { is_blocked(network, lineup, found.pump) }
-    invariant every found in blocked_pumps { found.is_explained(network, lineup) }
-    invariant every done in 0..pump {
-      if lineup.running.has(done) { is_among(done, outlets, blocked_pumps) }
-    }
 
     if not lineup.running.has(pump) { continue }
     discharge = spread_from(network, lineup, :outlet, link.outlet)
@@ -209,6 +200,8 @@ fn connections_in(
   for done, to in tanks {
     invariant connections.size == done
     invariant every at, found in connections { found.from == from and found.to == tanks[at] }
+
+    // `known` is complete, so a tank that it lacks has no route that's known to be open.
     invariant every found in connections { found.is_real(network, allowed, lineup) }
 
     // A shorter route through a doubtful valve mustn't draw the eye from one that's surely open.

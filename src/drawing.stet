@@ -76,11 +76,6 @@ pub fn Drawing.places(self) -> List<Place> {
 
   var places = List<Place>()
   for row, tiles in @tiles {
-    invariant every place: Place {
-      places.has(place)
-        == (place.row < row and tile_at(self, place.row, place.column) is not :blank)
-    }
-
     for column, tile in tiles {
       invariant every place: Place {
         is_passed = place.row < row or (place.row == row and place.column < column)
@@ -279,6 +274,5 @@ fn Drawing.crossings_after(self, start: Place, axis: Axis) -> List<Place> {
     place = beside(place, onward)
   }
 
-  prove tile_along(self, start, axis, passed.size + 1) == @tile(place)
   if @tile(place) == :pipe(axis) { passed } else { [] }
 }

@@ -33,10 +33,6 @@ fn steps_by_problem(network: Network, checks: [Check]) -> Map<Text, List<Int>> {
 
   var problems = Map<Text, List<Int>>()
   for step, check in checks {
-    invariant every each: Int {
-      lists_step(problems, each) == (0 <= each < step and checks[each].has_problem())
-    }
-
     for done, headline in problem_headlines(network, check) {
       invariant every each: Int {
         lists_step(problems, each)

@@ -46,9 +46,6 @@ pub proof fn a_doubt_needs_an_unknown_valve(
   claim found.is_certain == not any hop in found.route {
     network.links[hop.link].kind is :valve and check.lineup.position(hop.link) is :unknown
   }
-
-  prove found.is_certain
-    == is_route(network, check.lineup, :known, found.from, found.to, found.route)
 }
 
 // However the unknown valves really stand, each pump that's running in a step that's passed has

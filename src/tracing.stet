@@ -212,11 +212,7 @@ fn all_nozzles(tanks: [Symbol], sections: Map<Border, Size>) -> List<Link> {
   claim are_nozzles(tanks, sections, result)
 
   var links = List<Link>()
-  for node, tank in tanks {
-    invariant are_nozzles(tanks[..node], sections, links)
-
-    links.append(nozzles(tank, node, sections))
-  }
+  for node, tank in tanks { links.append(nozzles(tank, node, sections)) }
 
   links
 }
@@ -235,10 +231,6 @@ fn nozzles(tank: Symbol, node: Size, sections: Map<Border, Size>) -> List<Link> 
 
   var links = List<Link>()
   for offset in 0..tank.width {
-    invariant every link in links {
-      link.kind is :nozzle and link.inlet == node and meets(tank, sections, link.outlet)
-    }
-
     invariant every passed: Place, side: Side {
       if covers(tank, passed)
           and passed.column < tank.place.column + offset

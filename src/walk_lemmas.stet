@@ -71,12 +71,6 @@ proof fn a_fitting_is_a_hop(
     from: section_of(diagram, one),
     to: section_of(diagram, other),
   })
-
-  prove is_link_of(
-    fittings_of(diagram.drawing)[link],
-    diagram.sections,
-    diagram.network.links[link],
-  )
 }
 
 proof fn a_walk_is_a_route(diagram: Diagram, lineup: Lineup, from: Size, walk: [Border]) {
@@ -103,6 +97,7 @@ proof fn a_walk_is_a_route(diagram: Diagram, lineup: Lineup, from: Size, walk: [
         is some(link) {
       a_fitting_is_a_hop(diagram, lineup, link, before, last)
     } else {
+      // Plain pipe stays in one section, so the route needs no further hop.
       prove leads_on(diagram.drawing, before, last)
     }
   }
@@ -138,20 +133,14 @@ proof fn a_hop_stays_inside(
   if fittings_of(diagram.drawing).get(hop.link) is some(fitting) {
     spec behind = border_at(link.place, opposite(fitting.outlet))
     spec ahead = border_at(link.place, fitting.outlet)
-    prove is_link_of(fitting, diagram.sections, link)
     if hop.from == link.inlet {
-      prove gets_through(diagram.drawing, lineup, hop.link, behind, ahead)
       prove might_flow(diagram.drawing, lineup, behind, ahead)
     } else {
       prove gets_through(diagram.drawing, lineup, hop.link, ahead, behind)
-      prove might_flow(diagram.drawing, lineup, ahead, behind)
     }
   } else {
     prove link.inlet < diagram.network.tanks.size
       and meets(tanks_of(diagram.drawing)[link.inlet], diagram.sections, link.outlet)
-    prove any line: Border {
-      diagram.sections.get(line) == link.outlet and is_at_tank(diagram.drawing, link.inlet, line)
-    }
   }
 }
 

@@ -105,8 +105,6 @@ pub proof fn no_connection_is_made_up(
     if leads_on(diagram.drawing, one, other) { region.has(one) == region.has(other) }
   } by {
     pipe_leads_both_ways(diagram.drawing, one, other)
-    prove might_flow(diagram.drawing, check.lineup, one, other)
-    prove might_flow(diagram.drawing, check.lineup, other, one)
   }
 
   a_route_stays_inside(diagram, check.lineup, found.from, region, found.to, found.route)
