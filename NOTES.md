@@ -17,6 +17,9 @@ is the one that reports more.
 - **Should a running pump with a closed inlet be reported?** The brief doesn't ask, so it isn't.
 - **Is `-+|+-` a crossing, or three pipes side by side?** It could be either, so it's refused. So is
   any `+` that faces another `+` or a tank with only passing pipes between them.
+- **What if a whole pipe is left out?** A gap is noticed by the loose end that it leaves. `[A] [B]`
+  leaves none, and nor does `+ +` if each still joins two pipes, so those are read as unjoined. The
+  listing that's printed with no plan shows what each pipe joins.
 
 ## Rules that must always hold
 1. If liquid could get from one tank to another and I didn't allow it, the review says so.

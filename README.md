@@ -41,7 +41,8 @@ refused, and 3 if the output couldn't be written.
 
 Each tank, valve and pump needs a tag, such as `V1` or `MOV-12A`, and a one-way valve may have one.
 A tag goes to the nearest symbol that's within one line and three columns. A loose end, a missing
-tag or a tag that could belong to two symbols is refused, with its line and column.
+tag or a tag that could belong to two symbols is refused, with its line and column. So is `-+|+-`,
+which may or may not be a crossing: write `-+-|-+-` if it is, and `-+ | +-` if it isn't.
 
 ## The plan
 ```text
@@ -97,15 +98,42 @@ A tank *might* reach another if every path between them needs an unknown valve t
 path is shown for each pair, so check the plan again after you mend it.
 
 ## What's proved, and what's tested
-These are proved, for any network of pipes once it has been traced, and any plan once it has been
-read (src/checks.stet and src/safety.stet):
-- The start and every step are checked, and a step moves only the valve or pump that it names.
-- A check finds every pair of tanks that liquid could travel between, however the unknown valves
-  really stand, and counts it as a problem unless it's allowed.
-- Each path that's found is real. It passes no closed valve, and no one-way valve backward.
-- A running pump is counted as a problem exactly when it has no open outlet, as NOTES.md defines one.
+The proofs begin once the diagram's characters have been read as pipes and symbols, and the plan as
+steps. They cover any diagram and any plan, but don't show that a run finishes without a panic.
 
-Reading the diagram and the plan, attaching tags and tracing the pipes are only tested, and that
-includes keeping the pipes at a crossing apart. So are the choice between "can" and "might", the
-printed review and the exit code. Besides examples, the tests compare whole reviews with a separate
-model on made-up terminals, try files with gaps and typos, and run 2,000 steps on 500 tanks.
+**Tracing** (src/pipework.stet says what these words mean):
+- A crossing is found just where a pipe meets others square on, and goes on at their far side.
+- A diagram that has a loose end is refused.
+- Two pipes are traced as one just when plain pipe connects them, turning only at a `+` and never at
+  a crossing. Each fitting and tank is attached to just the pipes that meet it, the right way round.
+- Given the symbols that are nearest to each tag, a tie is settled only if there's no other way to
+  give every tag its own symbol.
+
+**Checking** (src/walks.stet, src/checks.stet and src/safety.stet):
+- The start and every step are checked, and a step moves only the valve or pump that it names.
+- A check finds every pair of tanks that liquid could travel between on the drawing, however the
+  unknown valves really stand, and counts it as a problem unless it's allowed.
+- Each connection that's found is real. It passes no closed valve, goes backward through no one-way
+  valve and turns at no crossing.
+- A connection is marked as doubtful ("might") just when every path needs an unknown valve.
+- A running pump is counted as a problem exactly when it has no open outlet, as NOTES.md defines one.
+  Each fitting that holds it in is found, with a true reason.
+
+**Reporting** (src/main.stet, src/review.stet and src/picture.stet):
+- A plan is passed just when no check has a problem.
+- The steps that are gathered for the summary are just those that have a problem.
+- A pipe is chosen for `###` just when it's on the path shown for an unintended connection, or a
+  blocked pump pushes into it. Any other is chosen for `═══` just when a tank might reach it.
+
+These are only tested:
+- Reading the characters of both files, which way a valve lies, and marking the crossings that were
+  found.
+- Finding a tag's nearest symbols, and putting the tag on the one that was chosen.
+- Every refusal but that of a loose end, and that a sound diagram is accepted.
+- That the path shown is a shortest one, and which problem each step is listed under.
+- Turning the results into words, characters and an exit code.
+
+Besides examples, the tests compare every character of a review with a separate model's, on made-up
+terminals. Some are widely spaced. Others are crowded, with pipes side by side, `+` signs that touch,
+runs of crossings and tags within reach of several symbols, and one that's ambiguous has to be
+refused. The tests also try files with gaps and typos, and run 2,000 steps on 500 tanks.
