@@ -154,6 +154,17 @@ test "a plan that's refused gets no review" with scenarios {
   })
 }
 
+test "a carriage return after a note doesn't hide the next line" with scenarios {
+  advice = "this may or may not end the line. Replace it with an ordinary line break\n"
+  with_tool(() => {
+    expect review_of("initially closed *\nopen V1 # Süd\ropen V2")
+      == CommandResult { exit_code: 2, stderr: "plan:2:14: {advice}" }
+
+    write_file("site", "[A]-* # spare\r[B]---[C]")
+    expect review_of("") == CommandResult { exit_code: 2, stderr: "site:1:14: {advice}" }
+  })
+}
+
 test "the full review draws the diagram" with scenarios {
   stdout = """
     DESK REVIEW of 0 steps, on 3 tanks, 3 valves, 1 pump
