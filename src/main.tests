@@ -260,3 +260,49 @@ test "files with typos get a review or a refusal, and never both" (seed: u64) wi
     }
   )
 }
+
+// All that Unicode counts as the end of a line.
+const line_breaks: List<Text> = [
+  "\n",
+  "\r\n",
+  "\r",
+  "\u{b}",
+  "\u{c}",
+  "\u{85}",
+  "\u{2028}",
+  "\u{2029}",
+]
+
+// Gives each line a note, and ends one of them with `line_break`.
+fn with_notes(text: Str, line_break: Str, edit rng: random.Rng) -> Text {
+  notes: List<Text> = ["#", "# open V1", " #2 seal", " # Süd → [T1]-X-", "  ## a # b\t"]
+  lines = text.lines()
+  odd = rng.below(max(lines.size, 1))
+  var noted = ""
+  for row, line in lines {
+    noted += "{line}{notes[rng.below(notes.size)]}"
+    noted += if row == odd { line_break } else { "\n" }
+  }
+
+  noted
+}
+
+test "notes never change a review, however their lines end" (seed: u64) with scenarios {
+  set_time_limit(120s)
+  var rng = random.new(seed)
+  sheet = random_sheet(:wide, edit rng)
+  files: List<(Text, Text)> = [("site", sheet.text()), ("plan", random_trial(sheet, edit rng).plan)]
+  with_tool(() => {
+    for (name, text) in files { write_file(name, text) }
+    plain = run_command("--brief site plan")
+    for (name, text) in files {
+      for line_break in line_breaks {
+        write_file(name, with_notes(text, line_break, edit rng))
+        result = run_command("--brief site plan")
+        if line_break.ends_with("\n") or result.exit_code != 2 { expect result == plain }
+      }
+
+      write_file(name, text)
+    }
+  })
+}
