@@ -41,6 +41,8 @@ is the one that reports more.
   symbols but one have taken other tags.
 - A tank that's drawn empty, as `[ ]`, takes a nearby tag.
 - Outside its notes, a diagram is ASCII and has no tabs. Both files have to be UTF-8.
+- Lines end with LF or CR LF. A file that has any other line break, such as a lone CR or a form
+  feed, is refused, even if it's in a note.
 - A valve needs a `-` or a `|` next to it, and a `+` may not touch a tank.
 - A pipe may cross several neighboring pipes at once, as in `-||-`.
 - A diagram needs at least one tank. A tank needs no pipes, and a plan needs no steps.

@@ -1,4 +1,5 @@
 // Reads the characters of a diagram as tiles, symbols and labels.
+import ./lines { Line, read_lines }
 import ./mistakes { Mistakes, Place }
 import ./pipework { is_short_of, passes_under, tile_along, tile_at }
 
@@ -56,7 +57,7 @@ pub fn Symbol.middle(self) -> Place { Place { ..@place, column: @place.column + 
 pub data Label { text: Text, place: Place }
 
 pub data Drawing {
-  lines: List<Text>,
+  lines: List<Line>,
   tiles: List<List<Tile>>,
   symbols: List<Symbol> = [],
   labels: List<Label> = [],
@@ -91,15 +92,14 @@ pub fn Drawing.places(self) -> List<Place> {
 
 pub fn read_drawing(text: Str) -> Drawing {
   var drawing = Drawing { lines: [], tiles: [] }, mistakes = Mistakes()
-  for row, line in text.lines() {
-    (typed, _note) = line.cut('#')
+  for row, line in read_lines(text) {
     drawing.lines.push(line)
-    drawing.tiles.push(List.filled(typed.size, Tile.blank))
+    drawing.tiles.push(List.filled(line.typed.size, Tile.blank))
 
     var column = 0
-    while column < typed.size {
+    while column < line.typed.size {
       place = Place { row, column }
-      column += drawing.read_item(place, typed.bytes[column..]) catch Unreadable(problem) {
+      column += drawing.read_item(place, line.typed.bytes[column..]) catch Unreadable(problem) {
         // Columns can't be trusted after a tab or a wide character, so the line ends here.
         mistakes.add(place, problem.message)
         break

@@ -24,9 +24,8 @@ pub fn draw(diagram: Diagram, check: Check) -> Text {
   var picture = ""
   for row, line in diagram.drawing.lines {
     // What comes before a note is ASCII, so each byte is a column.
-    width = diagram.drawing.tiles[row].size
     var redrawn = "    "
-    for column, typed in line.bytes[..width] {
+    for column, typed in line.typed.bytes {
       place = Place { row, column }
       redrawn.push_char(
         if valves.get(place) is some(position) {
@@ -38,7 +37,7 @@ pub fn draw(diagram: Diagram, check: Check) -> Text {
     }
 
     // A note's # is replaced, since here it would look like a problem.
-    if line.cut('#').1 is some(note) { redrawn += "//{printf.replace_control_chars(note)}" }
+    if line.note is some(note) { redrawn += "//{printf.replace_control_chars(note)}" }
     picture += "{redrawn.trim_end()}\n"
   }
 

@@ -1,4 +1,5 @@
 // Reads a plan: the connections that are intended, the starting positions, and then the steps.
+import ./lines { read_lines }
 import ./lineup { Action, Lineup, Position, Step }
 import ./mistakes { Mistake, Mistakes, Place }
 import ./network { LinkKind, Network }
@@ -12,8 +13,8 @@ pub data Plan {
 
 pub fn read_plan(text: Str, network: Network) -> Plan {
   var reader = Reader { equipment: equipment_by_tag(network) }, mistakes = Mistakes()
-  for row, line in text.lines() {
-    words = split_words(line.cut('#').0, row)
+  for row, line in read_lines(text) {
+    words = split_words(line.typed, row)
     if words.is_empty() { continue }
     reader.read_line(words[0], words[1..]) catch mistake {
       mistakes.add(mistake.place, mistake.message)

@@ -50,8 +50,8 @@ test "a diagram with any one character of pipework rubbed out is refused" (seed:
   // A tank with a letter of its tag rubbed out is still a tank.
   pipework = drawing.places().filter(place => drawing.tile(place) is not :tank)
   for place in rng.sample(pipework, min(pipework.size, 5)) {
-    var lines = copy drawing.lines
-    line = drawing.lines[place.row]
+    var lines = drawing.lines.map(line => "{line.typed}")
+    line = drawing.lines[place.row].typed
     lines[place.row] = "{line[..place.column]} {line[place.column + 1..]}"
     expect not mistakes_of(() => { _ = read_diagram(lines.join("\n")) }).is_empty()
   }
