@@ -165,6 +165,18 @@ test "a carriage return after a note doesn't hide the next line" with scenarios 
   })
 }
 
+test "a # in a tag doesn't hide the rest of its line" with scenarios {
+  advice = "a tag can't have a # in it. If this begins a note, put a space before it\n"
+  with_tool(() => {
+    expect review_of("initially open V1#A V2\ninitially closed *")
+      == CommandResult { exit_code: 2, stderr: "plan:1:18: {advice}" }
+
+    write_file("site", "    V2  V#1\n[A]-X---X-[B]")
+    expect review_of("initially open V#1 V2\ninitially closed *\nopen V#1")
+      == CommandResult { exit_code: 2, stderr: "site:1:10: {advice}" }
+  })
+}
+
 test "the full review draws the diagram" with scenarios {
   stdout = """
     DESK REVIEW of 0 steps, on 3 tanks, 3 valves, 1 pump
