@@ -318,3 +318,33 @@ test "notes never change a review, however their lines end" (seed: u64) with sce
     }
   })
 }
+
+// Every way to type a # between two characters of a word, which is a tag or a keyword.
+fn with_split_word(text: Str) -> List<Text> {
+  var splits = List<Text>()
+  for at in 1..text.size {
+    is_in_word = (text[at - 1].is_letter() or text[at - 1].is_digit())
+      and (text[at].is_letter() or text[at].is_digit() or text[at] == '-')
+    if is_in_word { splits.push("{text[..at]}#{text[at..]}") }
+  }
+
+  splits
+}
+
+test "a file with a # inside any of its words is refused" (seed: u64) with scenarios {
+  set_time_limit(120s)
+  var rng = random.new(seed)
+  sheet = random_sheet(:wide, edit rng)
+  files: List<(Text, Text)> = [("site", sheet.text()), ("plan", random_trial(sheet, edit rng).plan)]
+  with_tool(
+    () => for (name, text) in files {
+      splits = with_split_word(text)
+      for split in rng.sample(splits, min(splits.size, 10)) {
+        write_file(name, split)
+        expect run_command(if name == "site" { "site" } else { "--brief site plan" }).exit_code == 2
+      }
+
+      write_file(name, text)
+    }
+  )
+}
