@@ -35,6 +35,7 @@ is the one that reports more.
 - Tags and a plan's keywords are matched without regard to case.
 - A tag is ASCII letters, digits and underscores, with single hyphens between them. A lone `X` or
   `v` is a symbol, even before a hyphen, unless a digit comes next, as in `X-101`.
+- A `#` inside a word, as in `V#1`, is refused. A space before or after it makes it a note.
 - A tag is refused if a `v` in it stands where a one-way valve could, with a `+` or a tank both above
   and below it.
 - In finding a tag's nearest symbol, a line counts as two columns. A tie is settled if all the

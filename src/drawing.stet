@@ -189,7 +189,7 @@ fn Drawing.add_fitting(edit self, symbol: Symbol) {
   @symbols.push(symbol)
 }
 
-fn is_word_character(text: [u8], at: Int) -> Bool {
+pub fn is_word_character(text: [u8], at: Int) -> Bool {
   text.get(at) is some(byte) and (byte.is_letter() or byte.is_digit() or byte == '_')
 }
 

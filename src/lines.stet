@@ -1,5 +1,6 @@
 // Splits a diagram or a plan into lines, and takes off their notes. What's in a note is never
 // checked, so a file is refused if a note might have swallowed something else.
+import ./drawing { is_word_character }
 import ./mistakes { Mistakes, Place }
 
 // `note` is what comes after the #.
@@ -16,6 +17,13 @@ pub fn read_lines(text: Str) -> List<Line> {
     }
 
     (typed, note) = line.cut('#')
+    if note is some(words) and might_be_one_tag(typed, words) {
+      mistakes.add(
+        Place { row, column: typed.char_count() },
+        "a tag can't have a # in it. If this begins a note, put a space before it",
+      )
+    }
+
     lines.push(Line { typed, note })
   }
 
@@ -26,4 +34,9 @@ pub fn read_lines(text: Str) -> List<Line> {
 // Some editors and printers begin a new line at these, and some don't.
 fn might_end_line(character: Char) -> Bool {
   character is '\r' | '\u{b}' | '\u{c}' | '\u{85}' | '\u{2028}' | '\u{2029}'
+}
+
+// Whether the # between these stands inside a word, as in V#1.
+fn might_be_one_tag(typed: Str, note: Str) -> Bool {
+  is_word_character(typed, typed.size - 1) and note.get(0) is some(first) and not first.is_space()
 }
