@@ -72,6 +72,13 @@ test "refuses a tag whose v stands where a one-way valve could" {
   expect refusal_of(each("[ A ]\n V1^\n[ B ]", "[ A ]\n v1", " v1\n[ B ]")).is_empty()
 }
 
+test "refuses a tag of nothing but V that stands where a one-way valve could" {
+  doubt = "this V may be a one-way valve or a tag"
+  expect refusal_of("[ A ]\n V ^\n[ B ]") == ["2:2 {doubt}"]
+  expect refusal_of("[ A ]\n VV^\n[ B ]") == ["2:2 {doubt}", "2:3 {doubt}"]
+  expect refusal_of(each("[ A ]\n V", " V\n[ B ]", "[ A ]\n MOV\n[ B ]")).is_empty()
+}
+
 test "pipes, caps and tanks that only lie side by side aren't joined" {
   drawing = read_drawing("*-X-[T1]\n*-X-[T2]")
   expect drawing.places().all(place => not is_joined(drawing, place, :south))
