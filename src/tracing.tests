@@ -116,3 +116,23 @@ test "a crowded diagram is read as it was meant, or refused if it's ambiguous" (
     }
   }
 }
+
+// Each pipe here is one character long, so losing it leaves no loose end.
+test "a diagram that's typed in capitals keeps all its fittings, or is refused" {
+  above = each("  [A ]", "*-++++-*")
+  below = each("  [B ]", "*-++++-*")
+  var rows: List<Text> = [""], accepted = 0
+  for _ in 0..4 {
+    rows = rows.flat_map(row => [" ", "|", "v", "^", "N"].map(key => row + key))
+  }
+
+  for row in rows {
+    text = "[C]\n\n{above}\n  {row}\n{below}"
+    meant = read_diagram(text) catch _ { continue }
+    accepted += 1
+    in_capitals = read_diagram(text.upper_ascii()) catch _ { continue }
+    expect in_capitals.network.links.size == meant.network.links.size
+  }
+
+  expect accepted > 100
+}
