@@ -37,7 +37,7 @@ is the one that reports more.
   `v` is a symbol, even before a hyphen, unless a digit comes next, as in `X-101`.
 - A `#` inside a word, as in `V#1`, is refused. A space before or after it makes it a note.
 - A tag is refused if a `v` in it stands where a one-way valve could, with a `+` or a tank both above
-  and below it.
+  and below it. So is a tag there that has nothing but `V` in it.
 - In finding a tag's nearest symbol, a line counts as two columns. A tie is settled if all the
   symbols but one have taken other tags.
 - A tank that's drawn empty, as `[ ]`, takes a nearby tag.

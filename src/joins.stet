@@ -72,8 +72,15 @@ pub fn check_ends(drawing: Drawing) {
     }
   }
 
-  for place in arrows_in_tags(drawing) {
-    mistakes.add(place, "this v may be a one-way valve or part of a tag. Space it out, or write V")
+  for (place, letter) in arrows_in_tags(drawing) {
+    mistakes.add(
+      place,
+      if letter == 'v' {
+        "this v may be a one-way valve or part of a tag. Space it out, or write V"
+      } else {
+        "this V may be a one-way valve or a tag. Write v, or move the tag"
+      },
+    )
   }
 
   mistakes.refuse_if_any()
@@ -88,23 +95,25 @@ fn might_cross(drawing: Drawing, joint: Place, side: Side) -> Bool {
   place != first and drawing.tile(place) is :joint | :tank
 }
 
-// A v that touches a letter is read as part of a tag, even in vv. These are the ones that stand
-// where a one-way valve could, and where losing it would leave no loose end.
-fn arrows_in_tags(drawing: Drawing) -> List<Place> {
-  var letters = Set<Place>()
+// A v that touches a letter is read as part of a tag, even in vv, and so is a V that was meant for
+// a v. These are the ones that stand where a one-way valve could, and where losing it would leave
+// no loose end.
+fn arrows_in_tags(drawing: Drawing) -> List<(Place, u8)> {
+  var letters = Map<Place, u8>()
   for label in drawing.labels {
+    is_all_arrows = label.text.bytes.all(byte => byte is 'v' | 'V')
     for offset, byte in label.text.bytes {
-      if byte == 'v' {
-        letters.add(Place { ..label.place, column: label.place.column + offset })
+      if byte == 'v' or is_all_arrows {
+        letters[Place { ..label.place, column: label.place.column + offset }] = byte
       }
     }
   }
 
-  letters.keys().filter(letter => {
-    if drawing.tile(beside(letter, :north)) is not :joint | :tank { return false }
-    var below = letter
+  letters.filter_map((place, letter) => {
+    if drawing.tile(beside(place, :north)) is not :joint | :tank { return none }
+    var below = place
     while letters.has(below) { below = beside(below, :south) }
-    drawing.tile(below) is :joint | :tank
+    if drawing.tile(below) is :joint | :tank { (place, letter) } else { none }
   })
 }
 
