@@ -120,7 +120,8 @@ steps. They cover any diagram and any plan, but don't show that a run finishes w
   Each fitting that holds it in is found, with a true reason.
 
 **Reporting** (src/main.stet, src/review.stet and src/picture.stet):
-- A plan is passed just when no check has a problem.
+- What's checked is the plan and the diagram that were read. A plan is passed just when no check has
+  a problem.
 - The steps that are gathered for the summary are just those that have a problem.
 - A pipe is chosen for `###` just when it's on the path shown for an unintended connection, or a
   blocked pump pushes into it. Any other is chosen for `═══` just when a tank might reach it.

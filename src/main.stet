@@ -58,6 +58,14 @@ fn run(options: Options) -> Outcome {
     }
   }
 
+  // What's checked is the plan that was read, on the diagram that was read.
+  claim before check_plan(checked_network, checked_plan) {
+    (any read_diagram returned drawn { identical(checked_network, drawn.network) })
+      and any read_plan(_, named_network) returned typed {
+        identical(named_network, checked_network) and identical(checked_plan, typed)
+      }
+  }
+
   diagram = load(options.diagram, text => read_diagram(text))
   network = diagram.network
   plan_file = options.plan else {
