@@ -1,9 +1,21 @@
 # Notes
 
 ## Open questions
-SPEC.md is a short brief, so these were decided here. Where it was a matter of safety, the choice
-is the one that reports more.
+SPEC.md is a short brief, so these were decided here. Several of them let a plan pass that the
+owner may want stopped, and the first three matter most.
 
+- **What if a plan stops a pump that it never started?** A pump is stopped unless the plan says that
+  it's running, so `close V1` and then `stop P1` passes, though P1 was probably running against V1.
+  In the same way, `initially closed *` and then `close V2` passes, though V2 was probably open.
+  Such a step could be refused or noted, or its valve or pump taken as unknown until then.
+- **What if a whole pipe is left out?** A gap is noticed by the loose end that it leaves. `[A] [B]`
+  leaves none, and nor do two `+` signs that each still join two pipes, even if a tag was typed over
+  the pipe between them. A tank that only touches the side of a pipe, as in `[A]|[B]`, isn't joined
+  to it. All of these can get a clean review, and only the listing that's printed with no plan shows
+  what each pipe joins. A tank with no pipes could be refused or noted.
+- **Is a way back to the pump's own tank an outlet?** Yes. A pump whose discharge is shut passes if
+  a bypass is open to its inlet and the tank behind that, though the liquid only goes round. It
+  could be reported instead.
 - **How does a planner say what's intended?** By `allow T1 -> T2` in the plan. It covers that
   direction alone, and lasts for the whole plan. Every other path between two tanks is unintended.
 - **Does a pump stop liquid?** No. The brief names only closed valves, one-way valves and
@@ -13,13 +25,14 @@ is the one that reports more.
 - **What's an open outlet?** A way from the pump's discharge to any tank that can be counted on:
   through valves known to be open, and forward through one-way valves and running pumps. A valve of
   unknown position and a stopped pump don't count, and nor does a loop that reaches no tank.
-- **Is a pump that the plan doesn't mention running?** No, it's taken to be stopped.
 - **Should a running pump with a closed inlet be reported?** The brief doesn't ask, so it isn't.
 - **Is `-+|+-` a crossing, or three pipes side by side?** It could be either, so it's refused. So is
   any `+` that faces another `+` or a tank with only passing pipes between them.
-- **What if a whole pipe is left out?** A gap is noticed by the loose end that it leaves. `[A] [B]`
-  leaves none, and nor does `+ +` if each still joins two pipes, so those are read as unjoined. The
-  listing that's printed with no plan shows what each pipe joins.
+- **Do planners write tags such as `PUMP #1`?** That's read as `PUMP` and a note, so the rest of its
+  line is left out. If they do, notes need another mark.
+- **Should a review of very many problems be cut short?** It lists every pair of tanks at every step,
+  and keeps them all in memory. With no starting positions, 500 tanks and 40 steps print 0.9 GB and
+  take 1.7 GB of memory.
 
 ## Rules that must always hold
 1. If liquid could get from one tank to another and I didn't allow it, the review says so.
@@ -28,8 +41,8 @@ is the one that reports more.
 3. A valve whose position I don't know never hides an unintended path.
 4. A running pump is reported unless it has an outlet that's known to be open.
 5. The starting positions and every step are checked, so a problem that lasts one step is reported.
-6. A diagram or a plan that's broken or unclear is refused. A gap in a pipe, a tag that could belong
-   to two symbols or a misspelled valve never gets a clean review.
+6. A diagram or a plan that's broken or unclear is refused. A loose end, a tag that could belong to
+   two symbols or a valve that the diagram doesn't have never gets a clean review.
 
 ## Other rules
 - Tags and a plan's keywords are matched without regard to case.
@@ -52,7 +65,8 @@ is the one that reports more.
 - A step that changes nothing, such as closing a closed valve, is accepted and checked.
 - A problem in the starting positions counts like any other.
 - The path that's shown is one with the fewest fittings, among those known to be open if there are
-  any. Pipes marked `###` are those of that path, or those that a blocked pump pushes into.
+  any. Pipes marked `###` are those of that path, with each branch as far as its first fitting, or
+  those that a blocked pump pushes into.
 - At a crossing, the review shows the pipe that was typed on top, and never as `#`. It shows a note
   after `//`.
 - With no plan, nothing is checked, and the exit code is 0 if the diagram could be read.

@@ -9,7 +9,7 @@ between tanks and every running pump that has no open outlet.
     tmp/valvecheck examples/terminal.txt                                  # how the diagram was read
 
 It exits with 0 if it found no problems, 1 if it found some, 2 if a file or the command line was
-refused, and 3 if the output couldn't be written.
+refused, and 3 if the output couldn't be written. A closed pipe, as after `| head`, gives 141.
 
 ## The diagram
 ```text
@@ -44,6 +44,9 @@ A tag goes to the nearest symbol that's within one line and three columns. A loo
 tag or a tag that could belong to two symbols is refused, with its line and column. So is `-+|+-`,
 which may or may not be a crossing: write `-+-|-+-` if it is, and `-+ | +-` if it isn't.
 
+A pipe that's left out whole leaves no loose end, and can't be noticed. So read a new diagram's
+listing before you rely on its reviews.
+
 ## The plan
 ```text
 allow TK-1 -> JETTY    # an intended connection. <-> allows both directions
@@ -51,6 +54,7 @@ allow TK-2 -> JETTY
 
 initially unknown V9   # or open or closed, and for a pump, running or stopped
 initially closed *     # * is every other valve. A valve that's left out is unknown
+                       # A pump that's left out is stopped, even if a step stops it later
 
 close V9               # the steps: open, close, start or stop, with one tag each
 open V1
@@ -123,8 +127,9 @@ steps. They cover any diagram and any plan, but don't show that a run finishes w
 - What's checked is the plan and the diagram that were read. A plan is passed just when no check has
   a problem.
 - The steps that are gathered for the summary are just those that have a problem.
-- A pipe is chosen for `###` just when it's on the path shown for an unintended connection, or a
-  blocked pump pushes into it. Any other is chosen for `═══` just when a tank might reach it.
+- A pipe is chosen for `###` just when it's on the path shown for an unintended connection, or is
+  joined to that path with no fitting between, or a blocked pump pushes into it. Any other is chosen
+  for `═══` just when a tank might reach it.
 
 These are only tested:
 - Reading the characters of both files, which way a valve lies, and marking the crossings that were
@@ -137,4 +142,4 @@ These are only tested:
 Besides examples, the tests compare every character of a review with a separate model's, on made-up
 terminals. Some are widely spaced. Others are crowded, with pipes side by side, `+` signs that touch,
 runs of crossings and tags within reach of several symbols, and one that's ambiguous has to be
-refused. The tests also try files with gaps and typos, and run 2,000 steps on 500 tanks.
+refused. The tests also try files with gaps, typos and notes, and run 2,000 steps on 500 tanks.
