@@ -177,6 +177,76 @@ test "a # in a tag doesn't hide the rest of its line" with scenarios {
   })
 }
 
+const pumped_site = "      V1   P1    V2\n[A]---X----(>)---X---[B]\n"
+
+test "a plan that stops a pump that it never started is refused" with scenarios {
+  stderr = "plan:4:1: this stops P1, but nothing says how it stood at the start. "
+    + "Write initially running P1 or initially stopped P1 before the first step\n"
+  with_tool(() => {
+    write_file("site", pumped_site)
+    expect review_of("allow A <-> B\ninitially open *\nclose V2\nstop P1\n")
+      == CommandResult { exit_code: 2, stderr }
+  })
+}
+
+test "a pump that's said to be running is checked until it's stopped" with scenarios {
+  stdout = """
+    DESK REVIEW of 2 steps, on 2 tanks, 2 valves, 1 pump
+    Allowed: A -> B, B -> A
+
+    1 PROBLEM FOUND
+      P1 is running with no open outlet: step 1
+
+    START
+      allowed  A can reach B through V1, P1, V2
+      allowed  B can reach A through V2, P1 (backward), V1
+      running  P1 has an outlet to B through V2
+
+    STEP 1: close V2
+      PROBLEM  P1 is running with no open outlet: held in by V2 (closed)
+      No tanks are connected.
+
+    STEP 2: stop P1
+      No tanks are connected.
+
+    """
+  with_tool(() => {
+    write_file("site", pumped_site)
+    expect review_of("allow A <-> B\ninitially open *\ninitially running P1\nclose V2\nstop P1\n")
+      == CommandResult { exit_code: 1, stdout }
+  })
+}
+
+test "a step may confirm that a pump is stopped, or that a valve is closed" with scenarios {
+  plan = """
+    initially closed *
+    initially stopped P1
+    stop P1   # 2 people confirm, see permit #12
+    close V2
+
+    """
+  stdout = """
+    DESK REVIEW of 2 steps, on 2 tanks, 2 valves, 1 pump
+    Allowed: no connections
+
+    No problems found.
+
+    START
+      No tanks are connected.
+
+    STEP 1: stop P1
+      No tanks are connected.
+
+    STEP 2: close V2
+      No tanks are connected.
+
+    """
+  with_tool(() => {
+    write_file("site", pumped_site)
+    expect review_of(plan) == CommandResult { stdout }
+  })
+}
+
 test "the full review draws the diagram" with scenarios {
   stdout = """
     DESK REVIEW of 0 steps, on 3 tanks, 3 valves, 1 pump
