@@ -8,10 +8,22 @@ import ./tags { tag_key }
 pub data Plan {
   allowed: Set<(Size, Size)> = Set(),  // Liquid may go from the first tank to the second.
   start: Lineup = Lineup {},
+  named: Set<Size> = Set(),  // The links that an `initially` line names.
   steps: List<Step> = [],
 }
 
+// Whether each pump that's stopped was started by an earlier step, or was given a starting state.
+spec fn Plan.explains_its_stops(self) -> Bool {
+  every at, step in @steps {
+    if step.action is :stop and not @named.has(step.link) {
+      any earlier in 0..at { @steps[earlier] == Step { action: :start, link: step.link } }
+    }
+  }
+}
+
 pub fn read_plan(text: Str, network: Network) -> Plan {
+  claim if succeeds { result.explains_its_stops() }
+
   var reader = Reader { equipment: equipment_by_tag(network) }, mistakes = Mistakes()
   for row, line in read_lines(text) {
     words = split_words(line.typed, row)
@@ -61,7 +73,6 @@ fn noun(kind: LinkKind?) -> Str { kind?.noun else "tank" }
 type Reader {
   equipment: Map<Text, Equipment>,
   plan: Plan = Plan {},
-  named: Set<Size> = Set(),  // The links that have been given a starting state.
   others: Position? = none,  // The starting position that was given for *.
 }
 
@@ -141,15 +152,15 @@ fn Reader.find(self, tag: Word, kind: LinkKind?) -> Size {
 // Finds a valve or a pump that's being given its starting state, which may only happen once.
 fn Reader.find_unnamed(edit self, tag: Word, kind: LinkKind) -> Size {
   link = @find(tag, kind)
-  if @named.has(link) { fail tag.mistake("{tag.text} already has a starting state") }
-  @named.add(link)
+  if @plan.named.has(link) { fail tag.mistake("{tag.text} already has a starting state") }
+  @plan.named.add(link)
   link
 }
 
 fn Reader.finish(take self, network: Network) -> Plan {
   if @others is some(position) {
     for id, link in network.links {
-      if link.kind is :valve and not @named.has(id) { @plan.start.positions[id] = position }
+      if link.kind is :valve and not @plan.named.has(id) { @plan.start.positions[id] = position }
     }
   }
 

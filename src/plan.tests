@@ -83,3 +83,29 @@ test "refuses a line that's malformed" {
   )
   expect refusal_of(line).size == 1
 }
+
+type Pump = p1 | p2
+type State = running | stopped
+data Switch { pump: Pump, is_stop: Bool }
+type Switches = List<Switch> where it.size <= 8
+
+test "a plan is refused for just the pumps that it first stops, and gives no starting state" (
+  states: Map<Pump, State>,
+  switches: Switches,
+) {
+  var lines: List<Text> = ["initially closed *"]
+  for pump, state in states { lines.push("initially {state} {pump}") }
+  var expected = List<Text>()
+  for at, switch in switches {
+    lines.push("close V1")
+    lines.push("{if switch.is_stop { "stop" } else { "start" }} {switch.pump}")
+    is_first = switches[..at].all(earlier => earlier.pump != switch.pump)
+    if is_first and switch.is_stop and not states.has(switch.pump) {
+      expected.push("{lines.size}:1 this stops {switch.pump.name.upper_ascii()}")
+    }
+  }
+
+  network = read_diagram("    V1 P1  P2\n[A]-X-(>)-(>)-[B]").network
+  mistakes = mistakes_of(() => { _ = read_plan(lines.join("\n"), network) })
+  expect mistakes.map(message => "{message.cut(',').0}") == expected
+}
