@@ -2,12 +2,8 @@
 
 ## Open questions
 SPEC.md is a short brief, so these were decided here. Several of them let a plan pass that the
-owner may want stopped, and the first three matter most.
+owner may want stopped, and the first two matter most.
 
-- **What if a plan stops a pump that it never started?** A pump is stopped unless the plan says that
-  it's running, so `close V1` and then `stop P1` passes, though P1 was probably running against V1.
-  In the same way, `initially closed *` and then `close V2` passes, though V2 was probably open.
-  Such a step could be refused or noted, or its valve or pump taken as unknown until then.
 - **What if a whole pipe is left out?** A gap is noticed by the loose end that it leaves. `[A] [B]`
   leaves none, and nor do two `+` signs that each still join two pipes, even if a tag was typed over
   the pipe between them. A tank that only touches the side of a pipe, as in `[A]|[B]`, isn't joined
@@ -43,6 +39,8 @@ owner may want stopped, and the first three matter most.
 5. The starting positions and every step are checked, so a problem that lasts one step is reported.
 6. A diagram or a plan that's broken or unclear is refused. A loose end, a tag that could belong to
    two symbols or a valve that the diagram doesn't have never gets a clean review.
+7. A plan that stops a pump before starting it is never reviewed unless it says how that pump stood
+   at the start.
 
 ## Other rules
 - Tags and a plan's keywords are matched without regard to case.
@@ -62,7 +60,9 @@ owner may want stopped, and the first three matter most.
 - A diagram needs at least one tank. A tank needs no pipes, and a plan needs no steps.
 - `allow` and `initially` come before the first step. An `initially` line may have several tags,
   but nothing may be given two starting states.
-- A step that changes nothing, such as closing a closed valve, is accepted and checked.
+- A pump whose first step is `stop`, and that no `initially` line names, is refused at that step,
+  once the plan has no other mistakes. Any other step that changes nothing is accepted and checked,
+  even on a valve that `*` covered, since planners write such steps to confirm a position.
 - A problem in the starting positions counts like any other.
 - The path that's shown is one with the fewest fittings, among those known to be open if there are
   any. Pipes marked `###` are those of that path, with each branch as far as its first fitting, or

@@ -54,7 +54,7 @@ allow TK-2 -> JETTY
 
 initially unknown V9   # or open or closed, and for a pump, running or stopped
 initially closed *     # * is every other valve. A valve that's left out is unknown
-                       # A pump that's left out is stopped, even if a step stops it later
+                       # A pump that's left out is stopped
 
 close V9               # the steps: open, close, start or stop, with one tag each
 open V1
@@ -64,6 +64,8 @@ open V7
 open V3
 close V1
 ```
+If a pump's first step is `stop`, the plan is refused unless an `initially` line says whether that
+pump was running or stopped.
 
 ## The review
 It begins with the problems, and then draws the diagram at the start and after each step. This is

@@ -26,16 +26,21 @@ pub fn random_trial(sheet: Sheet, edit rng: random.Rng) -> Trial {
   var plan = model.allow_some(edit rng)
   plan += model.start_somehow(edit rng)
 
-  var steps: List<Model> = [model]
+  var steps: List<Model> = [model], step_lines = ""
   for number in 1..=6 {
     item = rng.choice(sheet.all_of([:valve, :pump])) else break
     (verb, state) = random_move(item, edit rng)
+    if verb == "stop" and not model.states.has(item.name()) {
+      plan += "initially stopped {item.name()}\n"  // The plan would be refused without this.
+    }
+
     model.states[item.name()] = state
     model.heading = "STEP {number}: {verb} {item.name()}"
-    plan += "{verb} {item.name()}\n"
+    step_lines += "{verb} {item.name()}\n"
     steps.push(model)
   }
 
+  plan += step_lines
   Trial { plan: [plan, plan.lower_ascii(), plan.upper_ascii()][rng.below(3)], steps }
 }
 

@@ -12,17 +12,19 @@ pub data Plan {
   steps: List<Step> = [],
 }
 
-// Whether each pump that's stopped was started by an earlier step, or was given a starting state.
-spec fn Plan.explains_its_stops(self) -> Bool {
+spec fn Plan.starts_before(self, link: Size, end: Int) -> Bool {
+  any at, step in @steps { at < end and step == Step { action: :start, link } }
+}
+
+// Whether each pump that's stopped before step `end` was started earlier, or has a starting state.
+spec fn Plan.explains_stops_before(self, end: Int) -> Bool {
   every at, step in @steps {
-    if step.action is :stop and not @named.has(step.link) {
-      any earlier in 0..at { @steps[earlier] == Step { action: :start, link: step.link } }
-    }
+    if at < end and step.action is :stop { @named.has(step.link) or @starts_before(step.link, at) }
   }
 }
 
 pub fn read_plan(text: Str, network: Network) -> Plan {
-  claim if succeeds { result.explains_its_stops() }
+  claim if succeeds { result.explains_stops_before(result.steps.size) }
 
   var reader = Reader { equipment: equipment_by_tag(network) }, mistakes = Mistakes()
   for row, line in read_lines(text) {
@@ -33,8 +35,41 @@ pub fn read_plan(text: Str, network: Network) -> Plan {
     }
   }
 
+  // This comes first, since a line that was refused may be the one that starts or names a pump.
   mistakes.refuse_if_any()
-  reader.finish(network)
+  places = reader.step_places
+  plan = reader.finish(network)
+  check_stops(plan, places, network)
+  plan
+}
+
+// A pump whose first step is `stop` was probably running, and the steps before that would be
+// checked as though it weren't.
+fn check_stops(plan: Plan, places: [Place], network: Network) {
+  claim succeeds == plan.explains_stops_before(plan.steps.size)
+
+  var mistakes = Mistakes(), switched = Set<Size>()
+  for at, step in plan.steps {
+    invariant mistakes.found.is_empty() == plan.explains_stops_before(at)
+    invariant every link: Size {
+      if mistakes.found.is_empty() and not plan.named.has(link) {
+        switched.has(link) == plan.starts_before(link, at)
+      }
+    }
+
+    if step.action is :stop and not switched.has(step.link) and not plan.named.has(step.link) {
+      pump = network.links[step.link].name()
+      mistakes.add(
+        places[at],
+        "this stops {pump}, but nothing says how it stood at the start. "
+          + "Write initially running {pump} or initially stopped {pump} before the first step",
+      )
+    }
+
+    if step.action is :start | :stop { switched.add(step.link) }
+  }
+
+  mistakes.refuse_if_any()
 }
 
 data Word { text: Text, place: Place }
@@ -73,7 +108,8 @@ fn noun(kind: LinkKind?) -> Str { kind?.noun else "tank" }
 type Reader {
   equipment: Map<Text, Equipment>,
   plan: Plan = Plan {},
-  others: Position? = none,  // The starting position that was given for *.
+  step_places: List<Place> = [],  // Where each of the plan's steps begins.
+  others: Position? = none,       // The starting position that was given for *.
 }
 
 fn Reader.read_line(edit self, verb: Word, rest: [Word]) {
@@ -99,6 +135,7 @@ fn Reader.read_step(edit self, action: Action, verb: Word, rest: [Word]) {
   // Two valves never move at quite the same moment, and their order can matter.
   [tag] = rest else fail verb.mistake("{action} takes one {kind.noun}. Give each its own step")
   @plan.steps.push(Step { action, link: @find(tag, kind) })
+  @step_places.push(verb.place)
 }
 
 fn Reader.read_allow(edit self, verb: Word, rest: [Word]) {

@@ -84,6 +84,16 @@ test "refuses a line that's malformed" {
   expect refusal_of(line).size == 1
 }
 
+test "a * doesn't say how a pump stood" {
+  expect refusal_of("initially {each("open", "closed", "unknown")} *\n  STOP p1")[0]
+    .starts_with("2:3 this stops P1,")
+}
+
+test "a stop isn't blamed for a mistake in the line that names or starts its pump" {
+  line = each("initially running P9 P1", "initially runing P1", "start P1 V1")
+  expect refusal_of("{line}\nstop P1").map(message => message[0]) == ['1']
+}
+
 type Pump = p1 | p2
 type State = running | stopped
 data Switch { pump: Pump, is_stop: Bool }
