@@ -247,6 +247,57 @@ test "a step may confirm that a pump is stopped, or that a valve is closed" with
   })
 }
 
+test "a tank that sits on a pipe is refused, even if it has another" with scenarios {
+  advice = "which doesn't join them. Move them apart, and draw a pipe between them if they connect"
+  stderr = """
+    site:1:2: TK-1 touches the side of the pipework at 2:2, {advice}
+    site:1:12: TK-2 touches the side of the pipework at 2:12, {advice}
+
+    """
+  with_tool(() => {
+    write_file("site", " [TK-1]    [TK-2]     V1\n*---------------------X---[JETTY]\n")
+    expect review_of("initially closed *\n") == CommandResult { exit_code: 2, stderr }
+
+    write_file("site", "         V1\n[TK-1]---X---[TK-2]\n          *----------[SLOPS]\n")
+    expect review_of("initially closed *\n") == CommandResult {
+      exit_code: 2,
+      stderr: "site:2:14: TK-2 touches the side of the pipework at 3:14, {advice}\n",
+    }
+  })
+}
+
+test "a tank that nothing runs into is refused, even with no plan" with scenarios {
+  stderr = "site:4:1: nothing runs into SPARE. "
+    + "Draw its pipe, or if it's a spare, a capped stub such as [SPARE]-*\n"
+  with_tool(() => {
+    write_file("site", "      V1\n[A]---X---[B]\n\n[SPARE]\n")
+    expect run_command("site") == CommandResult { exit_code: 2, stderr }
+  })
+}
+
+test "tanks may touch each other, and a spare one may have a capped stub" with scenarios {
+  stdout = """
+    DESK REVIEW of 1 step, on 5 tanks, 2 valves, 0 pumps
+    Allowed: no connections
+
+    2 PROBLEMS FOUND
+      T2 can reach T4: step 1
+      T4 can reach T2: step 1
+
+    START
+      No tanks are connected.
+
+    STEP 1: open V2
+      PROBLEM  T2 can reach T4 through V2
+      PROBLEM  T4 can reach T2 through V2
+
+    """
+  with_tool(() => {
+    write_file("site", "       V1\n[T1]---X---[T3]\n[T2]---X---[T4]\n       V2      *-[SPARE]\n")
+    expect review_of("initially closed *\nopen V2\n") == CommandResult { exit_code: 1, stdout }
+  })
+}
+
 test "the full review draws the diagram" with scenarios {
   stdout = """
     DESK REVIEW of 0 steps, on 3 tanks, 3 valves, 1 pump
