@@ -35,6 +35,7 @@ pub type Tile =
   | tank
   | fitting(Axis)  // A valve, a one-way valve or the arrow of a pump.
   | casing         // A bracket of a pump that's in a horizontal pipe.
+  | flank(Side)    // A bracket of a pump that's in a vertical pipe, with the arrow on that side.
 
 pub table Kind | noun: Str {
   tank         | "tank"
@@ -160,8 +161,9 @@ fn Drawing.read_pump(edit self, place: Place, rest: [u8]) -> Int {
   ['(', middle, ')', ..] = rest else fail Unreadable.pump
   outlet = arrow(middle) else fail Unreadable.pump
   pump = Symbol { kind: :pump, place, width: 3, outlet }
-  if outlet.axis is :across {
-    for side in [Side.west, Side.east] { @lay(beside(pump.middle(), side), :casing) }
+  for side in [Side.west, Side.east] {
+    bracket: Tile = if outlet.axis is :across { :casing } else { :flank(opposite(side)) }
+    @lay(beside(pump.middle(), side), bracket)
   }
 
   @add_fitting(pump)

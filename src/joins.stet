@@ -9,7 +9,7 @@ type End = wall | pipe | joint | tank | cap
 
 fn end_of(tile: Tile, side: Side) -> End {
   match tile {
-    :blank => :wall
+    :blank | :flank(_) => :wall
     :pipe(axis) | :fitting(axis) => if axis == side.axis { :pipe } else { :wall }
     :casing => if side.axis is :across { :pipe } else { :wall }
     :crossing => :pipe

@@ -43,7 +43,7 @@ pub spec fn has_pipe_along(tile: Tile, axis: Axis) -> Bool {
     :pipe(along) | :fitting(along) => along == axis
     :casing => axis is :across
     :crossing => true
-    :blank | :joint | :cap | :tank => false
+    :blank | :joint | :cap | :tank | :flank(_) => false
   }
 }
 
@@ -70,6 +70,34 @@ pub spec fn has_no_loose_end(drawing: Drawing, place: Place) -> Bool {
   every side: Side {
     if has_pipe_along(tile_at(drawing, place.row, place.column), side.axis) {
       has_arm(drawing, place, side)
+    }
+  }
+}
+
+// Whether something runs into a tank, and every pipe or fitting that touches it is joined to it.
+pub spec fn is_properly_joined(drawing: Drawing, tank: Symbol) -> Bool {
+  (any place: Place, side: Side { covers(tank, place) and has_arm(drawing, place, side) })
+    and every place: Place, side: Side {
+      if covers(tank, place) { joins_what_it_touches(drawing, tank, place, side) }
+    }
+}
+
+pub spec fn joins_what_it_touches(
+  drawing: Drawing,
+  tank: Symbol,
+  place: Place,
+  side: Side,
+) -> Bool {
+  match tile_at(drawing, place.row + side.rows, place.column + side.columns) {
+    :blank | :cap | :tank => true
+    :pipe(_) | :crossing | :joint | :fitting(_) | :casing => has_arm(drawing, place, side)
+
+    // A pump is joined by its arrow, which is next to this bracket.
+    :flank(inward) => any front: Place {
+      front.row == place.row + inward.rows
+        and front.column == place.column + inward.columns
+        and covers(tank, front)
+        and has_arm(drawing, front, side)
     }
   }
 }

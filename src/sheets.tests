@@ -68,6 +68,24 @@ pub fn Sheet.all_of(self, parts: [Part]) -> List<Item> {
     .sorted_by(item => (item.middle().row, item.middle().column))
 }
 
+// The tanks that nothing runs into, or that touch a pipe or a fitting that they aren't joined to.
+pub fn Sheet.stray_tanks(self) -> List<Item> {
+  @all_of([:tank]).filter(tank => {
+    joined = tank.cells.flat_map(cell => @ways_from(cell).map(way => cell.next(way)))
+    touched = tank.cells.flat_map(cell => Way.all.filter_map(way => @pipework_at(cell.next(way))))
+    joined.is_empty() or not touched.all(cell => joined.has(cell))
+  })
+}
+
+// The cell of the pipe, or the middle of the fitting, that's typed here.
+fn Sheet.pipework_at(self, cell: Cell) -> Cell? {
+  if @items.first_where(item => item.cells.has(cell)) is some(item) {
+    return if item.part is :tank { none } else { item.middle() }
+  }
+
+  if @ways_from(cell).is_empty() or @at(cell) == '*' { none } else { cell }
+}
+
 // Gives two arms the same number if pipe joins them, with no tank or fitting in between.
 pub fn Sheet.sections(self) -> Map<Arm, Int> {
   stops =

@@ -117,6 +117,19 @@ test "a crowded diagram is read as it was meant, or refused if it's ambiguous" (
   }
 }
 
+test "a crowded diagram is refused for just its stray tanks, each by name" (seed: u64) {
+  set_time_limit(120s)
+  var rng = random.new(seed)
+  sheet = crowded_draft(edit rng, is_careful: true).sheet
+  mistakes = mistakes_of(() => { _ = read_diagram(sheet.text()) })
+  strays = sheet.stray_tanks()
+  expect mistakes.size == strays.size
+  for at, tank in strays {
+    expect tank.cells.any(cell => mistakes[at].starts_with("{place_of(cell)} "))
+    expect mistakes[at].split_in(ascii_set(" .")).has(tank.name())
+  }
+}
+
 // Each pipe here is one character long, so losing it leaves no loose end.
 test "a diagram that's typed in capitals keeps all its fittings, or is refused" {
   above = each("  [A ]", "*-++++-*")
