@@ -4,11 +4,10 @@
 SPEC.md is a short brief, so these were decided here. Several of them let a plan pass that the
 owner may want stopped, and the first two matter most.
 
-- **What if a whole pipe is left out?** A gap is noticed by the loose end that it leaves. `[A] [B]`
-  leaves none, and nor do two `+` signs that each still join two pipes, even if a tag was typed over
-  the pipe between them. A tank that only touches the side of a pipe, as in `[A]|[B]`, isn't joined
-  to it. All of these can get a clean review, and only the listing that's printed with no plan shows
-  what each pipe joins. A tank with no pipes could be refused or noted.
+- **What if a whole pipe is left out?** A gap is noticed by the loose end that it leaves. Two tanks
+  that have other pipes leave none, and nor do two `+` signs that each still join two pipes, even if
+  a tag was typed over the pipe between them. These can get a clean review, and only the listing
+  that's printed with no plan shows what each pipe joins.
 - **Is a way back to the pump's own tank an outlet?** Yes. A pump whose discharge is shut passes if
   a bypass is open to its inlet and the tank behind that, though the liquid only goes round. It
   could be reported instead.
@@ -41,6 +40,8 @@ owner may want stopped, and the first two matter most.
    two symbols or a valve that the diagram doesn't have never gets a clean review.
 7. A plan that stops a pump before starting it is never reviewed unless it says how that pump stood
    at the start.
+8. In a diagram that's accepted, every tank has something running into it, and every pipe, valve or
+   pump that touches a tank is joined to it.
 
 ## Other rules
 - Tags and a plan's keywords are matched without regard to case.
@@ -57,7 +58,11 @@ owner may want stopped, and the first two matter most.
   feed, is refused, even if it's in a note.
 - A valve needs a `-` or a `|` next to it, and a `+` may not touch a tank.
 - A pipe may cross several neighboring pipes at once, as in `-||-`.
-- A diagram needs at least one tank. A tank needs no pipes, and a plan needs no steps.
+- A pump's brackets are part of it. A tank may touch those of a pump in a vertical pipe only if that
+  same tank is directly above or below the arrow.
+- A tank that has no pipe, or touches the side of one, gets one message, once the diagram has no
+  other mistakes.
+- A diagram needs at least one tank, and a plan needs no steps.
 - `allow` and `initially` come before the first step. An `initially` line may have several tags,
   but nothing may be given two starting states.
 - A pump whose first step is `stop`, and that no `initially` line names, is refused at that step,

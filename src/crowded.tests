@@ -9,22 +9,24 @@ const columns = 20
 data Label { cells: List<Cell>, item: Int }
 pub type Draft { pub sheet: Sheet, labels: List<Label> = [] }
 
-pub fn crowded_sheet(edit rng: random.Rng) -> Sheet {
-  crowded_draft(edit rng, is_careful: true).sheet
-}
+// A careful author leaves nothing to be refused. The others may each leave one kind of thing.
+pub type Author = careful | leaves_ambiguity | leaves_stray_tanks
 
-// A careful author leaves nothing that could be read in two ways.
-pub fn crowded_draft(edit rng: random.Rng, is_careful: Bool) -> Draft {
+pub fn crowded_draft(edit rng: random.Rng, author: Author) -> Draft {
   var draft = Draft { sheet: blank_sheet(rows, columns) }, attempt = 0
-  while attempt < 70 {
+  while attempt < 100 {
     var next = copy draft
     fits = match attempt {
-      0..=4 => next.add_tank(edit rng)
-      5..=34 => next.add_pipes(edit rng)
+      0..=24 => next.sheet.items.size < 4 and next.add_tank(edit rng)
+      25..=64 => next.add_pipes(edit rng, rng.below(next.sheet.items.size))
       else => next.add_fitting(edit rng)
     }
 
-    if fits and next.is_well_formed() and not (is_careful and next.is_ambiguous()) { draft = next }
+    is_kept = fits
+      and next.is_well_formed()
+      and (author is :leaves_ambiguity or not next.is_ambiguous())
+      and (author is :leaves_stray_tanks or next.sheet.stray_tanks().is_empty())
+    if is_kept { draft = next }
     if not draft.sheet.items.is_empty() { attempt += 1 }
   }
 
@@ -55,15 +57,15 @@ fn Draft.add_tank(edit self, edit rng: random.Rng) -> Bool {
   is_empty = rng.chance(0.2)
   @sheet.write(cells[0], if is_empty { "[  ]" } else { "[{tag}]" })
   @sheet.items.push(Item { part: :tank, tag, cells })
-  not is_empty or @add_label(edit rng, tag)
+  (not is_empty or @add_label(edit rng, tag)) and @add_pipes(edit rng, @sheet.items.size - 1)
 }
 
-// Lays a pipe with a few bends, or a rack of straight ones side by side.
-fn Draft.add_pipes(edit self, edit rng: random.Rng) -> Bool {
-  tank = @sheet.items[rng.below(@sheet.items.size)]
+// Lays a pipe with a few bends, or a rack of straight ones side by side, most often from a tank.
+fn Draft.add_pipes(edit self, edit rng: random.Rng, item: Int) -> Bool {
+  tank = @sheet.items[item]
   var cell = if rng.chance(0.7) { tank.cells[rng.below(4)] } else { any_cell(edit rng) }
   var way = Way.all[rng.below(4)]
-  is_rack = rng.chance(0.3)
+  is_rack = rng.chance(0.6)
   for _ in 0..=rng.below(3) {
     end = @lay_pipe(edit rng, cell, way)
     turn = Way.all[(Int(way) + 1) % 4]
@@ -231,7 +233,7 @@ test "crowded sheets have the tight spots that they're made for" {
   set_time_limit(120s)
   var rng = random.new(1), seen = Set<Text>()
   for _ in 0..20 {
-    draft = crowded_draft(edit rng, is_careful: true)
+    draft = crowded_draft(edit rng, :careful)
     sheet = draft.sheet
     crossings =
       draft.pipework().filter(cell => sheet.at(cell) != '+' and sheet.ways_from(cell).size == 4)

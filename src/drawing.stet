@@ -54,6 +54,10 @@ pub data Symbol {
 
 pub fn Symbol.middle(self) -> Place { Place { ..@place, column: @place.column + @width / 2 } }
 
+pub fn Symbol.has(self, place: Place) -> Bool {
+  place.row == @place.row and @place.column <= place.column < @place.column + @width
+}
+
 // A tag that stands outside any tank, and has yet to be attached to its symbol.
 pub data Label { text: Text, place: Place }
 

@@ -1,8 +1,8 @@
-// Decides which neighboring tiles are joined, and refuses pipework that has a loose end. A gap that
+// Decides which neighboring tiles are joined, and refuses a loose end or a stray tank. A gap that
 // was let through would look like a closed valve, and could hide a path.
-import ./drawing { Drawing, Side, Tile, beside, opposite }
-import ./mistakes { Mistakes, Place }
-import ./pipework { has_arm, has_no_loose_end }
+import ./drawing { Drawing, Side, Symbol, Tile, beside, opposite }
+import ./mistakes { Mistake, Mistakes, Place }
+import ./pipework { covers, has_arm, has_no_loose_end, is_properly_joined, joins_what_it_touches }
 
 // What a tile offers on one of its sides. A pipe has to be joined to something, and the rest don't.
 type End = wall | pipe | joint | tank | cap
@@ -115,6 +115,78 @@ fn arrows_in_tags(drawing: Drawing) -> List<(Place, u8)> {
     while letters.has(below) { below = beside(below, :south) }
     if drawing.tile(below) is :joint | :tank { (place, letter) } else { none }
   })
+}
+
+// Refuses a tank that nothing runs into, or that only looks joined to something that it touches.
+pub fn check_tanks(drawing: Drawing, tanks: [Symbol]) {
+  claim succeeds == every tank in tanks { is_properly_joined(drawing, tank) }
+
+  var mistakes = Mistakes()
+  for done, tank in tanks {
+    invariant mistakes.found.is_empty()
+      == every at in 0..done { is_properly_joined(drawing, tanks[at]) }
+
+    if tank_mistake(drawing, tank) is some(mistake) { mistakes.add(mistake.place, mistake.message) }
+  }
+
+  mistakes.refuse_if_any()
+}
+
+fn tank_mistake(drawing: Drawing, tank: Symbol) -> Mistake? {
+  claim (result is none) == is_properly_joined(drawing, tank)
+
+  name = tank.tag else panic("attach_tags refuses a tank that has no tag")
+  edges = edges_of(tank)
+  if edges.first_where(edge => touches_a_side(drawing, tank, edge)) is some(touch) {
+    return Mistake {
+      place: touch.place,
+      message: "{name} touches the side of the pipework at {beside(touch.place, touch.side)}, which "
+        + "doesn't join them. Move them apart, and draw a pipe between them if they connect",
+    }
+  }
+
+  if edges.any(edge => is_joined(drawing, edge.place, edge.side)) { return none }
+  Mistake {
+    place: tank.place,
+    message: "nothing runs into {name}. "
+      + "Draw its pipe, or if it's a spare, a capped stub such as [{name}]-*",
+  }
+}
+
+data Edge { place: Place, side: Side }
+
+// All four sides of each of a symbol's characters.
+fn edges_of(symbol: Symbol) -> List<Edge> {
+  claim every place: Place, side: Side { result.has(Edge { place, side }) == covers(symbol, place) }
+
+  var edges = List<Edge>()
+  for offset in 0..symbol.width {
+    invariant every edge: Edge {
+      edges.has(edge)
+        == (covers(symbol, edge.place) and edge.place.column < symbol.place.column + offset)
+    }
+
+    place = Place { ..symbol.place, column: symbol.place.column + offset }
+    for side in Side.all { edges.push(Edge { place, side }) }
+  }
+
+  edges
+}
+
+fn touches_a_side(drawing: Drawing, tank: Symbol, edge: Edge) -> Bool {
+  claim result == not joins_what_it_touches(drawing, tank, edge.place, edge.side)
+
+  Edge { place, side } = edge
+  match drawing.tile(beside(place, side)) {
+    :blank | :cap | :tank => false
+
+    // A tank that's at the end of an upright pump is over or under its brackets too.
+    :flank(inward) => {
+      front = beside(place, inward)
+      not (tank.has(front) and is_joined(drawing, front, side))
+    }
+    else => not is_joined(drawing, place, side)
+  }
 }
 
 table direction(side: Side) -> Str {

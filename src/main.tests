@@ -330,7 +330,7 @@ type Spacing = wide | crowded
 fn random_sheet(spacing: Spacing, edit rng: random.Rng) -> Sheet {
   match spacing {
     :wide => random_site(edit rng).sheet(edit rng)
-    :crowded => crowded_draft(edit rng, is_careful: true).sheet
+    :crowded => crowded_draft(edit rng, :careful).sheet
   }
 }
 

@@ -77,13 +77,12 @@ pub fn Sheet.stray_tanks(self) -> List<Item> {
   })
 }
 
-// The cell of the pipe, or the middle of the fitting, that's typed here.
+// If a pipe or a fitting is typed here, the cell that it's joined by. No pipe runs through the
+// brackets of an upright pump, so for those it's the arrow.
 fn Sheet.pipework_at(self, cell: Cell) -> Cell? {
-  if @items.first_where(item => item.cells.has(cell)) is some(item) {
-    return if item.part is :tank { none } else { item.middle() }
-  }
-
-  if @ways_from(cell).is_empty() or @at(cell) == '*' { none } else { cell }
+  item = @items.first_where(each => each.cells.has(cell))
+  if item?.part == :tank or @at(cell) == '*' { return none }
+  if @ways_from(cell).is_empty() { (try item).middle() } else { cell }
 }
 
 // Gives two arms the same number if pipe joins them, with no tank or fitting in between.

@@ -71,6 +71,7 @@ pub fn Site.sheet(self, edit rng: random.Rng) -> Sheet {
     if kind is :tank {
       sheet.items.push(Item { part: :tank, tag: tank_tag(spot), cells })
       sheet.arms.retain(arm => not (cells.has(arm.cell) and cells.has(arm.cell.next(arm.way))))
+      if run_count(@runs, spot) == 0 { type_stub(edit sheet, cells[cells.size - 1]) }
     }
   }
 
@@ -107,6 +108,12 @@ fn type_run(edit sheet: Sheet, edit rng: random.Rng, run: Run) {
   }
 
   _ = type_centered(edit sheet, label, run.tag)
+}
+
+// A spare tank needs a capped stub, which goes to the right of its last cell.
+fn type_stub(edit sheet: Sheet, last: Cell) {
+  sheet.write(last.next(:right), "-*")
+  for cell in last.span(2) { sheet.join(cell, :right) }
 }
 
 // Returns the cells that it typed in.

@@ -1,5 +1,5 @@
 import random
-import ./crowded { crowded_draft }
+import ./crowded { Author, crowded_draft }
 import ./helpers { mistakes_of }
 import ./sheets { Arm, Cell, Sheet, Way }
 import ./terminals { random_site }
@@ -40,6 +40,40 @@ test "a pipe that bypasses a valve puts both its ends in one section" {
 test "refuses a diagram that has no tanks" {
   expect mistakes_of(() => { _ = read_diagram(each("", "# a note", "*--*")) })
     == ["1:1 the diagram has no tanks"]
+}
+
+// Each mistake's place and its first four words.
+fn refusal_of(text: Str) -> List<Text> {
+  mistakes_of(() => { _ = read_diagram(text) })
+    .map(message => message.words().list()[..5].join(" "))
+}
+
+test "refuses a tank that touches the side of a pipe or a fitting" {
+  pipe = each("*-----*", "*--X--*\n   V1", "*-->--*", "*-(>)-*\n   P1")
+  expect refusal_of("*-[A]\n{pipe}") == ["1:3 A touches the side"]
+}
+
+test "refuses a tank that's beside an upright pipe or fitting" {
+  upright = each("|", "v", "X V1")
+  expect refusal_of("     *\n     |\n*-[A]{upright}\n     |\n     *") == ["3:5 A touches the side"]
+  expect refusal_of("   *\n[A]|[B]\n   *") == ["2:3 A touches the side", "2:5 B touches the side"]
+}
+
+test "a tank may touch a pump's bracket only if it's at that pump's end" {
+  expect refusal_of("      *\n*-[A](v) P1\n      *") == ["2:5 A touches the side"]
+  expect refusal_of("    *\nP1 (^)[A]-*\n    *") == ["2:7 A touches the side"]
+  expect refusal_of("*-[A]*\n    (v) P1\n     *") == ["1:5 A touches the side"]
+  expect refusal_of("*-[A][B]\n    (v) P1\n     *") == ["1:5 A touches the side"]
+  expect refusal_of("{each("[A]", " [A]", "  [A]")}\n (v) P1\n [B]").is_empty()
+}
+
+test "a tank may touch a cap, a tag or a tank, and be corner to corner with a pipe" {
+  expect refusal_of(each("*-[A]*-[B]", " V1\n[A]-X-*", "*-[A][B]-*", "*-[A]*\n     |\n     *"))
+    .is_empty()
+}
+
+test "a cap or a tank that touches a tank doesn't run into it" {
+  expect refusal_of(each("[A]*-[B]", "[A][B]-*", "[ ] A")) == ["1:1 nothing runs into A."]
 }
 
 test "a diagram with any one character of pipework rubbed out is refused" (seed: u64) {
@@ -107,8 +141,8 @@ test "a widely spaced diagram is read as it was meant" (seed: u64) {
 test "a crowded diagram is read as it was meant, or refused if it's ambiguous" (seed: u64) {
   set_time_limit(120s)
   var rng = random.new(seed)
-  for is_careful in [true, false] {
-    draft = crowded_draft(edit rng, is_careful)
+  for author in [Author.careful, :leaves_ambiguity] {
+    draft = crowded_draft(edit rng, author)
     if draft.is_ambiguous() {
       expect not mistakes_of(() => { _ = read_diagram(draft.sheet.text()) }).is_empty()
     } else {
@@ -120,7 +154,7 @@ test "a crowded diagram is read as it was meant, or refused if it's ambiguous" (
 test "a crowded diagram is refused for just its stray tanks, each by name" (seed: u64) {
   set_time_limit(120s)
   var rng = random.new(seed)
-  sheet = crowded_draft(edit rng, is_careful: true).sheet
+  sheet = crowded_draft(edit rng, :leaves_stray_tanks).sheet
   mistakes = mistakes_of(() => { _ = read_diagram(sheet.text()) })
   strays = sheet.stray_tanks()
   expect mistakes.size == strays.size
@@ -132,15 +166,15 @@ test "a crowded diagram is refused for just its stray tanks, each by name" (seed
 
 // Each pipe here is one character long, so losing it leaves no loose end.
 test "a diagram that's typed in capitals keeps all its fittings, or is refused" {
-  above = each("  [A ]", "*-++++-*")
-  below = each("  [B ]", "*-++++-*")
+  above = each("*-[A ]", "*-++++-*")
+  below = each("*-[B ]", "*-++++-*")
   var rows: List<Text> = [""], accepted = 0
   for _ in 0..4 {
     rows = rows.flat_map(row => [" ", "|", "v", "^", "N"].map(key => row + key))
   }
 
   for row in rows {
-    text = "[C]\n\n{above}\n  {row}\n{below}"
+    text = "[C]-*\n\n{above}\n  {row}\n{below}"
     meant = read_diagram(text) catch _ { continue }
     accepted += 1
     in_capitals = read_diagram(text.upper_ascii()) catch _ { continue }
