@@ -177,6 +177,18 @@ test "a # in a tag doesn't hide the rest of its line" with scenarios {
   })
 }
 
+test "a tag such as VALVE #2 doesn't hide the rest of its line" with scenarios {
+  advice = "a tag can't have a # in it. If this begins a note, put a space after it\n"
+  with_tool(() => {
+    write_file("site", "      V1\n[A]---X---[B]\n\n      VALVE\n[C]---X---[D]\n")
+    expect review_of("allow C <-> D\ninitially open VALVE #2 V1\ninitially closed *\n")
+      == CommandResult { exit_code: 2, stderr: "plan:2:22: {advice}" }
+
+    write_file("site", "      VALVE #2\n[A]---X---[B]\n")
+    expect run_command("site") == CommandResult { exit_code: 2, stderr: "site:1:13: {advice}" }
+  })
+}
+
 const pumped_site = "      V1   P1    V2\n[A]---X----(>)---X---[B]\n"
 
 test "a plan that stops a pump that it never started is refused" with scenarios {
