@@ -481,3 +481,36 @@ test "a file with a # inside any of its words is refused" (seed: u64) with scena
     }
   )
 }
+
+// Every way to type `mark` before a number, as a planner might in a tag.
+fn with_marked_number(text: Str, mark: Str) -> List<Text> {
+  var marked = List<Text>()
+  for at in 1..text.size {
+    if text[at].is_digit() and not text[at - 1].is_digit() {
+      marked.push("{text[..at]}{mark}{text[at..]}")
+    }
+  }
+
+  marked
+}
+
+test "a file with a # before any of its numbers is refused at that #" (seed: u64) with scenarios {
+  set_time_limit(120s)
+  var rng = random.new(seed)
+  sheet = random_sheet(:wide, edit rng)
+  files: List<(Text, Text)> = [("site", sheet.text()), ("plan", random_trial(sheet, edit rng).plan)]
+  with_tool(
+    () => for (name, text) in files {
+      slips = ["#", " #", "\t#", ",#"].flat_map(mark => with_marked_number(text, mark))
+      for slip in rng.sample(slips, min(slips.size, 10)) {
+        write_file(name, slip)
+        result = run_command(if name == "site" { "site" } else { "--brief site plan" })
+        above = slip.cut('#').0.split('\n').list()
+        expect result.exit_code == 2 and result.stdout == ""
+        expect result.stderr.starts_with("{name}:{above.size}:{above[above.size - 1].size + 1}: ")
+      }
+
+      write_file(name, text)
+    }
+  )
+}
