@@ -23,8 +23,6 @@ owner may want stopped, and the first two matter most.
 - **Should a running pump with a closed inlet be reported?** The brief doesn't ask, so it isn't.
 - **Is `-+|+-` a crossing, or three pipes side by side?** It could be either, so it's refused. So is
   any `+` that faces another `+` or a tank with only passing pipes between them.
-- **Do planners write tags such as `PUMP #1`?** That's read as `PUMP` and a note, so the rest of its
-  line is left out. If they do, notes need another mark.
 - **Should a review of very many problems be cut short?** It lists every pair of tanks at every step,
   and keeps them all in memory. With no starting positions, 500 tanks and 40 steps print 0.9 GB and
   take 1.7 GB of memory.
@@ -47,7 +45,9 @@ owner may want stopped, and the first two matter most.
 - Tags and a plan's keywords are matched without regard to case.
 - A tag is ASCII letters, digits and underscores, with single hyphens between them. A lone `X` or
   `v` is a symbol, even before a hyphen, unless a digit comes next, as in `X-101`.
-- A `#` inside a word, as in `V#1`, is refused. A space before or after it makes it a note.
+- A `#` inside a word, as in `V#A`, is refused. A space before or after it makes it a note.
+- A `#` that would begin a note is refused if a digit from 0 to 9 comes straight after it, as in
+  `VALVE #2`. `# 2 seals` is a note, and a note may have `#12` further on in it.
 - A tag is refused if a `v` in it stands where a one-way valve could, with a `+` or a tank both above
   and below it. So is a tag there that has nothing but `V` in it.
 - In finding a tag's nearest symbol, a line counts as two columns. A tie is settled if all the

@@ -37,7 +37,7 @@ refused, and 3 if the output couldn't be written. A closed pipe, as after `| hea
 | `X` | a valve |
 | `>` `<` `^` `v` | a one-way valve, pointing the way that liquid goes |
 | `(>)` `(<)` `(^)` `(v)` | a pump, pointing to its outlet |
-| `# …` | a note, to the end of the line |
+| `# …` | a note, to the end of the line, in either file. `#2` could be part of a tag and is refused, so write `# 2` |
 
 Each tank, valve and pump needs a tag, such as `V1` or `MOV-12A`, and a one-way valve may have one.
 A tag goes to the nearest symbol that's within one line and three columns. A loose end, a missing

@@ -17,10 +17,10 @@ pub fn read_lines(text: Str) -> List<Line> {
     }
 
     (typed, note) = line.cut('#')
-    if note is some(words) and might_be_one_tag(typed, words) {
+    if note is some(words) and missing_space(typed, words) is some(side) {
       mistakes.add(
         Place { row, column: typed.char_count() },
-        "a tag can't have a # in it. If this begins a note, put a space before it",
+        "a tag can't have a # in it. If this begins a note, put a space {side} it",
       )
     }
 
@@ -36,7 +36,10 @@ fn might_end_line(character: Char) -> Bool {
   character is '\r' | '\u{b}' | '\u{c}' | '\u{85}' | '\u{2028}' | '\u{2029}'
 }
 
-// Whether the # between these stands inside a word, as in V#1.
-fn might_be_one_tag(typed: Str, note: Str) -> Bool {
-  is_word_character(typed, typed.size - 1) and note.get(0) is some(first) and not first.is_space()
+// If the # between these might be part of a tag, as in VALVE #2 or V#A, returns the side of it on
+// which a space would make it a note.
+fn missing_space(typed: Str, note: Str) -> Str? {
+  first = try note.get(0)
+  if first.is_digit() { return "after" }
+  if is_word_character(typed, typed.size - 1) and not first.is_space() { "before" } else { none }
 }

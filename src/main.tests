@@ -166,14 +166,14 @@ test "a carriage return after a note doesn't hide the next line" with scenarios 
 }
 
 test "a # in a tag doesn't hide the rest of its line" with scenarios {
-  advice = "a tag can't have a # in it. If this begins a note, put a space before it\n"
+  advice = "a tag can't have a # in it. If this begins a note, put a space"
   with_tool(() => {
     expect review_of("initially open V1#A V2\ninitially closed *")
-      == CommandResult { exit_code: 2, stderr: "plan:1:18: {advice}" }
+      == CommandResult { exit_code: 2, stderr: "plan:1:18: {advice} before it\n" }
 
     write_file("site", "    V2  V#1\n[A]-X---X-[B]")
     expect review_of("initially open V#1 V2\ninitially closed *\nopen V#1")
-      == CommandResult { exit_code: 2, stderr: "site:1:10: {advice}" }
+      == CommandResult { exit_code: 2, stderr: "site:1:10: {advice} after it\n" }
   })
 }
 
@@ -420,7 +420,7 @@ const line_breaks: List<Text> = [
 
 // Gives each line a note, and ends one of them with `line_break`.
 fn with_notes(text: Str, line_break: Str, edit rng: random.Rng) -> Text {
-  notes: List<Text> = ["#", "# open V1", " #2 seal", " # Süd → [T1]-X-", "  ## a # b\t"]
+  notes: List<Text> = ["#", "# open V1", " # 2 seals, #12", " # Süd → [T1]-X-", "  ## a # b\t"]
   lines = text.lines()
   odd = rng.below(max(lines.size, 1))
   var noted = ""
