@@ -1,31 +1,7 @@
 # Notes
 
 ## Open questions
-SPEC.md is a short brief, so these were decided here. Several of them let a plan pass that the
-owner may want stopped, and the first two matter most.
-
-- **What if a whole pipe is left out?** A gap is noticed by the loose end that it leaves. Two tanks
-  that have other pipes leave none, and nor do two `+` signs that each still join two pipes, even if
-  a tag was typed over the pipe between them. These can get a clean review, and only the listing
-  that's printed with no plan shows what each pipe joins.
-- **Is a way back to the pump's own tank an outlet?** Yes. A pump whose discharge is shut passes if
-  a bypass is open to its inlet and the tank behind that, though the liquid only goes round. It
-  could be reported instead.
-- **How does a planner say what's intended?** By `allow T1 -> T2` in the plan. It covers that
-  direction alone, and lasts for the whole plan. Every other path between two tanks is unintended.
-- **Does a pump stop liquid?** No. The brief names only closed valves, one-way valves and
-  crossings, so an unintended path may go through a pump either way, whether or not it's running.
-- **Does a path go on through a tank?** No, it ends there. If T1 can reach T2 and T2 can reach T3,
-  those are two connections, and each has to be allowed. T1 to T3 isn't a third.
-- **What's an open outlet?** A way from the pump's discharge to any tank that can be counted on:
-  through valves known to be open, and forward through one-way valves and running pumps. A valve of
-  unknown position and a stopped pump don't count, and nor does a loop that reaches no tank.
-- **Should a running pump with a closed inlet be reported?** The brief doesn't ask, so it isn't.
-- **Is `-+|+-` a crossing, or three pipes side by side?** It could be either, so it's refused. So is
-  any `+` that faces another `+` or a tank with only passing pipes between them.
-- **Should a review of very many problems be cut short?** It lists every pair of tanks at every step,
-  and keeps them all in memory. With no starting positions, 500 tanks and 40 steps print 0.9 GB and
-  take 1.7 GB of memory.
+There are none.
 
 ## Rules that must always hold
 1. If liquid could get from one tank to another and I didn't allow it, the review says so.
@@ -42,6 +18,22 @@ owner may want stopped, and the first two matter most.
    pump that touches a tank is joined to it.
 
 ## Other rules
+- `allow T1 -> T2` covers that direction alone, and lasts for the whole plan. Every other path
+  between two tanks is unintended.
+- A pump doesn't stop liquid. A path may go through one either way, whether or not it's running.
+- A path ends at a tank. If T1 can reach T2 and T2 can reach T3, those are two connections, and each
+  has to be allowed. T1 to T3 isn't a third.
+- An open outlet is a way from the pump's discharge to any tank that can be counted on: through
+  valves known to be open, and forward through one-way valves and running pumps. A valve of unknown
+  position and a stopped pump don't count, and nor does a loop that reaches no tank.
+- An open bypass that leads back to the pump's own tank is an outlet, since pumps are started that
+  way.
+- A running pump with a closed inlet isn't reported.
+- A whole pipe that's left out, between things that have other pipes, can't be noticed. That
+  includes two `+` signs that each still join two pipes, even if a tag was typed over the pipe
+  between them.
+- A review is never cut short. It lists every pair of tanks at every step, and keeps them all in
+  memory. With no starting positions, 500 tanks and 40 steps print 0.9 GB and take 1.7 GB of memory.
 - Tags and a plan's keywords are matched without regard to case.
 - A tag is ASCII letters, digits and underscores, with single hyphens between them. A lone `X` or
   `v` is a symbol, even before a hyphen, unless a digit comes next, as in `X-101`.
@@ -57,6 +49,8 @@ owner may want stopped, and the first two matter most.
 - Lines end with LF or CR LF. A file that has any other line break, such as a lone CR or a form
   feed, is refused, even if it's in a note.
 - A valve needs a `-` or a `|` next to it, and a `+` may not touch a tank.
+- A `+` that faces another `+` or a tank with only passing pipes between them is refused, since
+  `-+|+-` may be a crossing or three pipes side by side.
 - A pipe may cross several neighboring pipes at once, as in `-||-`.
 - A pump's brackets are part of it. A tank may touch those of a pump in a vertical pipe only if that
   same tank is directly above or below the arrow.
