@@ -114,12 +114,16 @@ steps. They cover any diagram and any plan, but don't show that a run finishes w
 **Tracing** (src/pipework.stet says what these words mean):
 - A crossing is found just where a pipe meets others square on, and goes on at their far side.
 - A diagram that has a loose end is refused.
+- In a diagram that's accepted, every tank has something running into it, and every pipe, valve or
+  pump that touches a tank is joined to it.
 - Two pipes are traced as one just when plain pipe connects them, turning only at a `+` and never at
   a crossing. Each fitting and tank is attached to just the pipes that meet it, the right way round.
 - Given the symbols that are nearest to each tag, a tie is settled only if there's no other way to
   give every tag its own symbol.
 
-**Checking** (src/walks.stet, src/checks.stet and src/safety.stet):
+**Checking** (src/plan.stet, src/walks.stet, src/checks.stet and src/safety.stet):
+- A plan that stops a pump before starting it is never reviewed unless that pump is among those that
+  were read from its `initially` lines.
 - The start and every step are checked, and a step moves only the valve or pump that it names.
 - A check finds every pair of tanks that liquid could travel between on the drawing, however the
   unknown valves really stand, and counts it as a problem unless it's allowed.
@@ -141,11 +145,13 @@ These are only tested:
 - Reading the characters of both files, which way a valve lies, and marking the crossings that were
   found.
 - Finding a tag's nearest symbols, and putting the tag on the one that was chosen.
-- Every refusal but that of a loose end, and that a sound diagram is accepted.
+- Every refusal that isn't listed above, such as that of `VALVE #2`, and that a sound diagram or plan
+  is accepted.
 - That the path shown is a shortest one, and which problem each step is listed under.
 - Turning the results into words, characters and an exit code.
 
 Besides examples, the tests compare every character of a review with a separate model's, on made-up
 terminals. Some are widely spaced. Others are crowded, with pipes side by side, `+` signs that touch,
 runs of crossings and tags within reach of several symbols, and one that's ambiguous has to be
-refused. The tests also try files with gaps, typos and notes, and run 2,000 steps on 500 tanks.
+refused, as does a tank that has no pipe or touches the side of one. The tests also try files with
+gaps, typos and notes, and run 2,000 steps on 500 tanks.
