@@ -4,7 +4,8 @@
 There are none.
 
 ## Rules that must always hold
-1. If liquid could get from one tank to another and I didn't allow it, the review says so.
+1. If liquid could get from one tank to another at any step, the review reports it, unless an
+   `allow` or a transfer under way at that step covers it.
 2. Liquid never passes a closed valve, runs backward through a one-way valve or turns at an
    unjoined crossing.
 3. A valve whose position I don't know never hides an unintended path.
@@ -16,10 +17,13 @@ There are none.
    at the start.
 8. In a diagram that's accepted, every tank has something running into it, and every pipe, valve or
    pump that touches a tank is joined to it.
+9. A plan never passes unless each transfer was lined up while under way, without relying on a valve
+   of unknown position.
+10. A running pump is reported unless it has an inlet that's known to be open.
 
 ## Other rules
 - `allow T1 -> T2` covers that direction alone, and lasts for the whole plan. Every other path
-  between two tanks is unintended.
+  between two tanks is unintended, unless a transfer under way covers it.
 - A pump doesn't stop liquid. A path may go through one either way, whether or not it's running.
 - A path ends at a tank. If T1 can reach T2 and T2 can reach T3, those are two connections, and each
   has to be allowed. T1 to T3 isn't a third.
@@ -28,7 +32,18 @@ There are none.
   position and a stopped pump don't count, and nor does a loop that reaches no tank.
 - An open bypass that leads back to the pump's own tank is an outlet, since pumps are started that
   way.
-- A running pump with a closed inlet isn't reported.
+- An open inlet is a way from any tank to the pump's suction, through valves known to be open, and
+  forward through one-way valves and pumps, running or not. The tank that it pumps into counts, if
+  an open bypass leads back from there.
+- A fitting cuts off a pump's inlet only if just one of its ends is on the pipes that the pump can
+  draw from, so a closed valve that's bypassed isn't named.
+- An `end` has to have its transfer's arrow, and its tanks in the same order, even with `<->`. One
+  that has a `by` is refused.
+- Two transfers with the same source and destination can't be under way together, whatever their
+  arrows and pumps. `A <-> B` and `B <-> A` can, since their sources differ.
+- A transfer that's repeated has to be lined up again, and has its own `Transfer:` line. Repeats
+  that read the same and are never lined up are one problem in the summary, with each one's step.
+- A transfer with `<->` only has to be lined up from its source to its destination.
 - A whole pipe that's left out, between things that have other pipes, can't be noticed. That
   includes two `+` signs that each still join two pipes, even if a tag was typed over the pipe
   between them.
@@ -57,15 +72,15 @@ There are none.
 - A tank that has no pipe, or touches the side of one, gets one message, once the diagram has no
   other mistakes.
 - A diagram needs at least one tank, and a plan needs no steps.
-- `allow` and `initially` come before the first step. An `initially` line may have several tags,
-  but nothing may be given two starting states.
+- `allow` and `initially` come before the first step, which may be a `begin` or an `end`. A line of
+  starting states may have several tags, but nothing may be given two starting states.
 - A pump whose first step is `stop`, and that no `initially` line names, is refused at that step,
   once the plan has no other mistakes. Any other step that changes nothing is accepted and checked,
   even on a valve that `*` covered, since planners write such steps to confirm a position.
 - A problem in the starting positions counts like any other.
 - The path that's shown is one with the fewest fittings, among those known to be open if there are
   any. Pipes marked `###` are those of that path, with each branch as far as its first fitting, or
-  those that a blocked pump pushes into.
+  those that a pump with no outlet pushes into, or that one with no inlet can draw from.
 - At a crossing, the review shows the pipe that was typed on top, and never as `#`. It shows a note
   after `//`.
 - With no plan, nothing is checked, and the exit code is 0 if the diagram could be read.
