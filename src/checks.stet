@@ -1,5 +1,6 @@
-// Checks each lineup that a plan passes through, for connected tanks and for pumps with no outlet.
-import ./flow { Hop, Obstacle, Spread, hop_from, obstacle, spread_from }
+// Checks each lineup that a plan passes through, for connected tanks and for pumps with no outlet
+// or no inlet.
+import ./flow { Hop, Obstacle, Search, Spread, hop_from, obstacle, spread_from }
 import ./lineup { Lineup }
 import ./network { Link, Network }
 import ./plan { Plan }
@@ -12,19 +13,22 @@ pub data Connection { from: Size, to: Size, is_allowed: Bool, is_certain: Bool, 
 // A running pump's open way to the nearest tank.
 pub data Outlet { pump: Size, tank: Size, route: List<Hop> }
 
-// A running pump with no open outlet. `sections` is all that it pushes into.
+// A running pump that's shut in on one side. `sections` is all that it pushes into, or draws from.
 pub data BlockedPump { pump: Size, sections: List<Size>, held_by: List<(Size, Obstacle)> }
 
 pub data Check {
   lineup: Lineup,
   connections: List<Connection>,
   outlets: List<Outlet>,
-  blocked_pumps: List<BlockedPump>,
-  reached: Set<Size>,  // The nodes that liquid from any tank could get to.
+  blocked_pumps: List<BlockedPump>,  // Those with no open outlet.
+  starved_pumps: List<BlockedPump>,  // Those with no open inlet.
+  reached: Set<Size>,                // The nodes that liquid from any tank could get to.
 }
 
 pub fn Check.has_problem(self) -> Bool {
-  @connections.any(connection => not connection.is_allowed) or not @blocked_pumps.is_empty()
+  @connections.any(connection => not connection.is_allowed)
+    or not @blocked_pumps.is_empty()
+    or not @starved_pumps.is_empty()
 }
 
 // Whether every other tank that liquid from this one might get to is among the connections.
@@ -72,10 +76,10 @@ spec fn is_blocked(network: Network, lineup: Lineup, pump: Size) -> Bool {
 
 // Whether a blocked pump has just the sections that it pushes into, and just the links that lead
 // out of them, each with the true reason why it holds.
-spec fn BlockedPump.is_explained(self, network: Network, lineup: Lineup) -> Bool {
+spec fn BlockedPump.is_explained(self, network: Network, lineup: Lineup, search: Search) -> Bool {
   pump = network.links.get(@pump) else return false
   (every node: Size {
-    @sections.has(node) == has_route(network, lineup, :outlet, pump.outlet, node)
+    @sections.has(node) == has_route(network, lineup, search, pump.outlet, node)
   })
     and (every held in @held_by { holds_in(network, lineup, @sections, held.0, held.1) })
     and every id, link in network.links {
@@ -120,7 +124,7 @@ pub spec fn Check.is_right(self, network: Network, allowed: Set<(Size, Size)>) -
       is_outlet(network, @lineup, found.pump, found.tank, found.route)
     })
     and (every found in @blocked_pumps { is_blocked(network, @lineup, found.pump) })
-    and (every found in @blocked_pumps { found.is_explained(network, @lineup) })
+    and (every found in @blocked_pumps { found.is_explained(network, @lineup, :outlet) })
     and is_reach_of(@reached, network, @lineup, network.tanks.size)
     and every pump in 0..network.links.size {
       if @lineup.running.has(pump) { is_among(pump, @outlets, @blocked_pumps) }
@@ -138,20 +142,26 @@ pub fn check_plan(network: Network, plan: Plan) -> List<Check> {
   claim every at, step in plan.steps { result[at + 1].lineup.follows(result[at].lineup, step) }
   claim every check in result { check.is_right(network, plan.allowed) }
 
+  upstream = network.reversed()
   var lineup = plan.start
-  var checks: List<Check> = [check_lineup(network, plan.allowed, lineup)]
+  var checks: List<Check> = [check_lineup(network, upstream, plan.allowed, lineup)]
   for done, step in plan.steps {
     invariant checks.size == done + 1
     invariant identical(checks[0].lineup, plan.start) and identical(checks[done].lineup, lineup)
 
     lineup = lineup.after(step)
-    checks.push(check_lineup(network, plan.allowed, lineup))
+    checks.push(check_lineup(network, upstream, plan.allowed, lineup))
   }
 
   checks
 }
 
-fn check_lineup(network: Network, allowed: Set<(Size, Size)>, lineup: Lineup) -> Check {
+fn check_lineup(
+  network: Network,
+  upstream: Network,
+  allowed: Set<(Size, Size)>,
+  lineup: Lineup,
+) -> Check {
   claim identical(result.lineup, lineup)
   claim result.is_right(network, allowed)
 
@@ -173,11 +183,26 @@ fn check_lineup(network: Network, allowed: Set<(Size, Size)>, lineup: Lineup) ->
     if discharge.nodes.first_where(node => network.is_tank(node)) is some(tank) {
       outlets.push(Outlet { pump, tank, route: discharge.route_to(tank) })
     } else {
-      blocked_pumps.push(explain_block(network, lineup, pump, discharge))
+      blocked_pumps.push(explain_block(network, lineup, :outlet, pump, discharge))
     }
   }
 
-  Check { lineup, connections, outlets, blocked_pumps, reached }
+  starved_pumps = find_starved_pumps(network, upstream, lineup)
+  Check { lineup, connections, outlets, blocked_pumps, starved_pumps, reached }
+}
+
+// `upstream` is the network reversed.
+fn find_starved_pumps(network: Network, upstream: Network, lineup: Lineup) -> List<BlockedPump> {
+  var starved = List<BlockedPump>()
+  for pump in lineup.running.keys().sorted() {
+    suction = spread_from(upstream, lineup, :inlet, network.links[pump].inlet)
+    if suction.nodes.any(node => network.is_tank(node)) { continue }
+    var found = explain_block(upstream, lineup, :inlet, pump, suction)
+    found.held_by.sort_by(held => held.0)  // Fittings are numbered in reading order.
+    starved.push(found)
+  }
+
+  starved
 }
 
 // `possible` is everywhere that liquid from one tank might get to.
@@ -214,13 +239,20 @@ fn connections_in(
   connections
 }
 
-// Finds the links that keep a pump's discharge from going any farther.
-fn explain_block(network: Network, lineup: Lineup, pump: Size, discharge: Spread) -> BlockedPump {
+// Finds the links that keep a pump's discharge from going any farther. In a reversed network, those
+// are the ones that cut off its suction.
+fn explain_block(
+  network: Network,
+  lineup: Lineup,
+  search: Search,
+  pump: Size,
+  discharge: Spread,
+) -> BlockedPump {
   proved require pump < network.links.size and discharge.source == network.links[pump].outlet
-  proved require discharge.is_exact(network, lineup, :outlet)
-  proved require discharge.is_closed(network, lineup, :outlet)
+  proved require discharge.is_exact(network, lineup, search)
+  proved require discharge.is_closed(network, lineup, search)
   proved require every node in discharge.nodes { node >= network.tanks.size }
-  claim result.pump == pump and result.is_explained(network, lineup)
+  claim result.pump == pump and result.is_explained(network, lineup, search)
 
   sections = discharge.nodes
   var held_by = List<(Size, Obstacle)>()
@@ -249,8 +281,8 @@ fn explain_block(network: Network, lineup: Lineup, pump: Size, discharge: Spread
 
       hop = hop_from(network, section, link)
       if link == pump or discharge.reaches(hop.to) { continue }
-      prove not is_passable(network, lineup, :outlet, hop)
-      if obstacle(network, lineup, :outlet, hop) is some(reason) { held_by.push((link, reason)) }
+      prove not is_passable(network, lineup, search, hop)
+      if obstacle(network, lineup, search, hop) is some(reason) { held_by.push((link, reason)) }
     }
   }
 

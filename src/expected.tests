@@ -21,9 +21,9 @@ pub fn expected_review(trial: Trial, printed: Str) -> Review {
       page.notes.push("  No tanks are connected.")
     }
 
-    for pump in model.sheet.all_of([:pump]) {
-      if model.state(pump) == "running" { page.note_pump(pump) }
-    }
+    running = model.sheet.all_of([:pump]).filter(pump => model.state(pump) == "running")
+    for pump in running { page.note_outlet(pump) }
+    for pump in running { page.note_inlet(pump) }
 
     unknown = model.sheet.all_of([:valve]).filter(valve => model.state(valve) == "unknown")
     if not unknown.is_empty() {
@@ -106,7 +106,7 @@ fn Page.note_connection(edit self, from: Item, to: Item) {
   }
 }
 
-fn Page.note_pump(edit self, pump: Item) {
+fn Page.note_outlet(edit self, pump: Item) {
   tanks = @model.sheet.all_of([:tank])
   trails = @model.trails_from_pump(pump)
   outlets = @nearest(trails, tanks).flat_map(trail => {
@@ -130,6 +130,26 @@ fn Page.note_pump(edit self, pump: Item) {
   }
 
   @marked.extend(filled)
+}
+
+fn Page.note_inlet(edit self, pump: Item) {
+  drawn = @model.suction_of(pump)
+  at_tanks = @model.sheet.all_of([:tank]).flat_map(tank => @model.sections_at(tank))
+  if at_tanks.any(section => drawn.has(section)) { return }
+
+  bounds = @model.passes().filter_map(pass => {
+    if pass.fitting == pump or drawn.has(pass.from) or not drawn.has(pass.to) { return none }
+    "{pass.fitting.name()} ({try @model.hold(pass)})"
+  })
+
+  headline = "{pump.name()} is running with no open inlet"
+  @problems[headline] = if bounds.is_empty() {
+    "  PROBLEM  {headline}: its pipes come from no tank"
+  } else {
+    "  PROBLEM  {headline}: cut off by {bounds.join(", ")}"
+  }
+
+  @marked.add_all(drawn)
 }
 
 // Of the trails that end at one of the tanks, those that have the fewest fittings.

@@ -8,6 +8,7 @@ pub type Search =
   | possible  // Everywhere that liquid might get to. A valve of unknown position is open.
   | known     // The same, but only through valves that are known to be open.
   | outlet    // What a pump can count on: like known, and only forward through running pumps.
+  | inlet     // What a pump can draw on: like outlet, but through stopped pumps too.
 
 // One move through a link, between the nodes at its ends.
 pub data Hop { link: Size, from: Size, to: Size }
@@ -32,9 +33,9 @@ pub fn obstacle(network: Network, lineup: Lineup, search: Search, hop: Hop) -> O
       :unknown => if search is :possible { none } else { :unknown }
     }
     :pump => {
-      if search is not :outlet { return none }
+      if search is :possible | :known { return none }
       if not hop.is_forward(network) { return :backward }
-      if lineup.running.has(hop.link) { none } else { :stopped }
+      if search is :inlet or lineup.running.has(hop.link) { none } else { :stopped }
     }
   }
 }

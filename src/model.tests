@@ -131,6 +131,17 @@ pub fn Model.trails_from_pump(self, pump: Item) -> List<Trail> {
   )
 }
 
+// The sections that a pump can draw from.
+pub fn Model.suction_of(self, pump: Item) -> Set<Int> {
+  passes = @passes().filter(pass => @hold(pass) is none or @hold(pass) == "stopped")
+  var drawn = Set.of([@sections[Arm { cell: pump.middle(), way: pump.way.back() }]])
+  while passes.first_where(pass => drawn.has(pass.to) and not drawn.has(pass.from)) is some(next) {
+    drawn.add(next.from)
+  }
+
+  drawn
+}
+
 // Why a pump can't count on a pass, if it can't.
 pub fn Model.hold(self, pass: Pass) -> Text? {
   state = @state(pass.fitting)

@@ -49,3 +49,9 @@ pub fn Network.new(take tanks: List<Text>, section_count: Size, take links: List
 }
 
 pub fn Network.is_tank(self, node: Size) -> Bool { node < @tanks.size }
+
+// The same pipework with every link turned round. A search of it finds where liquid can come from.
+pub fn Network.reversed(self) -> Network {
+  links = @links.map(link => Link { ..link, inlet: link.outlet, outlet: link.inlet })
+  Network { ..self, links }
+}

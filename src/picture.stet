@@ -49,13 +49,15 @@ spec fn highlight_of(
   reached: Set<Size>,
   connections: [Connection],
   blocked_pumps: [BlockedPump],
+  starved_pumps: [BlockedPump],
 ) -> Highlight {
   is_on_path = any found in connections {
     not found.is_allowed and any hop in found.route { hop.to == node }
   }
 
   is_pushed_into = any blocked in blocked_pumps { blocked.sections.has(node) }
-  if is_on_path or is_pushed_into {
+  is_drawn_from = any starved in starved_pumps { starved.sections.has(node) }
+  if is_on_path or is_pushed_into or is_drawn_from {
     :problem
   } else if reached.has(node) {
     :reached
@@ -66,14 +68,16 @@ spec fn highlight_of(
 
 fn highlights_by_node(diagram: Diagram, check: Check) -> List<Highlight> {
   claim every node, highlight in result {
-    highlight == highlight_of(node, check.reached, check.connections, check.blocked_pumps)
+    highlight == highlight_of(
+      node, check.reached, check.connections, check.blocked_pumps, check.starved_pumps,
+    )
   }
 
   var highlights = List.filled(diagram.network.links_at.size, Highlight.shut_off)
   for node in check.reached {
     invariant every each, highlight in highlights {
       highlight
-        == if _rest.has(each) { :shut_off } else { highlight_of(each, check.reached, [], []) }
+        == if _rest.has(each) { :shut_off } else { highlight_of(each, check.reached, [], [], []) }
     }
 
     highlights[node] = :reached
@@ -81,7 +85,7 @@ fn highlights_by_node(diagram: Diagram, check: Check) -> List<Highlight> {
 
   for done, connection in check.connections {
     invariant every node, highlight in highlights {
-      highlight == highlight_of(node, check.reached, check.connections[..done], [])
+      highlight == highlight_of(node, check.reached, check.connections[..done], [], [])
     }
 
     if not connection.is_allowed {
@@ -91,10 +95,25 @@ fn highlights_by_node(diagram: Diagram, check: Check) -> List<Highlight> {
 
   for done, blocked in check.blocked_pumps {
     invariant every node, highlight in highlights {
-      highlight == highlight_of(node, check.reached, check.connections, check.blocked_pumps[..done])
+      highlight
+        == highlight_of(node, check.reached, check.connections, check.blocked_pumps[..done], [])
     }
 
     mark_problem(edit highlights, blocked.sections)
+  }
+
+  for done, starved in check.starved_pumps {
+    invariant every node, highlight in highlights {
+      highlight == highlight_of(
+        node,
+        check.reached,
+        check.connections,
+        check.blocked_pumps,
+        check.starved_pumps[..done],
+      )
+    }
+
+    mark_problem(edit highlights, starved.sections)
   }
 
   highlights

@@ -30,6 +30,13 @@ test "the pipes that a blocked pump pushes into are marked as a problem" {
     == "    P1  V1\n[A]═(>)#X═[B]"
 }
 
+test "the pipes that a pump with no inlet can draw from are marked as a problem" {
+  expect picture_of(
+    "    V1  V2  P1\n[A]-X---X---(>)->-[B]",
+    "allow A -> B\ninitially open V2\ninitially running P1",
+  ) == "    V1  V2  P1\n[A]═?###O###(>)═>═[B]"
+}
+
 test "a highlight doesn't spread to the other pipe at a crossing" {
   expect picture_of("    *\n    |\n[A]-|-[B]\n    |\n    *", "")
     == "    *\n    |\n[A]#|#[B]\n    |\n    *"

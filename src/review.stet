@@ -67,7 +67,9 @@ fn problem_headlines(network: Network, check: Check) -> List<Text> {
     connection_headline(network, found)
   })
 
-  connections + check.blocked_pumps.map(blocked => pump_headline(network, blocked))
+  connections
+    + check.blocked_pumps.map(blocked => outlet_headline(network, blocked))
+    + check.starved_pumps.map(starved => inlet_headline(network, starved))
 }
 
 // Puts rising step numbers as in "start, steps 1-3, step 7".
@@ -108,7 +110,13 @@ pub fn findings(network: Network, check: Check) -> Text {
   }
 
   for blocked in check.blocked_pumps {
-    problems += "  PROBLEM  {pump_headline(network, blocked)}: {describe_hold(network, blocked)}\n"
+    cause = describe_hold(network, blocked, "held in by") else "its pipes lead to no tank"
+    problems += "  PROBLEM  {outlet_headline(network, blocked)}: {cause}\n"
+  }
+
+  for starved in check.starved_pumps {
+    cause = describe_hold(network, starved, "cut off by") else "its pipes come from no tank"
+    problems += "  PROBLEM  {inlet_headline(network, starved)}: {cause}\n"
   }
 
   if check.connections.is_empty() { notes += "  No tanks are connected.\n" }
@@ -133,8 +141,12 @@ fn connection_headline(network: Network, connection: Connection) -> Text {
   "{network.tanks[connection.from]} {verb} reach {network.tanks[connection.to]}"
 }
 
-fn pump_headline(network: Network, blocked: BlockedPump) -> Text {
+fn outlet_headline(network: Network, blocked: BlockedPump) -> Text {
   "{network.links[blocked.pump].name()} is running with no open outlet"
+}
+
+fn inlet_headline(network: Network, starved: BlockedPump) -> Text {
+  "{network.links[starved.pump].name()} is running with no open inlet"
 }
 
 // Names the fittings that have tags. The drawing shows the rest.
@@ -153,9 +165,10 @@ fn describe_route(network: Network, lineup: Lineup, route: [Hop]) -> Text {
   if names.is_empty() { "with no valve to close" } else { "through {names.join(", ")}" }
 }
 
-fn describe_hold(network: Network, blocked: BlockedPump) -> Text {
+// Returns none if no fitting is in the pump's way.
+fn describe_hold(network: Network, blocked: BlockedPump, opening: Str) -> Text? {
   holders = blocked.held_by.map(((link, reason)) => "{network.links[link].name()} ({reason.text})")
-  if holders.is_empty() { "its pipes lead to no tank" } else { "held in by {holders.join(", ")}" }
+  if holders.is_empty() { none } else { "{opening} {holders.join(", ")}" }
 }
 
 expect describe_steps([0, 1, 2, 3, 7, 9, 10]) == "start, steps 1-3, step 7, steps 9-10"

@@ -16,7 +16,11 @@ pub spec fn is_passable(network: Network, lineup: Lineup, search: Search, hop: H
     :nozzle => true
     :one_way => is_forward
     :valve => if search is :possible { not is_closed } else { is_open }
-    :pump => search is not :outlet or (is_forward and lineup.running.has(hop.link))
+    :pump => match search {
+      :possible | :known => true
+      :outlet => is_forward and lineup.running.has(hop.link)
+      :inlet => is_forward
+    }
   }
 }
 
