@@ -350,6 +350,14 @@ test "an inlet may be through a stopped pump, or from any tank by a bypass" with
   })
 }
 
+test "a transfer's steps are headed with the diagram's spelling" with scenarios {
+  with_tool(() => {
+    review = review_of("BEGIN t1 <-> t3 BY p1\nEND t1 <-> t3").stdout
+    expect review.lines().filter(line => line.starts_with("STEP"))
+      == ["STEP 1: begin T1 <-> T3 by P1", "STEP 2: end T1 <-> T3"]
+  })
+}
+
 test "the full review draws the diagram" with scenarios {
   stdout = """
     DESK REVIEW of 0 steps, on 3 tanks, 3 valves, 1 pump

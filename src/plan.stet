@@ -4,22 +4,24 @@ import ./lineup { Action, Lineup, Position, Step }
 import ./mistakes { Mistake, Mistakes, Place }
 import ./network { LinkKind, Network }
 import ./tags { tag_key }
+import ./transfers { Course, Transfer }
 
 pub data Plan {
   allowed: Set<(Size, Size)> = Set(),  // Liquid may go from the first tank to the second.
   start: Lineup = Lineup {},
-  named: Set<Size> = Set(),  // The links that an `initially` line names.
+  named: Set<Size> = Set(),        // The links that are given a starting state by name.
+  transfers: List<Transfer> = [],  // In the order begun. One that's repeated is here each time.
   steps: List<Step> = [],
 }
 
 spec fn Plan.starts_before(self, link: Size, end: Int) -> Bool {
-  any at, step in @steps { at < end and step == Step { action: :start, link } }
+  any at, step in @steps { at < end and step == :move(:start, link) }
 }
 
 // Whether each pump that's stopped before step `end` was started earlier, or has a starting state.
 spec fn Plan.explains_stops_before(self, end: Int) -> Bool {
   every at, step in @steps {
-    if at < end and step.action is :stop { @named.has(step.link) or @starts_before(step.link, at) }
+    if at < end and step is :move(:stop, link) { @named.has(link) or @starts_before(link, at) }
   }
 }
 
@@ -57,8 +59,8 @@ fn check_stops(plan: Plan, places: [Place], network: Network) {
       }
     }
 
-    if step.action is :stop and not switched.has(step.link) and not plan.named.has(step.link) {
-      pump = network.links[step.link].name()
+    if step is :move(:stop, link) and not switched.has(link) and not plan.named.has(link) {
+      pump = network.links[link].name()
       mistakes.add(
         places[at],
         "this stops {pump}, but nothing says how it stood at the start. "
@@ -66,7 +68,7 @@ fn check_stops(plan: Plan, places: [Place], network: Network) {
       )
     }
 
-    if step.action is :start | :stop { switched.add(step.link) }
+    if step is :move(:start | :stop, link) { switched.add(link) }
   }
 
   mistakes.refuse_if_any()
@@ -108,15 +110,21 @@ fn noun(kind: LinkKind?) -> Str { kind?.noun else "tank" }
 type Reader {
   equipment: Map<Text, Equipment>,
   plan: Plan = Plan {},
-  step_places: List<Place> = [],  // Where each of the plan's steps begins.
-  others: Position? = none,       // The starting position that was given for *.
+  step_places: List<Place> = [],               // Where each of the plan's steps begins.
+  others: Position? = none,                    // The starting position that was given for *.
+  under_way: Map<(Size, Size), Size> = Map(),  // Transfers, by their source and destination.
 }
 
 fn Reader.read_line(edit self, verb: Word, rest: [Word]) {
   keyword = verb.text.lower_ascii()
-  if Action.from_name(keyword) is some(action) { return @read_step(action, verb, rest) }
+  if Action.from_name(keyword) is some(action) { return @read_move(action, verb, rest) }
+  if keyword == "begin" {
+    return @add_step(verb, :begin(@read_begin(verb, rest, "begin")))
+  }
+
+  if keyword == "end" { return @add_step(verb, :end(@read_end(verb, rest))) }
   if keyword != "allow" and keyword != "initially" {
-    fail verb.mistake("a line begins with allow, initially, open, close, start or stop")
+    fail verb.mistake("a line begins with allow, initially, open, close, start, stop, begin or end")
   }
 
   if not @plan.steps.is_empty() {
@@ -126,7 +134,7 @@ fn Reader.read_line(edit self, verb: Word, rest: [Word]) {
   if keyword == "allow" { @read_allow(verb, rest) } else { @read_initially(verb, rest) }
 }
 
-fn Reader.read_step(edit self, action: Action, verb: Word, rest: [Word]) {
+fn Reader.read_move(edit self, action: Action, verb: Word, rest: [Word]) {
   kind: LinkKind = match action {
     :open | :close => :valve
     :start | :stop => :pump
@@ -134,24 +142,71 @@ fn Reader.read_step(edit self, action: Action, verb: Word, rest: [Word]) {
 
   // Two valves never move at quite the same moment, and their order can matter.
   [tag] = rest else fail verb.mistake("{action} takes one {kind.noun}. Give each its own step")
-  @plan.steps.push(Step { action, link: @find(tag, kind) })
+  @add_step(verb, :move(action, @find(tag, kind)))
+}
+
+fn Reader.add_step(edit self, verb: Word, step: Step) {
+  @plan.steps.push(step)
   @step_places.push(verb.place)
 }
 
 fn Reader.read_allow(edit self, verb: Word, rest: [Word]) {
   usage = "write allow T1 -> T2, or allow T1 <-> T2 for both ways"
-  [first, arrow, second] = rest else fail verb.mistake(usage)
+  @plan.allowed.extend(@read_course(verb, rest, "allow", usage).pairs())
+}
+
+// Returns the transfer that's begun. `opening` is the keywords that come before `rest`.
+fn Reader.read_begin(edit self, verb: Word, rest: [Word], opening: Str) -> Size {
+  usage = "write {opening} T1 -> T2 or {opening} T1 <-> T2, and then by P1 if it's pumped"
+  course = @read_course(verb, rest.first_items(3), "a transfer", usage)
+  if @under_way.has((course.from, course.to)) {
+    fail verb.mistake("a transfer from {rest[0].text} to {rest[2].text} is already under way")
+  }
+
+  // It's begun before its pump is read, so that its `end` isn't blamed for a mistake there.
+  id = @plan.transfers.size
+  @plan.transfers.push(Transfer { course, pump: none })
+  @under_way[(course.from, course.to)] = id
+
+  word = rest.get(3) else return id
+  if word.text.lower_ascii() != "by" { fail word.mistake(usage) }
+  [tag] = rest[4..] else fail word.mistake("by takes one pump")
+  @plan.transfers[id].pump = @find(tag, :pump)
+  id
+}
+
+// Returns the transfer that's ended.
+fn Reader.read_end(edit self, verb: Word, rest: [Word]) -> Size {
+  usage = "write end T1 -> T2 or end T1 <-> T2, with just the transfer's tanks and arrow"
+  course = @read_course(verb, rest, "a transfer", usage)
+  (from, to) = (rest[0].text, rest[2].text)
+  id = @under_way.swap_remove((course.from, course.to))
+    else fail verb.mistake("no transfer from {from} to {to} is under way")
+  if @plan.transfers[id].course != course {
+    fail rest[1].mistake("the transfer from {from} to {to} was begun with the other arrow")
+  }
+
+  id
+}
+
+fn Reader.read_course(self, verb: Word, words: [Word], subject: Str, usage: Str) -> Course {
+  [first, arrow, second] = words else fail verb.mistake(usage)
   if arrow.text != "->" and arrow.text != "<->" { fail arrow.mistake(usage) }
 
   from = @find(first, a_tank)
   to = @find(second, a_tank)
-  if from == to { fail second.mistake("allow takes two different tanks") }
-  @plan.allowed.add((from, to))
-  if arrow.text == "<->" { @plan.allowed.add((to, from)) }
+  if from == to { fail second.mistake("{subject} takes two different tanks") }
+  Course { from, to, is_two_way: arrow.text == "<->" }
 }
 
 fn Reader.read_initially(edit self, verb: Word, rest: [Word]) {
-  usage = "write initially open, closed, unknown, running or stopped, and then the tags"
+  if rest.first() is some(word) and word.text.lower_ascii() == "transferring" {
+    transfer = @read_begin(verb, rest[1..], "initially transferring")
+    return @plan.start.under_way.add(transfer)
+  }
+
+  usage = "write initially open, closed, unknown, running or stopped, and then the tags, "
+    + "or initially transferring T1 -> T2"
   if rest.size < 2 { fail verb.mistake(usage) }
   state = rest[0].text.lower_ascii()
   for tag in rest[1..] {

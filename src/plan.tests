@@ -19,12 +19,8 @@ fn positions_of(text: Str) -> List<Position> {
 }
 
 test "reads the steps in order, in either case, and skips notes" {
-  expect plan_of("# A transfer\nOPEN v2\n\n\tstart P1  # slowly\r\nstop P1\nclose V1").steps == [
-    Step { action: :open, link: 1 },
-    Step { action: :start, link: 3 },
-    Step { action: :stop, link: 3 },
-    Step { action: :close, link: 0 },
-  ]
+  expect plan_of("# A transfer\nOPEN v2\n\n\tstart P1  # slowly\r\nstop P1\nclose V1").steps
+    == [:move(:open, 1), :move(:start, 3), :move(:stop, 3), :move(:close, 0)]
 }
 
 test "allow covers one direction, unless its arrow has two heads" {
@@ -80,6 +76,15 @@ test "refuses a line that's malformed" {
     "initially open",
     "initially ajar V1",
     "initially running *",
+    "initially transferring",
+    "initially transferring T1 T2",
+    "begin",
+    "begin T1 <- T2",
+    "begin T1 -> V1",
+    "begin T1 -> T2 P1",
+    "begin T1 -> T2 with P1",
+    "end",
+    "begin T1 -> T2 by P1\nend T1 -> T2 by P1",
   )
   expect refusal_of(line).size == 1
 }
@@ -92,6 +97,61 @@ test "a * doesn't say how a pump stood" {
 test "a stop isn't blamed for a mistake in the line that names or starts its pump" {
   line = each("initially running P9 P1", "initially runing P1", "start P1 V1")
   expect refusal_of("{line}\nstop P1").map(message => message[0]) == ['1']
+}
+
+test "reads transfers in the order begun, and a repeat as a new one" {
+  plan = plan_of(
+    "Initially TRANSFERRING t1 <-> t2 BY p1\nbegin T2 <-> T1\nEnd T1 <-> T2\nBEGIN T1 -> T2\nend T1 -> T2"
+  )
+  expect plan.transfers.map(transfer => transfer.name(read_diagram(site).network))
+    == ["T1 <-> T2 by P1", "T2 <-> T1", "T1 -> T2"]
+  expect plan.steps == [:begin(1), :end(0), :begin(2), :end(2)]
+  expect plan.start == Lineup { under_way: Set.of([0]) } and plan.allowed.is_empty()
+}
+
+test "a tank or a pump may have a keyword for its tag" {
+  network = read_diagram("     END\n[BY]-(>)-[BEGIN]").network
+  plan = read_plan("begin begin -> by by end\nend begin -> by", network)
+  expect plan.transfers[0].name(network) == "BEGIN -> BY by END"
+}
+
+test "refuses an end that matches no transfer under way" {
+  expect refusal_of("end T1 -> T2\nbegin T1 <-> T2\nend T2 <-> T1\nend T1 <-> T2\nend T1 <-> T2")
+    == [
+      "1:1 no transfer from T1 to T2 is under way",
+      "3:1 no transfer from T2 to T1 is under way",
+      "5:1 no transfer from T1 to T2 is under way",
+    ]
+  expect refusal_of(each("begin T1 <-> T2\nend T1 -> T2", "begin T1 -> T2\nend T1 <-> T2"))
+    == ["2:8 the transfer from T1 to T2 was begun with the other arrow"]
+}
+
+test "refuses a second transfer with the same source and destination" {
+  first = "{each("begin", "initially transferring")} T1 {each("->", "<->")} T2"
+  expect refusal_of("{first}\nbegin T1 {each("->", "<->")} T2 {each("", "by P1")}")
+    == ["2:1 a transfer from T1 to T2 is already under way"]
+}
+
+test "refuses a transfer from a tank to itself" {
+  expect refusal_of("begin T1 -> t1") == ["1:13 a transfer takes two different tanks"]
+}
+
+test "refuses a by that names anything but one pump, and doesn't blame the end" {
+  (tags, mistake) = each(
+    ("", "1:16 by takes one pump"),
+    ("P1, P1", "1:16 by takes one pump"),
+    ("V1", "1:19 V1 is a valve, and not a pump"),
+    ("T1", "1:19 T1 is a tank, and not a pump"),
+    ("*", "1:19 the diagram has no *"),
+  )
+  expect refusal_of("begin T1 -> T2 by {tags}\nend T1 -> T2") == ["{mistake}"]
+}
+
+test "a begin is a first step, and a transfer doesn't say how its pump stood" {
+  expect refusal_of("begin T1 -> T2\ninitially transferring T2 -> T1")
+    == ["2:1 initially has to come before the first step"]
+  expect refusal_of("{each("begin", "initially transferring")} T1 -> T2 by P1\nstop P1")[0]
+    .starts_with("2:1 this stops P1,")
 }
 
 type Pump = p1 | p2

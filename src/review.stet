@@ -92,8 +92,13 @@ fn describe_run(first: Int, last: Int) -> Text {
 
 pub fn heading(network: Network, plan: Plan, number: Size) -> Text {
   if number == 0 { return "START\n" }
-  step = plan.steps[number - 1]
-  "STEP {number}: {step.action} {network.links[step.link].name()}\n"
+  step = match plan.steps[number - 1] {
+    :move(action, link) => "{action} {network.links[link].name()}"
+    :begin(transfer) => "begin {plan.transfers[transfer].name(network)}"
+    :end(transfer) => "end {plan.transfers[transfer].course.name(network)}"
+  }
+
+  "STEP {number}: {step}\n"
 }
 
 // One line for each finding, with the problems first.

@@ -1,0 +1,21 @@
+// The transfers of a plan, which say when liquid is meant to move from one tank to another.
+import ./network { Network }
+
+// `from` and `to` are tanks. If it's two-way, liquid may also run back.
+pub data Course { from: Size, to: Size, is_two_way: Bool }
+
+// Each pair of tanks that liquid may go between, from the first to the second.
+pub fn Course.pairs(self) -> List<(Size, Size)> {
+  if @is_two_way { [(@from, @to), (@to, @from)] } else { [(@from, @to)] }
+}
+
+pub fn Course.name(self, network: Network) -> Text {
+  "{network.tanks[@from]} {if @is_two_way { "<->" } else { "->" }} {network.tanks[@to]}"
+}
+
+pub data Transfer { course: Course, pump: Size? }
+
+pub fn Transfer.name(self, network: Network) -> Text {
+  course = @course.name(network)
+  if @pump is some(pump) { "{course} by {network.links[pump].name()}" } else { course }
+}
