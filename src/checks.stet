@@ -47,16 +47,11 @@ spec fn misses_no_connection(
 
 // Whether a connection is between two tanks, by a route that liquid could take, and is rightly
 // marked.
-spec fn Connection.is_real(
-  self,
-  network: Network,
-  allowed: Set<(Size, Size)>,
-  lineup: Lineup,
-) -> Bool {
+spec fn Connection.is_real(self, network: Network, plan: Plan, lineup: Lineup) -> Bool {
   @from < network.tanks.size
     and @to < network.tanks.size
     and @from != @to
-    and @is_allowed == allowed.has((@from, @to))
+    and @is_allowed == plan.allows(lineup, @from, @to)
     and is_route(network, lineup, if @is_certain { :known } else { :possible }, @from, @to, @route)
     and (@is_certain
       or every route: List<Hop> { not is_route(network, lineup, :known, @from, @to, route) })
@@ -115,11 +110,11 @@ spec fn is_reach_of(reached: Set<Size>, network: Network, lineup: Lineup, tank_c
 }
 
 // Whether a check lists all that's true of its lineup, and nothing that isn't.
-pub spec fn Check.is_right(self, network: Network, allowed: Set<(Size, Size)>) -> Bool {
+pub spec fn Check.is_right(self, network: Network, plan: Plan) -> Bool {
   (every from in 0..network.tanks.size {
     misses_no_connection(@connections, network, @lineup, from)
   })
-    and (every found in @connections { found.is_real(network, allowed, @lineup) })
+    and (every found in @connections { found.is_real(network, plan, @lineup) })
     and (every found in @outlets {
       is_outlet(network, @lineup, found.pump, found.tank, found.route)
     })
@@ -140,38 +135,34 @@ pub fn check_plan(network: Network, plan: Plan) -> List<Check> {
   claim result.size == plan.steps.size + 1
   claim identical(result[0].lineup, plan.start)
   claim every at, step in plan.steps { result[at + 1].lineup.follows(result[at].lineup, step) }
-  claim every check in result { check.is_right(network, plan.allowed) }
+  claim every check in result { check.is_right(network, plan) }
 
   upstream = network.reversed()
   var lineup = plan.start
-  var checks: List<Check> = [check_lineup(network, upstream, plan.allowed, lineup)]
+  var checks: List<Check> = [check_lineup(network, upstream, plan, lineup)]
   for done, step in plan.steps {
     invariant checks.size == done + 1
     invariant identical(checks[0].lineup, plan.start) and identical(checks[done].lineup, lineup)
 
     lineup = lineup.after(step)
-    checks.push(check_lineup(network, upstream, plan.allowed, lineup))
+    checks.push(check_lineup(network, upstream, plan, lineup))
   }
 
   checks
 }
 
-fn check_lineup(
-  network: Network,
-  upstream: Network,
-  allowed: Set<(Size, Size)>,
-  lineup: Lineup,
-) -> Check {
+fn check_lineup(network: Network, upstream: Network, plan: Plan, lineup: Lineup) -> Check {
   claim identical(result.lineup, lineup)
-  claim result.is_right(network, allowed)
+  claim result.is_right(network, plan)
 
+  transferring = plan.transferring(lineup)
   var connections = List<Connection>(), reached = Set<Size>()
   for tank in 0..network.tanks.size {
     invariant is_reach_of(reached, network, lineup, tank)
 
     possible = spread_from(network, lineup, :possible, tank)
     reached.extend(possible.nodes)
-    connections.append(connections_in(network, allowed, lineup, possible))
+    connections.append(connections_in(network, plan, lineup, transferring, possible))
   }
 
   var outlets = List<Outlet>(), blocked_pumps = List<BlockedPump>()
@@ -208,15 +199,20 @@ fn find_starved_pumps(network: Network, upstream: Network, lineup: Lineup) -> Li
 // `possible` is everywhere that liquid from one tank might get to.
 fn connections_in(
   network: Network,
-  allowed: Set<(Size, Size)>,
+  plan: Plan,
   lineup: Lineup,
+  transferring: Set<(Size, Size)>,
   possible: Spread,
 ) -> List<Connection> {
+  proved require every one: Size, other: Size {
+    transferring.has((one, other)) == plan.is_transferring(lineup, one, other)
+  }
+
   proved require possible.source < network.tanks.size
   proved require possible.is_sound(network, lineup, :possible)
   proved require possible.is_complete(network, lineup, :possible)
   claim misses_no_connection(result, network, lineup, possible.source)
-  claim every found in result { found.is_real(network, allowed, lineup) }
+  claim every found in result { found.is_real(network, plan, lineup) }
 
   from = possible.source
   known = spread_from(network, lineup, :known, from)
@@ -227,12 +223,12 @@ fn connections_in(
     invariant every at, found in connections { found.from == from and found.to == tanks[at] }
 
     // `known` is complete, so a tank that it lacks has no route that's known to be open.
-    invariant every found in connections { found.is_real(network, allowed, lineup) }
+    invariant every found in connections { found.is_real(network, plan, lineup) }
 
     // A shorter route through a doubtful valve mustn't draw the eye from one that's surely open.
     is_certain = known.reaches(to)
     route = if is_certain { known.route_to(to) } else { possible.route_to(to) }
-    is_allowed = allowed.has((from, to))
+    is_allowed = plan.allowed.has((from, to)) or transferring.has((from, to))
     connections.push(Connection { from, to, is_allowed, is_certain, route })
   }
 

@@ -42,6 +42,23 @@ test "allowing one direction doesn't allow the other" {
   expect findings("[A]-[B]", "allow A -> B") == ["A>B B>A!"]
 }
 
+test "a transfer allows its connection at its begin, and no longer at its end" {
+  expect findings("[A]-[B]", "begin A -> B\nend A -> B") == ["A>B! B>A!", "A>B B>A!", "A>B! B>A!"]
+  expect findings("[A]-[B]", "initially transferring A <-> B\nend A <-> B")
+    == ["A>B B>A", "A>B! B>A!"]
+}
+
+test "an end doesn't take away what an allow or another transfer covers" {
+  other = each("allow B -> A", "initially transferring B -> A")
+  expect findings("[A]-[B]", "{other}\nbegin A <-> B\nend A <-> B")
+    == ["A>B! B>A", "A>B B>A", "A>B! B>A"]
+}
+
+test "a transfer allows any path, and not only the one through its pump" {
+  diagram = "       P1\n[A]-+-(>)-+->-[B]\n    +-----+"
+  expect findings(diagram, "begin A -> B by P1") == ["A>B!", "A>B"]
+}
+
 test "a route that's known to be open is shown before a shorter one that may be" {
   network = read_diagram("      V1  V2\n[A]-+-X---X-+-[B]\n    +---X---+\n        V3").network
   connection = check_plan(network, read_plan("initially open V1 V2", network))[0].connections[0]

@@ -14,6 +14,26 @@ pub data Plan {
   steps: List<Step> = [],
 }
 
+// Whether an `allow`, or a transfer that's under way, covers liquid going from one tank to another.
+pub spec fn Plan.allows(self, lineup: Lineup, from: Size, to: Size) -> Bool {
+  @allowed.has((from, to)) or @is_transferring(lineup, from, to)
+}
+
+pub spec fn Plan.is_transferring(self, lineup: Lineup, from: Size, to: Size) -> Bool {
+  any id, transfer in @transfers {
+    lineup.under_way.has(id) and transfer.course.covers(from, to)
+  }
+}
+
+// The connections that the transfers under way cover.
+pub fn Plan.transferring(self, lineup: Lineup) -> Set<(Size, Size)> {
+  claim every from: Size, to: Size { result.has((from, to)) == @is_transferring(lineup, from, to) }
+
+  var pairs = Set<(Size, Size)>()
+  for id in lineup.under_way { pairs.extend(@transfers[id].course.pairs()) }
+  pairs
+}
+
 spec fn Plan.starts_before(self, link: Size, end: Int) -> Bool {
   any at, step in @steps { at < end and step == :move(:start, link) }
 }

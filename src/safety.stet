@@ -3,6 +3,7 @@ import ./checks { Check }
 import ./flow { Hop, Search }
 import ./lineup { Lineup }
 import ./network { Network }
+import ./plan { Plan }
 import ./routes { is_route }
 
 // Whether the plant could really be in the state `actual`, when the plan says `planned`. The valves
@@ -14,33 +15,28 @@ spec fn could_be(actual: Lineup, planned: Lineup) -> Bool {
 }
 
 // However the unknown valves really stand, a step that's passed lets no tank into one that it
-// isn't allowed into.
+// isn't allowed into, by an `allow` or a transfer that's under way.
 pub proof fn a_passed_step_mixes_no_tanks(
   network: Network,
-  allowed: Set<(Size, Size)>,
+  plan: Plan,
   check: Check,
   actual: Lineup,
   from: Size,
   to: Size,
   route: List<Hop>,
 ) {
-  require check.is_right(network, allowed), could_be(actual, check.lineup)
+  require check.is_right(network, plan), could_be(actual, check.lineup)
   require from < network.tanks.size, to < network.tanks.size, from != to
   require is_route(network, actual, :known, from, to, route)
-  claim allowed.has((from, to)) or check.has_problem()
+  claim plan.allows(check.lineup, from, to) or check.has_problem()
 
   // The real route is a possible one, so the check has listed it.
   prove is_route(network, check.lineup, :possible, from, to, route)
 }
 
 // A connection is played down as "might" just when its route has a valve of unknown position.
-pub proof fn a_doubt_needs_an_unknown_valve(
-  network: Network,
-  allowed: Set<(Size, Size)>,
-  check: Check,
-  at: Size,
-) {
-  require check.is_right(network, allowed), at < check.connections.size
+pub proof fn a_doubt_needs_an_unknown_valve(network: Network, plan: Plan, check: Check, at: Size) {
+  require check.is_right(network, plan), at < check.connections.size
 
   spec found = check.connections[at]
   claim found.is_certain == not any hop in found.route {
@@ -52,12 +48,12 @@ pub proof fn a_doubt_needs_an_unknown_valve(
 // an open way to a tank.
 pub proof fn a_passed_step_blocks_no_pump(
   network: Network,
-  allowed: Set<(Size, Size)>,
+  plan: Plan,
   check: Check,
   actual: Lineup,
   pump: Size,
 ) {
-  require check.is_right(network, allowed), could_be(actual, check.lineup)
+  require check.is_right(network, plan), could_be(actual, check.lineup)
   require pump < network.links.size, check.lineup.running.has(pump)
   claim check.has_problem() or any outlet in check.outlets {
     outlet.tank < network.tanks.size

@@ -4,6 +4,10 @@ import ./network { Network }
 // `from` and `to` are tanks. If it's two-way, liquid may also run back.
 pub data Course { from: Size, to: Size, is_two_way: Bool }
 
+pub spec fn Course.covers(self, from: Size, to: Size) -> Bool {
+  (from == @from and to == @to) or (@is_two_way and from == @to and to == @from)
+}
+
 // Each pair of tanks that liquid may go between, from the first to the second.
 pub fn Course.pairs(self) -> List<(Size, Size)> {
   if @is_two_way { [(@from, @to), (@to, @from)] } else { [(@from, @to)] }

@@ -11,6 +11,7 @@ import ./pipework {
   border_at, covers, fittings_of, is_join, is_link_of, is_middle_of, is_sealed, leads_on, meets,
   pipe_leads_both_ways, tanks_of,
 }
+import ./plan { Plan }
 import ./routes { is_passable, is_route }
 import ./tracing { Border, Diagram }
 
@@ -64,18 +65,18 @@ spec fn confines(drawing: Drawing, lineup: Lineup, from: Size, region: Set<Borde
 // If a planner can trace a way from one tank to another on the drawing, the check lists it.
 pub proof fn no_walk_is_missed(
   diagram: Diagram,
-  allowed: Set<(Size, Size)>,
+  plan: Plan,
   check: Check,
   from: Size,
   to: Size,
   walk: List<Border>,
 ) {
-  require check.is_right(diagram.network, allowed), from != to
+  require check.is_right(diagram.network, plan), from != to
   require walk.size < 1 << 48  // Its route has to fit in a list.
   require is_walk(diagram.drawing, check.lineup, from, walk)
   require is_at_tank(diagram.drawing, to, walk[walk.size - 1])
   claim any found in check.connections { found.from == from and found.to == to }
-  claim allowed.has((from, to)) or check.has_problem()
+  claim plan.allows(check.lineup, from, to) or check.has_problem()
 
   spec last = walk[walk.size - 1]
   spec route = route_along(diagram, check.lineup, from, walk)
@@ -89,12 +90,12 @@ pub proof fn no_walk_is_missed(
 // drawing, the check connects it to no tank outside that part.
 pub proof fn no_connection_is_made_up(
   diagram: Diagram,
-  allowed: Set<(Size, Size)>,
+  plan: Plan,
   check: Check,
   at: Size,
   region: Set<Border>,
 ) {
-  require check.is_right(diagram.network, allowed), at < check.connections.size
+  require check.is_right(diagram.network, plan), at < check.connections.size
   require confines(diagram.drawing, check.lineup, check.connections[at].from, region)
   claim any line: Border {
     region.has(line) and is_at_tank(diagram.drawing, check.connections[at].to, line)
