@@ -1,5 +1,5 @@
-// Checks each lineup that a plan passes through, for connected tanks and for pumps with no outlet
-// or no inlet.
+// Checks each lineup that a plan passes through, for connected tanks, for pumps with no outlet or
+// no inlet, and for the transfers that it lines up.
 import ./flow { Hop, Obstacle, Search, Spread, hop_from, obstacle, spread_from }
 import ./lineup { Lineup }
 import ./network { Link, Network }
@@ -23,12 +23,15 @@ pub data Check {
   blocked_pumps: List<BlockedPump>,  // Those with no open outlet.
   starved_pumps: List<BlockedPump>,  // Those with no open inlet.
   reached: Set<Size>,                // The nodes that liquid from any tank could get to.
+  lined_up: Set<Size>,               // The transfers that are under way and lined up.
+  never_lined_up: List<Size> = [],   // The transfers that finish here, and never were.
 }
 
 pub fn Check.has_problem(self) -> Bool {
   @connections.any(connection => not connection.is_allowed)
     or not @blocked_pumps.is_empty()
     or not @starved_pumps.is_empty()
+    or not @never_lined_up.is_empty()
 }
 
 // Whether every other tank that liquid from this one might get to is among the connections.
@@ -148,7 +151,18 @@ pub fn check_plan(network: Network, plan: Plan) -> List<Check> {
     checks.push(check_lineup(network, upstream, plan, lineup))
   }
 
+  note_never_lined_up(edit checks, plan)
   checks
+}
+
+// A transfer that no check has lined up is a problem at its `end`, or else at the last check.
+fn note_never_lined_up(edit checks: [Check], plan: Plan) {
+  var lined_up = Set<Size>()
+  for check in checks { lined_up.add_all(check.lined_up) }
+
+  for transfer, end in plan.transfer_ends() {
+    if not lined_up.has(transfer) { checks[end].never_lined_up.push(transfer) }
+  }
 }
 
 fn check_lineup(network: Network, upstream: Network, plan: Plan, lineup: Lineup) -> Check {
@@ -179,7 +193,9 @@ fn check_lineup(network: Network, upstream: Network, plan: Plan, lineup: Lineup)
   }
 
   starved_pumps = find_starved_pumps(network, upstream, lineup)
-  Check { lineup, connections, outlets, blocked_pumps, starved_pumps, reached }
+  lined_up =
+    Set.of(lineup.under_way.keys().filter(id => plan.transfers[id].is_lined_up(network, lineup)))
+  Check { lineup, connections, outlets, blocked_pumps, starved_pumps, reached, lined_up }
 }
 
 // `upstream` is the network reversed.

@@ -7,7 +7,7 @@ import ./routes { has_route, is_passable, is_route }
 pub type Search =
   | possible  // Everywhere that liquid might get to. A valve of unknown position is open.
   | known     // The same, but only through valves that are known to be open.
-  | outlet    // What a pump can count on: like known, and only forward through running pumps.
+  | outlet    // What can be counted on: like known, and only forward through running pumps.
   | inlet     // What a pump can draw on: like outlet, but through stopped pumps too.
 
 // One move through a link, between the nodes at its ends.

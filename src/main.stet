@@ -80,7 +80,7 @@ fn run(options: Options) -> Outcome {
   for number, check in checks {
     print("\n" + review.heading(network, plan, number))
     if not options.brief { print("\n{picture.draw(diagram, check)}\n") }
-    print(review.findings(network, check))
+    print(review.findings(network, plan, check))
   }
 
   if checks.any(check => check.has_problem()) { :problems } else { :clear }

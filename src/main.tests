@@ -358,6 +358,21 @@ test "a transfer's steps are headed with the diagram's spelling" with scenarios 
   })
 }
 
+test "a transfer that's never lined up is a problem even in a plan of no steps" with scenarios {
+  with_tool(() => {
+    expect problems_of(site, "initially closed *\ninitially transferring T1 -> T3")
+      == ["T1 -> T3 was never lined up"]
+  })
+}
+
+test "transfers that fail at the same step are listed in the order begun" with scenarios {
+  plan = "initially closed *\nbegin T2 -> T3\nbegin T1 -> T3\nbegin T1 -> T2\nend T1 -> T3"
+  with_tool(() => {
+    expect problems_of(site, plan)
+      == ["T2 -> T3", "T1 -> T3", "T1 -> T2"].map(name => "{name} was never lined up")
+  })
+}
+
 test "the full review draws the diagram" with scenarios {
   stdout = """
     DESK REVIEW of 0 steps, on 3 tanks, 3 valves, 1 pump

@@ -34,6 +34,16 @@ pub fn Plan.transferring(self, lineup: Lineup) -> Set<(Size, Size)> {
   pairs
 }
 
+// For each transfer, the number of the step that ends it, or else of the last. Step 0 is the start.
+pub fn Plan.transfer_ends(self) -> List<Size> {
+  var ends: List<Size> = List.filled(@transfers.size, @steps.size)
+  for at, step in @steps {
+    if step is :end(transfer) { ends[transfer] = at + 1 }
+  }
+
+  ends
+}
+
 spec fn Plan.starts_before(self, link: Size, end: Int) -> Bool {
   any at, step in @steps { at < end and step == :move(:start, link) }
 }

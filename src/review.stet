@@ -4,6 +4,7 @@ import ./flow { Hop }
 import ./lineup { Lineup }
 import ./network { Network }
 import ./plan { Plan }
+import ./transfers { Transfer }
 
 pub fn summary(network: Network, plan: Plan, checks: [Check]) -> Text {
   valves = network.links.count(link => link.kind is :valve)
@@ -16,24 +17,40 @@ pub fn summary(network: Network, plan: Plan, checks: [Check]) -> Text {
 
   var text = "DESK REVIEW of {plan.steps.size.with_noun("step", "steps")}, on {counts.join(", ")}\n"
   allowed = plan.allowed.map(((from, to)) => "{network.tanks[from]} -> {network.tanks[to]}")
-  text += "Allowed: {if allowed.is_empty() { "no connections" } else { allowed.join(", ") }}\n\n"
+  text += "Allowed: {if allowed.is_empty() { "no connections" } else { allowed.join(", ") }}\n"
+  text += "{list_transfers(network, plan, checks)}\n"
 
-  problems = steps_by_problem(network, checks)
+  problems = steps_by_problem(network, plan, checks)
   if problems.is_empty() { return text + "No problems found.\n" }
   text += "{problems.size.with_noun("PROBLEM", "PROBLEMS")} FOUND\n"
   for problem, steps in problems { text += "  {problem}: {describe_steps(steps)}\n" }
   text
 }
 
+fn list_transfers(network: Network, plan: Plan, checks: [Check]) -> Text {
+  var steps_by_transfer = List.filled(plan.transfers.size, List<Int>())
+  for step, check in checks {
+    for id in check.lined_up { steps_by_transfer[id].push(step) }
+  }
+
+  var text = ""
+  for id, steps in steps_by_transfer {
+    when = if steps.is_empty() { "never lined up" } else { "lined up at {describe_steps(steps)}" }
+    text += "Transfer: {plan.transfers[id].name(network)}, {when}\n"
+  }
+
+  text
+}
+
 // The problems are in the order in which they first appear. Step 0 is the start.
-fn steps_by_problem(network: Network, checks: [Check]) -> Map<Text, List<Int>> {
+fn steps_by_problem(network: Network, plan: Plan, checks: [Check]) -> Map<Text, List<Int>> {
   claim every step: Int {
     lists_step(result, step) == (0 <= step < checks.size and checks[step].has_problem())
   }
 
   var problems = Map<Text, List<Int>>()
   for step, check in checks {
-    for done, headline in problem_headlines(network, check) {
+    for done, headline in problem_headlines(network, plan, check) {
       invariant every each: Int {
         lists_step(problems, each)
           == ((0 <= each < step and checks[each].has_problem()) or (each == step and done > 0))
@@ -58,7 +75,7 @@ fn add_step(edit problems: Map<Text, List<Int>>, headline: Text, step: Int) {
   problems.get_or_insert(headline, []).push(step)
 }
 
-fn problem_headlines(network: Network, check: Check) -> List<Text> {
+fn problem_headlines(network: Network, plan: Plan, check: Check) -> List<Text> {
   claim result.is_empty() == not check.has_problem()
 
   connections = check.connections.filter_map(found => if found.is_allowed {
@@ -70,6 +87,7 @@ fn problem_headlines(network: Network, check: Check) -> List<Text> {
   connections
     + check.blocked_pumps.map(blocked => outlet_headline(network, blocked))
     + check.starved_pumps.map(starved => inlet_headline(network, starved))
+    + check.never_lined_up.map(id => transfer_headline(network, plan.transfers[id]))
 }
 
 // Puts rising step numbers as in "start, steps 1-3, step 7".
@@ -102,7 +120,7 @@ pub fn heading(network: Network, plan: Plan, number: Size) -> Text {
 }
 
 // One line for each finding, with the problems first.
-pub fn findings(network: Network, check: Check) -> Text {
+pub fn findings(network: Network, plan: Plan, check: Check) -> Text {
   var problems = "", notes = ""
   for connection in check.connections {
     route = describe_route(network, check.lineup, connection.route)
@@ -122,6 +140,10 @@ pub fn findings(network: Network, check: Check) -> Text {
   for starved in check.starved_pumps {
     cause = describe_hold(network, starved, "cut off by") else "its pipes come from no tank"
     problems += "  PROBLEM  {inlet_headline(network, starved)}: {cause}\n"
+  }
+
+  for id in check.never_lined_up {
+    problems += "  PROBLEM  {transfer_headline(network, plan.transfers[id])}\n"
   }
 
   if check.connections.is_empty() { notes += "  No tanks are connected.\n" }
@@ -152,6 +174,10 @@ fn outlet_headline(network: Network, blocked: BlockedPump) -> Text {
 
 fn inlet_headline(network: Network, starved: BlockedPump) -> Text {
   "{network.links[starved.pump].name()} is running with no open inlet"
+}
+
+fn transfer_headline(network: Network, transfer: Transfer) -> Text {
+  "{transfer.name(network)} was never lined up"
 }
 
 // Names the fittings that have tags. The drawing shows the rest.

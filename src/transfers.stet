@@ -1,4 +1,6 @@
 // The transfers of a plan, which say when liquid is meant to move from one tank to another.
+import ./flow { spread_from }
+import ./lineup { Lineup }
 import ./network { Network }
 
 // `from` and `to` are tanks. If it's two-way, liquid may also run back.
@@ -22,4 +24,15 @@ pub data Transfer { course: Course, pump: Size? }
 pub fn Transfer.name(self, network: Network) -> Text {
   course = @course.name(network)
   if @pump is some(pump) { "{course} by {network.links[pump].name()}" } else { course }
+}
+
+pub fn Transfer.is_lined_up(self, network: Network, lineup: Lineup) -> Bool {
+  pump = @pump else return can_count_on(network, lineup, @course.from, @course.to)
+  lineup.running.has(pump)
+    and can_count_on(network, lineup, @course.from, network.links[pump].inlet)
+    and can_count_on(network, lineup, network.links[pump].outlet, @course.to)
+}
+
+fn can_count_on(network: Network, lineup: Lineup, from: Size, to: Size) -> Bool {
+  spread_from(network, lineup, :outlet, from).reaches(to)
 }
