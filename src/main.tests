@@ -373,6 +373,342 @@ test "transfers that fail at the same step are listed in the order begun" with s
   })
 }
 
+const loading_site = """
+        V1   P1        V2
+  [A]---X----(>)--->---X---[B]
+  """
+
+test "a plan that carries out its transfer, and shuts the line again, passes" with scenarios {
+  plan = """
+    initially closed *
+    BEGIN a -> b BY p1
+    open V1
+    open V2
+    start P1
+    stop P1
+    close V2
+    end A -> B
+    """
+  stdout = """
+    DESK REVIEW of 7 steps, on 2 tanks, 2 valves, 1 pump
+    Allowed: no connections
+    Transfer: A -> B by P1, lined up at step 4
+
+    No problems found.
+
+    START
+      No tanks are connected.
+
+    STEP 1: begin A -> B by P1
+      No tanks are connected.
+
+    STEP 2: open V1
+      No tanks are connected.
+
+    STEP 3: open V2
+      allowed  A can reach B through V1, P1, V2
+
+    STEP 4: start P1
+      allowed  A can reach B through V1, P1, V2
+      running  P1 has an outlet to B through V2
+
+    STEP 5: stop P1
+      allowed  A can reach B through V1, P1, V2
+
+    STEP 6: close V2
+      No tanks are connected.
+
+    STEP 7: end A -> B
+      No tanks are connected.
+
+    """
+  with_tool(() => {
+    write_file("site", loading_site)
+    expect review_of(plan) == CommandResult { stdout }
+  })
+}
+
+test "a line that's left open is reported, and a repeat has to be lined up again" with scenarios {
+  plan = """
+    initially open *
+    begin A -> B by P1
+    start P1
+    stop P1
+    end A -> B
+    begin A -> B by P1
+    end A -> B
+    """
+  stdout = """
+    DESK REVIEW of 6 steps, on 2 tanks, 2 valves, 1 pump
+    Allowed: no connections
+    Transfer: A -> B by P1, lined up at step 2
+    Transfer: A -> B by P1, never lined up
+
+    2 PROBLEMS FOUND
+      A can reach B: start, step 4, step 6
+      A -> B by P1 was never lined up: step 6
+
+    START
+      PROBLEM  A can reach B through V1, P1, V2
+
+    STEP 1: begin A -> B by P1
+      allowed  A can reach B through V1, P1, V2
+
+    STEP 2: start P1
+      allowed  A can reach B through V1, P1, V2
+      running  P1 has an outlet to B through V2
+
+    STEP 3: stop P1
+      allowed  A can reach B through V1, P1, V2
+
+    STEP 4: end A -> B
+      PROBLEM  A can reach B through V1, P1, V2
+
+    STEP 5: begin A -> B by P1
+      allowed  A can reach B through V1, P1, V2
+
+    STEP 6: end A -> B
+      PROBLEM  A can reach B through V1, P1, V2
+      PROBLEM  A -> B by P1 was never lined up
+
+    """
+  with_tool(() => {
+    write_file("site", loading_site)
+    expect review_of(plan) == CommandResult { exit_code: 1, stdout }
+  })
+}
+
+const gravity_site = """
+        V1
+  [A]---X---[B]
+  """
+
+test "a transfer through a valve of unknown position is allowed, but isn't lined up"
+    with scenarios {
+  plan = """
+    initially transferring A <-> B
+    close V1
+    end A <-> B
+    """
+  stdout = """
+    DESK REVIEW of 2 steps, on 2 tanks, 1 valve, 0 pumps
+    Allowed: no connections
+    Transfer: A <-> B, never lined up
+
+    1 PROBLEM FOUND
+      A <-> B was never lined up: step 2
+
+    START
+      allowed  A might reach B through V1 (position unknown)
+      allowed  B might reach A through V1 (position unknown)
+      Position unknown: V1
+
+    STEP 1: close V1
+      No tanks are connected.
+
+    STEP 2: end A <-> B
+      PROBLEM  A <-> B was never lined up
+      No tanks are connected.
+
+    """
+  with_tool(() => {
+    write_file("site", gravity_site)
+    expect review_of(plan) == CommandResult { exit_code: 1, stdout }
+  })
+}
+
+const jetty_site = """
+         V1
+  [T1]---X--->---+   P1        V3
+                 +---(>)--->---X---[JETTY]
+  [T2]---X--->---+
+         V2
+  """
+
+test "an outlet's problem comes before an inlet's, and that before a transfer's" with scenarios {
+  plan = """
+    allow T2 -> JETTY
+    initially closed V1 V3
+    begin T1 -> JETTY by P1
+    start P1
+    open V3
+    """
+  stdout = """
+    DESK REVIEW of 3 steps, on 3 tanks, 3 valves, 1 pump
+    Allowed: T2 -> JETTY
+    Transfer: T1 -> JETTY by P1, never lined up
+
+    3 PROBLEMS FOUND
+      P1 is running with no open outlet: step 2
+      P1 is running with no open inlet: steps 2-3
+      T1 -> JETTY by P1 was never lined up: step 3
+
+    START
+      No tanks are connected.
+      Position unknown: V2
+
+    STEP 1: begin T1 -> JETTY by P1
+      No tanks are connected.
+      Position unknown: V2
+
+    STEP 2: start P1
+      PROBLEM  P1 is running with no open outlet: held in by V3 (closed)
+      PROBLEM  P1 is running with no open inlet: cut off by V1 (closed), V2 (position unknown)
+      No tanks are connected.
+      Position unknown: V2
+
+    STEP 3: open V3
+      PROBLEM  P1 is running with no open inlet: cut off by V1 (closed), V2 (position unknown)
+      PROBLEM  T1 -> JETTY by P1 was never lined up
+      allowed  T2 might reach JETTY through V2 (position unknown), P1, V3
+      running  P1 has an outlet to JETTY through V3
+      Position unknown: V2
+
+    """
+  with_tool(() => {
+    write_file("site", jetty_site)
+    expect review_of(plan) == CommandResult { exit_code: 1, stdout }
+  })
+}
+
+test "two transfers may overlap in a changeover" with scenarios {
+  plan = """
+    initially transferring T1 -> JETTY by P1
+    initially running P1
+    initially open V1 V3
+    initially closed V2
+    begin T2 -> JETTY by P1
+    open V2
+    close V1
+    end T1 -> JETTY
+    """
+  stdout = """
+    DESK REVIEW of 4 steps, on 3 tanks, 3 valves, 1 pump
+    Allowed: no connections
+    Transfer: T1 -> JETTY by P1, lined up at start, steps 1-2
+    Transfer: T2 -> JETTY by P1, lined up at steps 2-4
+
+    No problems found.
+
+    START
+      allowed  T1 can reach JETTY through V1, P1, V3
+      running  P1 has an outlet to JETTY through V3
+
+    STEP 1: begin T2 -> JETTY by P1
+      allowed  T1 can reach JETTY through V1, P1, V3
+      running  P1 has an outlet to JETTY through V3
+
+    STEP 2: open V2
+      allowed  T1 can reach JETTY through V1, P1, V3
+      allowed  T2 can reach JETTY through V2, P1, V3
+      running  P1 has an outlet to JETTY through V3
+
+    STEP 3: close V1
+      allowed  T2 can reach JETTY through V2, P1, V3
+      running  P1 has an outlet to JETTY through V3
+
+    STEP 4: end T1 -> JETTY
+      allowed  T2 can reach JETTY through V2, P1, V3
+      running  P1 has an outlet to JETTY through V3
+
+    """
+  with_tool(() => {
+    write_file("site", jetty_site)
+    expect review_of(plan) == CommandResult { stdout }
+  })
+}
+
+const series_site = """
+        P1      P2
+  [A]---(>)-----(>)----->---[B]
+  """
+
+test "pumps in series can be started, and line up their transfer once both run" with scenarios {
+  plan = """
+    initially transferring A -> B by P2
+    start P2
+    start P1
+    """
+  stdout = """
+    DESK REVIEW of 2 steps, on 2 tanks, 0 valves, 2 pumps
+    Allowed: no connections
+    Transfer: A -> B by P2, lined up at step 2
+
+    No problems found.
+
+    START
+      allowed  A can reach B through P1, P2
+
+    STEP 1: start P2
+      allowed  A can reach B through P1, P2
+      running  P2 has an outlet to B with no valve to close
+
+    STEP 2: start P1
+      allowed  A can reach B through P1, P2
+      running  P1 has an outlet to B through P2
+      running  P2 has an outlet to B with no valve to close
+
+    """
+  with_tool(() => {
+    write_file("site", series_site)
+    expect review_of(plan) == CommandResult { stdout }
+  })
+}
+
+test "a transfer may overlap one that goes the other way" with scenarios {
+  plan = """
+    initially closed V1
+    begin A <-> B
+    open V1
+    begin B -> A
+    end A <-> B
+    close V1
+    """
+  stdout = """
+    DESK REVIEW of 5 steps, on 2 tanks, 1 valve, 0 pumps
+    Allowed: no connections
+    Transfer: A <-> B, lined up at steps 2-3
+    Transfer: B -> A, lined up at steps 3-4
+
+    1 PROBLEM FOUND
+      A can reach B: step 4
+
+    START
+      No tanks are connected.
+
+    STEP 1: begin A <-> B
+      No tanks are connected.
+
+    STEP 2: open V1
+      allowed  A can reach B through V1
+      allowed  B can reach A through V1
+
+    STEP 3: begin B -> A
+      allowed  A can reach B through V1
+      allowed  B can reach A through V1
+
+    STEP 4: end A <-> B
+      PROBLEM  A can reach B through V1
+      allowed  B can reach A through V1
+
+    STEP 5: close V1
+      No tanks are connected.
+
+    """
+  with_tool(() => {
+    write_file("site", gravity_site)
+    expect review_of(plan) == CommandResult { exit_code: 1, stdout }
+  })
+}
+
+test "an end with its tanks swapped is refused, even for a two-way transfer" with scenarios {
+  with_tool(() => {
+    write_file("site", gravity_site)
+    expect review_of("initially closed V1\nbegin A <-> B\nend B <-> A\n")
+      == CommandResult { exit_code: 2, stderr: "plan:3:1: no transfer from B to A is under way\n" }
+  })
+}
+
 test "the full review draws the diagram" with scenarios {
   stdout = """
     DESK REVIEW of 0 steps, on 3 tanks, 3 valves, 1 pump
