@@ -9,6 +9,7 @@ pub data Review { text: Text, has_problem: Bool }
 
 pub fn expected_review(trial: Trial, printed: Str) -> Review {
   printed_steps = printed.split_text("\nST").list()
+  fates = fates_of(trial)
   var body = "", problems = Map<Text, List<Int>>()
   for number, model in trial.steps {
     var page = Page {
@@ -24,6 +25,11 @@ pub fn expected_review(trial: Trial, printed: Str) -> Review {
     running = model.sheet.all_of([:pump]).filter(pump => model.state(pump) == "running")
     for pump in running { page.note_outlet(pump) }
     for pump in running { page.note_inlet(pump) }
+    for fate in fates {
+      if fate.end != number or not fate.lined_up.is_empty() { continue }
+      headline = "{fate.name} was never lined up"
+      page.problems[headline] = "  PROBLEM  {headline}"
+    }
 
     unknown = model.sheet.all_of([:valve]).filter(valve => model.state(valve) == "unknown")
     if not unknown.is_empty() {
@@ -34,7 +40,27 @@ pub fn expected_review(trial: Trial, printed: Str) -> Review {
     for headline, _ in page.problems { problems.get_or_insert(headline, []).push(number) }
   }
 
-  Review { text: summary(trial, problems) + key + body, has_problem: not problems.is_empty() }
+  Review {
+    text: summary(trial, fates, problems) + key + body,
+    has_problem: not problems.is_empty(),
+  }
+}
+
+// What became of a transfer: the steps at which it was lined up, and the one at which it's judged.
+data Fate { name: Text, lined_up: List<Int>, end: Int }
+
+fn fates_of(trial: Trial) -> List<Fate> {
+  numbers = List.filled_by(trial.steps.size, number => number)
+  last = trial.steps.size - 1
+  shipments = trial.steps[last].shipments
+  List.filled_by(shipments.size, id => Fate {
+    name: shipments[id].name(),
+    lined_up: numbers.filter(number => {
+      model = trial.steps[number]
+      model.shipments.get(id) is some(shipment) and model.lines_up(shipment)
+    }),
+    end: trial.steps.find_where(model => model.shipments.get(id)?.has_ended == true) else last,
+  })
 }
 
 const key = """
@@ -44,7 +70,7 @@ const key = """
 
   """
 
-fn summary(trial: Trial, problems: Map<Text, List<Int>>) -> Text {
+fn summary(trial: Trial, fates: [Fate], problems: Map<Text, List<Int>>) -> Text {
   start = trial.steps[0]
   counts = ["tank", "valve", "pump"].map(noun => {
     start.sheet.items.count(item => item.part.name == noun).with_noun(noun, "{noun}s")
@@ -53,27 +79,38 @@ fn summary(trial: Trial, problems: Map<Text, List<Int>>) -> Text {
   allowed = start.allowed.map(((from, to)) => "{from} -> {to}").join(", ")
   var text =
     "DESK REVIEW of {(trial.steps.size - 1).with_noun("step", "steps")}, on {counts.join(", ")}\n"
-  text += "Allowed: {if allowed.is_empty() { "no connections" } else { allowed }}\n\n"
+  text += "Allowed: {if allowed.is_empty() { "no connections" } else { allowed }}\n"
+  for fate in fates {
+    text += "Transfer: {fate.name}, "
+    text += if fate.lined_up.is_empty() {
+      "never lined up\n"
+    } else {
+      "lined up at {spans_of(fate.lined_up)}\n"
+    }
+  }
+
+  text += "\n"
   if problems.is_empty() { return text + "No problems found.\n" }
 
   text += "{problems.size.with_noun("PROBLEM", "PROBLEMS")} FOUND\n"
-  for headline, steps in problems {
-    firsts = steps.filter(step => step <= 1 or not steps.has(step - 1))
-    spans = firsts.map(first => {
-      last = steps.first_where(step => step >= first and not steps.has(step + 1)) else first
-      if first == 0 {
-        "start"
-      } else if last == first {
-        "step {first}"
-      } else {
-        "steps {first}-{last}"
-      }
-    })
-
-    text += "  {headline}: {spans.join(", ")}\n"
-  }
-
+  for headline, steps in problems { text += "  {headline}: {spans_of(steps)}\n" }
   text
+}
+
+fn spans_of(steps: [Int]) -> Text {
+  firsts = steps.filter(step => step <= 1 or not steps.has(step - 1))
+  spans = firsts.map(first => {
+    last = steps.first_where(step => step >= first and not steps.has(step + 1)) else first
+    if first == 0 {
+      "start"
+    } else if last == first {
+      "step {first}"
+    } else {
+      "steps {first}-{last}"
+    }
+  })
+
+  spans.join(", ")
 }
 
 // One step of the review.
@@ -90,7 +127,7 @@ fn Page.note_connection(edit self, from: Item, to: Item) {
     trails = @nearest(@model.trails_from_tank(from, is_unknown_open: verb == "might"), [to])
     if trails.is_empty() { continue }
 
-    is_allowed = @model.allowed.has((from.name(), to.name()))
+    is_allowed = @model.allows(from, to)
     headline = "{from.name()} {verb} reach {to.name()}"
     opening = "  {if is_allowed { "allowed" } else { "PROBLEM" }}  {headline} "
     line = @one_of(trails.map(trail => opening + @describe(trail)))

@@ -9,6 +9,14 @@ pub data Trail { sections: List<Int>, passes: List<Pass> = [] }
 
 pub fn Trail.end(self) -> Int { @sections[@sections.size - 1] }
 
+pub data Shipment { from: Item, to: Item, arrow: Text, pump: Item?, has_ended: Bool = false }
+
+fn Shipment.tanks(self) -> Text { "{@from.name()} {@arrow} {@to.name()}" }
+
+pub fn Shipment.name(self) -> Text {
+  if @pump is some(pump) { "{@tanks()} by {pump.name()}" } else { @tanks() }
+}
+
 // The terminal at one step. `states` holds a word such as "open" for each tag that has one.
 pub data Model {
   sheet: Sheet,
@@ -16,6 +24,7 @@ pub data Model {
   heading: Text = "START",
   allowed: List<(Text, Text)> = [],
   states: Map<Text, Text> = Map(),
+  shipments: List<Shipment> = [],  // Every transfer that has been begun so far.
 }
 
 // A plan's text, and the terminal at the start and after each step.
@@ -25,9 +34,23 @@ pub fn random_trial(sheet: Sheet, edit rng: random.Rng) -> Trial {
   var model = Model { sheet, sections: sheet.sections() }
   var plan = model.allow_some(edit rng)
   plan += model.start_somehow(edit rng)
+  is_shipping = rng.chance(0.7)
+  while is_shipping and rng.chance(0.5) {
+    shipment = model.begin_one(edit rng) else break
+    plan += "initially transferring {shipment}\n"
+  }
 
-  var steps: List<Model> = [model], step_lines = ""
-  for number in 1..=6 {
+  var steps: List<Model> = [model], step_lines = "", moves = 0
+  loop {
+    if is_shipping and rng.chance(0.45) and model.begin_or_end(edit rng) is some(step) {
+      model.heading = "STEP {steps.size}: {step}"
+      step_lines += "{step}\n"
+      steps.push(model)
+      continue
+    }
+
+    if moves == 6 { break }
+    moves += 1
     item = rng.choice(sheet.all_of([:valve, :pump])) else break
     (verb, state) = random_move(item, edit rng)
     if verb == "stop" and not model.states.has(item.name()) {
@@ -35,7 +58,7 @@ pub fn random_trial(sheet: Sheet, edit rng: random.Rng) -> Trial {
     }
 
     model.states[item.name()] = state
-    model.heading = "STEP {number}: {verb} {item.name()}"
+    model.heading = "STEP {steps.size}: {verb} {item.name()}"
     step_lines += "{verb} {item.name()}\n"
     steps.push(model)
   }
@@ -83,6 +106,38 @@ fn Model.start_somehow(edit self, edit rng: random.Rng) -> Text {
   lines.join("")
 }
 
+// Returns the step, if there's one to take.
+fn Model.begin_or_end(edit self, edit rng: random.Rng) -> Text? {
+  if @shipments.is_empty() or rng.chance(0.5) { return "begin {try @begin_one(edit rng)}" }
+  edit shipment = @shipments[rng.below(@shipments.size)]
+  if shipment.has_ended { return none }
+  shipment.has_ended = true
+  "end {shipment.tanks()}"
+}
+
+// Returns the transfer's name. Chance alone would seldom give a repeat, or one that's lined up.
+fn Model.begin_one(edit self, edit rng: random.Rng) -> Text? {
+  var choices = List<Shipment>()
+  if rng.chance(0.5) {
+    choices = @shipments.map(past => Shipment { ..past, has_ended: false })
+  }
+
+  (pairs, pumps) = (@tank_pairs(), @sheet.all_of([:pump]))
+  for _ in 0..3 {
+    (from, to) = try rng.choice(pairs)
+    arrow: Text = if rng.chance(0.3) { "<->" } else { "->" }
+    pump: Item? = if rng.chance(0.5) { rng.choice(pumps) } else { none }
+    choices.push(Shipment { from, to, arrow, pump })
+  }
+
+  choices.retain(
+    new => @shipments.all(past => past.has_ended or past.from != new.from or past.to != new.to)
+  )
+  chosen = choices.first_where(new => @lines_up(new)) else try choices.first()
+  @shipments.push(chosen)
+  chosen.name()
+}
+
 fn random_move(item: Item, edit rng: random.Rng) -> (Text, Text) {
   match (item.part, rng.chance(0.5)) {
     (:pump, true) => ("start", "running")
@@ -99,6 +154,27 @@ pub fn Model.tank_pairs(self) -> List<(Item, Item)> {
 
 pub fn Model.state(self, item: Item) -> Text {
   @states.get(item.name()) else if item.part is :pump { "stopped" } else { "unknown" }
+}
+
+pub fn Model.allows(self, from: Item, to: Item) -> Bool {
+  @allowed.has((from.name(), to.name())) or @shipments.any(shipment => {
+    ends = (shipment.from, shipment.to)
+    not shipment.has_ended
+      and (ends == (from, to) or (shipment.arrow == "<->" and ends == (to, from)))
+  })
+}
+
+pub fn Model.lines_up(self, shipment: Shipment) -> Bool {
+  if shipment.has_ended { return false }
+  (source, destination) = (@sections_at(shipment.from), @sections_at(shipment.to))
+  pump = shipment.pump else return @has_sure_way(source, destination)
+  @state(pump) == "running"
+    and @has_sure_way(source, [@sections[Arm { cell: pump.middle(), way: pump.way.back() }]])
+    and @has_sure_way([@sections[Arm { cell: pump.middle(), way: pump.way }]], destination)
+}
+
+fn Model.has_sure_way(self, starts: [Int], ends: [Int]) -> Bool {
+  @shortest_trails(starts, pass => @hold(pass) is none).any(trail => ends.has(trail.end()))
 }
 
 // The sections that meet a tank.
