@@ -43,6 +43,26 @@ expect_exit 1 --brief site careless
 expect_line "2 PROBLEMS FOUND"
 expect_line "  T499 can reach T500: steps 1996-1998"
 
+# The same loading as 500 transfers, in 3,000 steps.
+awk 'BEGIN {
+  print "initially closed *"
+  print "initially open OUT"
+  for (n = 1; n <= 500; n++) {
+    printf "begin T%03d -> JETTY by P1\nopen V%03d\nstart P1\n", n, n
+    printf "stop P1\nclose V%03d\nend T%03d -> JETTY\n", n, n
+  }
+}' > transfers
+
+expect_exit 0 --brief site transfers
+expect_line "Transfer: T500 -> JETTY by P1, lined up at step 2997"
+
+# The last tank's valve is never opened.
+grep -vx "open V500" transfers > forgetful
+expect_exit 1 --brief site forgetful
+expect_line "2 PROBLEMS FOUND"
+expect_line "  P1 is running with no open inlet: step 2996"
+expect_line "  T500 -> JETTY by P1 was never lined up: step 2999"
+
 # With no positions known, every tank might reach every other, and the jetty.
 : > empty
 expect_exit 1 --brief site empty
