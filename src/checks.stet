@@ -4,7 +4,7 @@ import ./flow { Hop, Obstacle, Search, Spread, hop_from, obstacle, spread_from }
 import ./lineup { Lineup }
 import ./network { Link, Network }
 import ./plan { Plan }
-import ./routes { has_route, is_passable, is_route }
+import ./routes { has_route, is_passable, is_route, reversing_turns_routes }
 
 // Liquid could go from one tank to another by `route`. If it isn't certain, every route between
 // them needs a valve of unknown position to be open.
@@ -104,6 +104,56 @@ spec fn holds_in(
   }
 }
 
+spec fn is_starved(network: Network, lineup: Lineup, pump: Size) -> Bool {
+  link = network.links.get(pump) else return false
+  lineup.running.has(pump) and every tank in 0..network.tanks.size {
+    not has_route(network, lineup, :inlet, tank, link.inlet)
+  }
+}
+
+// Whether a starved pump has just the sections that it can draw from, and just the other links
+// that bound them, each with the true reason why it lets nothing in.
+spec fn BlockedPump.is_cut_off(self, network: Network, lineup: Lineup) -> Bool {
+  pump = network.links.get(@pump) else return false
+  (every node: Size {
+    @sections.has(node) == has_route(network, lineup, :inlet, node, pump.inlet)
+  })
+    and (every held in @held_by { keeps_out(network, lineup, @sections, held.0, held.1) })
+    and every id, link in network.links {
+      if id != @pump and @sections.has(link.inlet) != @sections.has(link.outlet) {
+        any held in @held_by { held.0 == id }
+      }
+    }
+}
+
+spec fn keeps_out(
+  network: Network,
+  lineup: Lineup,
+  sections: [Size],
+  id: Size,
+  reason: Obstacle,
+) -> Bool {
+  link = network.links.get(id) else return false
+  match reason {
+    :closed | :unknown => holds_in(network, lineup, sections, id, reason)
+    :backward =>
+      link.kind is :one_way | :pump and sections.has(link.inlet) and not sections.has(link.outlet)
+    :stopped => false
+  }
+}
+
+// Whether these are just the running pumps that have no open inlet, each rightly explained.
+spec fn are_starved(pumps: [BlockedPump], network: Network, lineup: Lineup) -> Bool {
+  (every found in pumps {
+    is_starved(network, lineup, found.pump) and found.is_cut_off(network, lineup)
+  })
+    and every pump: Size {
+      if is_starved(network, lineup, pump) {
+        any found in pumps { found.pump == pump }
+      }
+    }
+}
+
 // Whether `reached` is just where liquid might get to from the first `tank_count` tanks.
 spec fn is_reach_of(reached: Set<Size>, network: Network, lineup: Lineup, tank_count: Int) -> Bool {
   every node: Size {
@@ -123,6 +173,7 @@ pub spec fn Check.is_right(self, network: Network, plan: Plan) -> Bool {
     })
     and (every found in @blocked_pumps { is_blocked(network, @lineup, found.pump) })
     and (every found in @blocked_pumps { found.is_explained(network, @lineup, :outlet) })
+    and are_starved(@starved_pumps, network, @lineup)
     and is_reach_of(@reached, network, @lineup, network.tanks.size)
     and every pump in 0..network.links.size {
       if @lineup.running.has(pump) { is_among(pump, @outlets, @blocked_pumps) }
@@ -166,6 +217,7 @@ fn note_never_lined_up(edit checks: [Check], plan: Plan) {
 }
 
 fn check_lineup(network: Network, upstream: Network, plan: Plan, lineup: Lineup) -> Check {
+  proved require upstream.is_reverse_of(network)
   claim identical(result.lineup, lineup)
   claim result.is_right(network, plan)
 
@@ -198,17 +250,26 @@ fn check_lineup(network: Network, upstream: Network, plan: Plan, lineup: Lineup)
   Check { lineup, connections, outlets, blocked_pumps, starved_pumps, reached, lined_up }
 }
 
-// `upstream` is the network reversed.
 fn find_starved_pumps(network: Network, upstream: Network, lineup: Lineup) -> List<BlockedPump> {
-  var starved = List<BlockedPump>()
-  for pump in lineup.running.keys().sorted() {
-    suction = spread_from(upstream, lineup, :inlet, network.links[pump].inlet)
-    if suction.nodes.any(node => network.is_tank(node)) { continue }
-    var found = explain_block(upstream, lineup, :inlet, pump, suction)
-    found.held_by.sort_by(held => held.0)  // Fittings are numbered in reading order.
-    starved.push(found)
-  }
+  proved require upstream.is_reverse_of(network)
+  claim are_starved(result, network, lineup)
 
+  pumps = lineup.running.keys().sorted()
+  prove every pump: Size { lineup.running.has(pump) == pumps.has(pump) }
+  pumps.filter_map(pump => check_inlet(network, upstream, lineup, pump))
+}
+
+// Returns none if the pump has an open inlet.
+fn check_inlet(network: Network, upstream: Network, lineup: Lineup, pump: Size) -> BlockedPump? {
+  proved require upstream.is_reverse_of(network) and lineup.running.has(pump)
+  claim (result is not none) == is_starved(network, lineup, pump)
+  claim if result is some(found) { found.pump == pump and found.is_cut_off(network, lineup) }
+
+  proof reversing_turns_routes(network, upstream, lineup, :inlet)
+  suction = spread_from(upstream, lineup, :inlet, network.links[pump].inlet)
+  if suction.nodes.any(node => network.is_tank(node)) { return none }
+  var starved = explain_block(upstream, lineup, :inlet, pump, suction)
+  starved.held_by.sort_by(held => held.0)  // Fittings are numbered in reading order.
   starved
 }
 
@@ -265,6 +326,7 @@ fn explain_block(
   proved require discharge.is_closed(network, lineup, search)
   proved require every node in discharge.nodes { node >= network.tanks.size }
   claim result.pump == pump and result.is_explained(network, lineup, search)
+  claim every held in result.held_by { held.1 is not :stopped or search is :outlet }
 
   sections = discharge.nodes
   var held_by = List<(Size, Obstacle)>()

@@ -50,8 +50,17 @@ pub fn Network.new(take tanks: List<Text>, section_count: Size, take links: List
 
 pub fn Network.is_tank(self, node: Size) -> Bool { node < @tanks.size }
 
+pub spec fn Network.is_reverse_of(self, other: Network) -> Bool {
+  @tanks.size == other.tanks.size and @links.size == other.links.size and every id, link in @links {
+    turned = other.links[id]
+    link.kind == turned.kind and link.inlet == turned.outlet and link.outlet == turned.inlet
+  }
+}
+
 // The same pipework with every link turned round. A search of it finds where liquid can come from.
 pub fn Network.reversed(self) -> Network {
+  claim result.is_reverse_of(self)
+
   links = @links.map(link => Link { ..link, inlet: link.outlet, outlet: link.inlet })
   Network { ..self, links }
 }

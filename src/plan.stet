@@ -30,7 +30,16 @@ pub fn Plan.transferring(self, lineup: Lineup) -> Set<(Size, Size)> {
   claim every from: Size, to: Size { result.has((from, to)) == @is_transferring(lineup, from, to) }
 
   var pairs = Set<(Size, Size)>()
-  for id in lineup.under_way { pairs.extend(@transfers[id].course.pairs()) }
+  for id in lineup.under_way {
+    invariant every from: Size, to: Size {
+      pairs.has((from, to)) == any done, transfer in @transfers {
+        lineup.under_way.has(done) and not _rest.has(done) and transfer.course.covers(from, to)
+      }
+    }
+
+    pairs.extend(@transfers[id].course.pairs())
+  }
+
   pairs
 }
 

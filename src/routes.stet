@@ -51,3 +51,48 @@ pub spec fn has_route(
 ) -> Bool {
   any route: List<Hop> { is_route(network, lineup, search, from, to, route) }
 }
+
+// A reversed network has a route from one node to another just when the real one has a route back.
+pub proof fn reversing_turns_routes(
+  network: Network,
+  upstream: Network,
+  lineup: Lineup,
+  search: Search,
+) {
+  require upstream.is_reverse_of(network)
+  claim every from: Size, to: Size {
+    has_route(upstream, lineup, search, from, to) == has_route(network, lineup, search, to, from)
+  }
+
+  prove every from: Size, to: Size, route: List<Hop> {
+    if is_route(upstream, lineup, search, from, to, route) {
+      has_route(network, lineup, search, to, from)
+    }
+  } by {
+    a_route_turns(upstream, network, lineup, search, from, to, route)
+  }
+
+  prove every from: Size, to: Size, route: List<Hop> {
+    if is_route(network, lineup, search, from, to, route) {
+      has_route(upstream, lineup, search, to, from)
+    }
+  } by {
+    a_route_turns(network, upstream, lineup, search, from, to, route)
+  }
+}
+
+proof fn a_route_turns(
+  one: Network,
+  other: Network,
+  lineup: Lineup,
+  search: Search,
+  from: Size,
+  to: Size,
+  route: List<Hop>,
+) {
+  require other.is_reverse_of(one), is_route(one, lineup, search, from, to, route)
+  claim has_route(other, lineup, search, to, from)
+
+  spec back = route.reversed().map(hop => Hop { link: hop.link, from: hop.to, to: hop.from })
+  prove is_route(other, lineup, search, to, from, back)
+}

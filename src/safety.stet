@@ -4,7 +4,7 @@ import ./flow { Hop, Search }
 import ./lineup { Lineup }
 import ./network { Network }
 import ./plan { Plan }
-import ./routes { is_route }
+import ./routes { has_route, is_route }
 
 // Whether the plant could really be in the state `actual`, when the plan says `planned`. The valves
 // of unknown position may stand any way at all, and any pump may be running.
@@ -58,6 +58,34 @@ pub proof fn a_passed_step_blocks_no_pump(
   claim check.has_problem() or any outlet in check.outlets {
     outlet.tank < network.tanks.size
       and is_route(network, actual, :known, network.links[pump].outlet, outlet.tank, outlet.route)
+  }
+}
+
+// However the unknown valves really stand, some tank can feed each pump that's running in a step
+// that's passed.
+pub proof fn a_passed_step_starves_no_pump(
+  network: Network,
+  plan: Plan,
+  check: Check,
+  actual: Lineup,
+  pump: Size,
+) {
+  require check.is_right(network, plan), could_be(actual, check.lineup)
+  require pump < network.links.size, check.lineup.running.has(pump)
+  claim check.has_problem() or any tank in 0..network.tanks.size {
+    has_route(network, actual, :known, tank, network.links[pump].inlet)
+  }
+
+  sure_ways_are_open(network, check.lineup, actual, :inlet)
+}
+
+// A way that's counted on is open however the unknown valves really stand.
+proof fn sure_ways_are_open(network: Network, planned: Lineup, actual: Lineup, search: Search) {
+  require could_be(actual, planned), search is not :possible
+  claim every from: Size, to: Size, route: List<Hop> {
+    if is_route(network, planned, search, from, to, route) {
+      is_route(network, actual, :known, from, to, route)
+    }
   }
 }
 

@@ -12,6 +12,8 @@ pub spec fn Course.covers(self, from: Size, to: Size) -> Bool {
 
 // Each pair of tanks that liquid may go between, from the first to the second.
 pub fn Course.pairs(self) -> List<(Size, Size)> {
+  claim every from: Size, to: Size { result.has((from, to)) == @covers(from, to) }
+
   if @is_two_way { [(@from, @to), (@to, @from)] } else { [(@from, @to)] }
 }
 
