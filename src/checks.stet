@@ -154,6 +154,25 @@ spec fn are_starved(pumps: [BlockedPump], network: Network, lineup: Lineup) -> B
     }
 }
 
+// Whether a transfer is under way and lined up.
+spec fn lines_up(network: Network, plan: Plan, lineup: Lineup, id: Size) -> Bool {
+  transfer = plan.transfers.get(id) else return false
+  lineup.under_way.has(id) and transfer.has_sure_way(network, lineup)
+}
+
+// Whether, of the first `transfer_count` transfers, each that no check has lined up is a problem
+// where it ends, and no other is.
+pub spec fn judge_transfers(checks: [Check], plan: Plan, transfer_count: Int) -> Bool {
+  every number, check in checks {
+    every id: Size {
+      check.never_lined_up.has(id)
+        == (id < transfer_count
+          and number == plan.end_of(id)
+          and every each in checks { not each.lined_up.has(id) })
+    }
+  }
+}
+
 // Whether `reached` is just where liquid might get to from the first `tank_count` tanks.
 spec fn is_reach_of(reached: Set<Size>, network: Network, lineup: Lineup, tank_count: Int) -> Bool {
   every node: Size {
@@ -174,6 +193,7 @@ pub spec fn Check.is_right(self, network: Network, plan: Plan) -> Bool {
     and (every found in @blocked_pumps { is_blocked(network, @lineup, found.pump) })
     and (every found in @blocked_pumps { found.is_explained(network, @lineup, :outlet) })
     and are_starved(@starved_pumps, network, @lineup)
+    and (every id: Size { @lined_up.has(id) == lines_up(network, plan, @lineup, id) })
     and is_reach_of(@reached, network, @lineup, network.tanks.size)
     and every pump in 0..network.links.size {
       if @lineup.running.has(pump) { is_among(pump, @outlets, @blocked_pumps) }
@@ -190,6 +210,7 @@ pub fn check_plan(network: Network, plan: Plan) -> List<Check> {
   claim identical(result[0].lineup, plan.start)
   claim every at, step in plan.steps { result[at + 1].lineup.follows(result[at].lineup, step) }
   claim every check in result { check.is_right(network, plan) }
+  claim judge_transfers(result, plan, plan.transfers.size)
 
   upstream = network.reversed()
   var lineup = plan.start
@@ -208,10 +229,29 @@ pub fn check_plan(network: Network, plan: Plan) -> List<Check> {
 
 // A transfer that no check has lined up is a problem at its `end`, or else at the last check.
 fn note_never_lined_up(edit checks: [Check], plan: Plan) {
+  proved require every check in checks { check.never_lined_up.is_empty() }
+  claim every at, check in checks {
+    identical(check, Check { ..(old checks)[at], never_lined_up: check.never_lined_up })
+  }
+
+  claim judge_transfers(checks, plan, plan.transfers.size)
+
   var lined_up = Set<Size>()
-  for check in checks { lined_up.add_all(check.lined_up) }
+  for done, check in checks {
+    invariant every id: Size {
+      lined_up.has(id) == any at in 0..done { checks[at].lined_up.has(id) }
+    }
+
+    lined_up.add_all(check.lined_up)
+  }
 
   for transfer, end in plan.transfer_ends() {
+    invariant every at, check in checks {
+      identical(check, Check { ..(old checks)[at], never_lined_up: check.never_lined_up })
+    }
+
+    invariant judge_transfers(checks, plan, transfer)
+
     if not lined_up.has(transfer) { checks[end].never_lined_up.push(transfer) }
   }
 }
@@ -219,7 +259,7 @@ fn note_never_lined_up(edit checks: [Check], plan: Plan) {
 fn check_lineup(network: Network, upstream: Network, plan: Plan, lineup: Lineup) -> Check {
   proved require upstream.is_reverse_of(network)
   claim identical(result.lineup, lineup)
-  claim result.is_right(network, plan)
+  claim result.is_right(network, plan) and result.never_lined_up.is_empty()
 
   transferring = plan.transferring(lineup)
   var connections = List<Connection>(), reached = Set<Size>()
@@ -245,9 +285,23 @@ fn check_lineup(network: Network, upstream: Network, plan: Plan, lineup: Lineup)
   }
 
   starved_pumps = find_starved_pumps(network, upstream, lineup)
-  lined_up =
-    Set.of(lineup.under_way.keys().filter(id => plan.transfers[id].is_lined_up(network, lineup)))
+  lined_up = find_lined_up(network, plan, lineup)
   Check { lineup, connections, outlets, blocked_pumps, starved_pumps, reached, lined_up }
+}
+
+fn find_lined_up(network: Network, plan: Plan, lineup: Lineup) -> Set<Size> {
+  claim every id: Size { result.has(id) == lines_up(network, plan, lineup, id) }
+
+  var lined_up = Set<Size>()
+  for id in lineup.under_way {
+    invariant every each: Size {
+      lined_up.has(each) == (not _rest.has(each) and lines_up(network, plan, lineup, each))
+    }
+
+    if plan.transfers[id].is_lined_up(network, lineup) { lined_up.add(id) }
+  }
+
+  lined_up
 }
 
 fn find_starved_pumps(network: Network, upstream: Network, lineup: Lineup) -> List<BlockedPump> {

@@ -43,10 +43,29 @@ pub fn Plan.transferring(self, lineup: Lineup) -> Set<(Size, Size)> {
   pairs
 }
 
-// For each transfer, the number of the step that ends it, or else of the last. Step 0 is the start.
+// The number of the step that ends a transfer, or else of the last. Step 0 is the start.
+pub spec fn Plan.end_of(self, transfer: Size) -> Int {
+  if @steps.find_last_where(step => step == :end(transfer)) is some(at) {
+    at + 1
+  } else {
+    @steps.size
+  }
+}
+
 pub fn Plan.transfer_ends(self) -> List<Size> {
+  claim result.size == @transfers.size and every id, end in result { end == @end_of(id) }
+
   var ends: List<Size> = List.filled(@transfers.size, @steps.size)
   for at, step in @steps {
+    invariant ends.size == @transfers.size and every id, end in ends {
+      end
+        == if @steps[..at].find_last_where(each => each == :end(id)) is some(last) {
+          last + 1
+        } else {
+          @steps.size
+        }
+    }
+
     if step is :end(transfer) { ends[transfer] = at + 1 }
   }
 

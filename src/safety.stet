@@ -1,10 +1,11 @@
 // The harm that must never come to a planner, as claims about the checks that a review is made of.
-import ./checks { Check }
+import ./checks { Check, judge_transfers }
 import ./flow { Hop, Search }
 import ./lineup { Lineup }
 import ./network { Network }
 import ./plan { Plan }
 import ./routes { has_route, is_route }
+import ./transfers { Transfer }
 
 // Whether the plant could really be in the state `actual`, when the plan says `planned`. The valves
 // of unknown position may stand any way at all, and any pump may be running.
@@ -77,6 +78,44 @@ pub proof fn a_passed_step_starves_no_pump(
   }
 
   sure_ways_are_open(network, check.lineup, actual, :inlet)
+}
+
+// Whether liquid can get from a transfer's source to its destination, by any pump that it names.
+spec fn is_open(transfer: Transfer, network: Network, actual: Lineup) -> Bool {
+  (from, to) = (transfer.course.from, transfer.course.to)
+  pump = transfer.pump else return has_route(network, actual, :known, from, to)
+  network.links.get(pump) is some(link)
+    and has_route(network, actual, :known, from, link.inlet)
+    and has_route(network, actual, :known, link.outlet, to)
+}
+
+// In a plan that's passed, each transfer has a step at which it's under way and its line is open,
+// however the unknown valves really stand.
+pub proof fn a_passed_plan_carries_out_its_transfers(
+  network: Network,
+  plan: Plan,
+  checks: List<Check>,
+  id: Size,
+) {
+  require checks.size == plan.steps.size + 1,
+    every check in checks { check.is_right(network, plan) }
+  require judge_transfers(checks, plan, plan.transfers.size), id < plan.transfers.size
+  claim any check in checks {
+    check.has_problem()
+      or (check.lineup.under_way.has(id) and every actual: Lineup {
+        if could_be(actual, check.lineup) { is_open(plan.transfers[id], network, actual) }
+      })
+  }
+
+  prove checks[plan.end_of(id)].never_lined_up.has(id)
+    or any check in checks { check.lined_up.has(id) }
+  prove every planned: Lineup, actual: Lineup {
+    if could_be(actual, planned) and plan.transfers[id].has_sure_way(network, planned) {
+      is_open(plan.transfers[id], network, actual)
+    }
+  } by {
+    sure_ways_are_open(network, planned, actual, :outlet)
+  }
 }
 
 // A way that's counted on is open however the unknown valves really stand.

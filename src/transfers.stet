@@ -2,6 +2,7 @@
 import ./flow { spread_from }
 import ./lineup { Lineup }
 import ./network { Network }
+import ./routes { has_route }
 
 // `from` and `to` are tanks. If it's two-way, liquid may also run back.
 pub data Course { from: Size, to: Size, is_two_way: Bool }
@@ -28,7 +29,19 @@ pub fn Transfer.name(self, network: Network) -> Text {
   if @pump is some(pump) { "{course} by {network.links[pump].name()}" } else { course }
 }
 
+// Whether a way that can be counted on leads from the source to the destination, by any pump that
+// the transfer names.
+pub spec fn Transfer.has_sure_way(self, network: Network, lineup: Lineup) -> Bool {
+  pump = @pump else return has_route(network, lineup, :outlet, @course.from, @course.to)
+  link = network.links.get(pump) else return false
+  lineup.running.has(pump)
+    and has_route(network, lineup, :outlet, @course.from, link.inlet)
+    and has_route(network, lineup, :outlet, link.outlet, @course.to)
+}
+
 pub fn Transfer.is_lined_up(self, network: Network, lineup: Lineup) -> Bool {
+  claim result == @has_sure_way(network, lineup)
+
   pump = @pump else return can_count_on(network, lineup, @course.from, @course.to)
   lineup.running.has(pump)
     and can_count_on(network, lineup, @course.from, network.links[pump].inlet)
