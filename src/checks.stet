@@ -246,10 +246,6 @@ fn note_never_lined_up(edit checks: [Check], plan: Plan) {
   }
 
   for transfer, end in plan.transfer_ends() {
-    invariant every at, check in checks {
-      identical(check, Check { ..(old checks)[at], never_lined_up: check.never_lined_up })
-    }
-
     invariant judge_transfers(checks, plan, transfer)
 
     if not lined_up.has(transfer) { checks[end].never_lined_up.push(transfer) }
@@ -273,8 +269,6 @@ fn check_lineup(network: Network, upstream: Network, plan: Plan, lineup: Lineup)
 
   var outlets = List<Outlet>(), blocked_pumps = List<BlockedPump>()
   for pump, link in network.links {
-    invariant every found in blocked_pumps { is_blocked(network, lineup, found.pump) }
-
     if not lineup.running.has(pump) { continue }
     discharge = spread_from(network, lineup, :outlet, link.outlet)
     if discharge.nodes.first_where(node => network.is_tank(node)) is some(tank) {

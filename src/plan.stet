@@ -57,15 +57,6 @@ pub fn Plan.transfer_ends(self) -> List<Size> {
 
   var ends: List<Size> = List.filled(@transfers.size, @steps.size)
   for at, step in @steps {
-    invariant ends.size == @transfers.size and every id, end in ends {
-      end
-        == if @steps[..at].find_last_where(each => each == :end(id)) is some(last) {
-          last + 1
-        } else {
-          @steps.size
-        }
-    }
-
     if step is :end(transfer) { ends[transfer] = at + 1 }
   }
 

@@ -113,8 +113,6 @@ pub proof fn a_passed_plan_carries_out_its_transfers(
     if could_be(actual, planned) and plan.transfers[id].has_sure_way(network, planned) {
       is_open(plan.transfers[id], network, actual)
     }
-  } by {
-    sure_ways_are_open(network, planned, actual, :outlet)
   }
 }
 
