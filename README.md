@@ -1,7 +1,8 @@
 # Tank Valve Diagram Checker
 `valvecheck` reads a typed piping diagram, and steps through a plan of valve changes. It prints a
 desk review that shows where liquid could travel after each step, and notes every unintended path
-between tanks and every running pump that has no open outlet.
+between tanks, every running pump that has no open outlet or no open inlet, and every transfer that's
+never lined up.
 
     stet build -o tmp/valvecheck
     tmp/valvecheck examples/terminal.txt examples/changeover.txt          # the review
@@ -71,6 +72,26 @@ close V1
 If a pump's first step is `stop`, the plan is refused unless an `initially` line says whether that
 pump was running or stopped.
 
+### Transfers
+An `allow` lasts for the whole plan. A transfer says when liquid is meant to move, so that the review
+catches a line that's never opened, or is left open afterward.
+```text
+initially transferring TK-2 <-> RAIL   # one that's under way at the start
+begin TK-1 -> JETTY by P1              # a step. by P1 is optional
+end TK-1 -> JETTY                      # a step, which repeats just the tanks and the arrow
+```
+A transfer is under way at its `begin`, and no longer at its `end`. With no `end`, it lasts through
+the last step. Meanwhile its connection is allowed, by any path. With `<->`, liquid may also run
+back, but the first tank is still the source. Transfers may overlap, unless they have the same source
+and destination, and one may be repeated after it ends. None of these lines moves anything, or gives
+a pump its starting state.
+
+A transfer under way is *lined up* when there's a way from its source to its destination through
+valves known to be open, forward through one-way valves and running pumps, and through no tank. With
+`by`, that pump has to be running, with such a way from the source to its suction, and one from its
+discharge to the destination. **Levels and pressures aren't considered,** so a transfer that's lined
+up may still not flow.
+
 ## The review
 It begins with the problems, and then draws the diagram at the start and after each step. This is
 the summary for that plan, and its sixth step. `###` is part of a problem, and `═══` is open to a
@@ -107,6 +128,19 @@ STEP 6: open V3
 A tank *might* reach another if every path between them needs an unknown valve to be open. Only one
 path is shown for each pair, so check the plan again after you mend it.
 
+The summary also says when each transfer was lined up. One that never was is a problem at its `end`,
+or else at the plan's last check.
+```text
+Transfer: TK-1 -> JETTY by P1, lined up at start, steps 1-3
+Transfer: TK-2 <-> RAIL, never lined up
+```
+Every running pump needs an open inlet: a way from any tank to its suction, through valves known to
+be open, and forward through one-way valves and pumps. A stopped pump counts here, so that pumps in
+series can be started. If there's none, the pipes that it can draw from are drawn as `###`.
+```text
+  PROBLEM  P1 is running with no open inlet: cut off by V1 (closed), V3 (position unknown)
+```
+
 ## What's proved, and what's tested
 The proofs begin once the diagram's characters have been read as pipes and symbols, and the plan as
 steps. They cover any diagram and any plan, but don't show that a run finishes without a panic.
@@ -121,37 +155,47 @@ steps. They cover any diagram and any plan, but don't show that a run finishes w
 - Given the symbols that are nearest to each tag, a tie is settled only if there's no other way to
   give every tag its own symbol.
 
-**Checking** (src/plan.stet, src/walks.stet, src/checks.stet and src/safety.stet):
+**Checking** (src/plan.stet, src/transfers.stet, src/walks.stet, src/checks.stet and
+src/safety.stet):
 - A plan that stops a pump before starting it is never reviewed unless that pump is among those that
   were read from its `initially` lines.
-- The start and every step are checked, and a step moves only the valve or pump that it names.
+- The start and every step are checked, and a step changes only the valve, pump or transfer that it
+  names. A transfer is under way from its `begin`, or from the start, until its `end`.
 - A check finds every pair of tanks that liquid could travel between on the drawing, however the
-  unknown valves really stand, and counts it as a problem unless it's allowed.
+  unknown valves really stand, and counts it as a problem unless an `allow` or a transfer under way
+  at that step covers it.
 - Each connection that's found is real. It passes no closed valve, goes backward through no one-way
   valve and turns at no crossing.
 - A connection is marked as doubtful ("might") just when every path needs an unknown valve.
 - A running pump is counted as a problem exactly when it has no open outlet, as NOTES.md defines one.
   Each fitting that holds it in is found, with a true reason.
+- The same goes for a running pump that has no open inlet, and each fitting that cuts it off.
+- A transfer is counted as lined up at just the steps where it's under way and has the way that's
+  described above. It's counted as a problem exactly when there's no such step, at its `end` or else
+  at the last check. So a plan passes only if each transfer's line is open at some step while it's
+  under way, however the unknown valves really stand.
 
 **Reporting** (src/main.stet, src/review.stet and src/picture.stet):
 - What's checked is the plan and the diagram that were read. A plan is passed just when no check has
   a problem.
 - The steps that are gathered for the summary are just those that have a problem.
 - A pipe is chosen for `###` just when it's on the path shown for an unintended connection, or is
-  joined to that path with no fitting between, or a blocked pump pushes into it. Any other is chosen
-  for `═══` just when a tank might reach it.
+  joined to that path with no fitting between, or a pump with no outlet pushes into it, or one with
+  no inlet can draw from it. Any other is chosen for `═══` just when a tank might reach it.
 
 These are only tested:
 - Reading the characters of both files, which way a valve lies, and marking the crossings that were
   found.
 - Finding a tag's nearest symbols, and putting the tag on the one that was chosen.
+- Matching each `begin`, `end` and `initially transferring` line to its transfer.
 - Every refusal that isn't listed above, such as that of `VALVE #2`, and that a sound diagram or plan
   is accepted.
-- That the path shown is a shortest one, and which problem each step is listed under.
+- That the path shown is a shortest one, which problem or transfer each step is listed under, and the
+  order of problems and of fittings.
 - Turning the results into words, characters and an exit code.
 
 Besides examples, the tests compare every character of a review with a separate model's, on made-up
 terminals. Some are widely spaced. Others are crowded, with pipes side by side, `+` signs that touch,
 runs of crossings and tags within reach of several symbols, and one that's ambiguous has to be
 refused, as does a tank that has no pipe or touches the side of one. The tests also try files with
-gaps, typos and notes, and run 2,000 steps on 500 tanks.
+gaps, typos and notes, and run up to 3,000 steps and 500 transfers on 500 tanks.
