@@ -1,11 +1,15 @@
 # Notes
 
 ## Open questions
-There are none.
+- **Should a connection that exists only partway through a `switch` fail the plan?** It does here.
+  The review of a switch is meant to describe how things stand once it's done, but its second valve
+  opens before its first closes, and one tank may run into another meanwhile. Rule 1 says to report
+  that, and the same two moves fail as separate steps. To accept such an overlap, a planner has to
+  cover it with an `allow` or a transfer.
 
 ## Rules that must always hold
 1. If liquid could get from one tank to another at any step, the review reports it, unless an
-   `allow` or a transfer under way at that step covers it.
+   `allow` or a transfer under way at that step covers it. That includes partway through a `switch`.
 2. Liquid never passes a closed valve, runs backward through a one-way valve or turns at an
    unjoined crossing.
 3. A valve whose position I don't know never hides an unintended path.
@@ -20,6 +24,9 @@ There are none.
 9. A plan never passes unless each transfer was lined up while under way, without relying on a valve
    of unknown position.
 10. A running pump is reported unless it has an inlet that's known to be open.
+11. After a `switch`, its first valve is closed, its second is open, and no other valve, pump or
+    transfer has changed.
+12. The rules for `switch` never change the review of a plan that has none.
 
 ## Other rules
 - `allow T1 -> T2` covers that direction alone, and lasts for the whole plan. Every other path
@@ -44,6 +51,11 @@ There are none.
 - A transfer that's repeated has to be lined up again, and has its own `Transfer:` line. Repeats
   that read the same and are never lined up are one problem in the summary, with each one's step.
 - A transfer with `<->` only has to be lined up from its source to its destination.
+- Partway through a `switch`, its second valve is open, and its first stands as it did before, even
+  if that's closed or unknown. An unintended connection there is a problem at that step, unless that
+  step or the one before already lists it. A "might" doesn't stand in for a "can".
+- Such a connection comes first among its step's problems. It isn't marked in the drawing, and "No
+  tanks are connected." may follow it, since both show how things stand once the switch is done.
 - A whole pipe that's left out, between things that have other pipes, can't be noticed. That
   includes two `+` signs that each still join two pipes, even if a tag was typed over the pipe
   between them.
