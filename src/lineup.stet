@@ -12,9 +12,17 @@ pub data Lineup {
 pub fn Lineup.position(self, valve: Size) -> Position { @positions.get(valve) else :unknown }
 
 pub type Action = open | close | start | stop
-pub type Step = move(action: Action, link: Size) | begin(transfer: Size) | end(transfer: Size)
 
-// Whether the step's valve, pump or transfer has done as it was told, and nothing else has changed.
+// Opens the valve `to`, and then closes the valve `from`.
+pub data Changeover { from: Size, to: Size } where from != to
+
+pub type Step =
+  | move(action: Action, link: Size)
+  | switch(valves: Changeover)
+  | begin(transfer: Size)
+  | end(transfer: Size)
+
+// Whether all that the step names has done as it was told, and nothing else has changed.
 pub spec fn Lineup.follows(self, earlier: Lineup, step: Step) -> Bool {
   (every link: Size {
     position = @positions.get(link)
@@ -28,6 +36,8 @@ pub spec fn Lineup.follows(self, earlier: Lineup, step: Step) -> Bool {
         :start => is_running and position_is_kept
         :stop => not is_running and position_is_kept
       }
+      :switch(valves) if valves.from == link => position == :closed and running_is_kept
+      :switch(valves) if valves.to == link => position == :open and running_is_kept
       else => position_is_kept and running_is_kept
     }
   })
@@ -45,6 +55,10 @@ pub fn Lineup.after(take self, step: Step) -> Lineup {
     :move(:close, valve) => next.positions[valve] = :closed
     :move(:start, pump) => next.running.add(pump)
     :move(:stop, pump) => next.running.swap_remove(pump)
+    :switch(valves) => {
+      next.positions[valves.to] = :open
+      next.positions[valves.from] = :closed
+    }
     :begin(transfer) => next.under_way.add(transfer)
     :end(transfer) => next.under_way.swap_remove(transfer)
   }

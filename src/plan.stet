@@ -1,6 +1,6 @@
 // Reads a plan: the connections that are intended, the starting positions, and then the steps.
 import ./lines { read_lines }
-import ./lineup { Action, Lineup, Position, Step }
+import ./lineup { Action, Changeover, Lineup, Position, Step }
 import ./mistakes { Mistake, Mistakes, Place }
 import ./network { LinkKind, Network }
 import ./tags { tag_key }
@@ -167,13 +167,16 @@ type Reader {
 fn Reader.read_line(edit self, verb: Word, rest: [Word]) {
   keyword = verb.text.lower_ascii()
   if Action.from_name(keyword) is some(action) { return @read_move(action, verb, rest) }
+  if keyword == "switch" { return @add_step(verb, :switch(@read_switch(verb, rest))) }
   if keyword == "begin" {
     return @add_step(verb, :begin(@read_begin(verb, rest, "begin")))
   }
 
   if keyword == "end" { return @add_step(verb, :end(@read_end(verb, rest))) }
   if keyword != "allow" and keyword != "initially" {
-    fail verb.mistake("a line begins with allow, initially, open, close, start, stop, begin or end")
+    fail verb.mistake(
+      "a line begins with allow, initially, open, close, switch, start, stop, begin or end"
+    )
   }
 
   if not @plan.steps.is_empty() {
@@ -192,6 +195,17 @@ fn Reader.read_move(edit self, action: Action, verb: Word, rest: [Word]) {
   // Two valves never move at quite the same moment, and their order can matter.
   [tag] = rest else fail verb.mistake("{action} takes one {kind.noun}. Give each its own step")
   @add_step(verb, :move(action, @find(tag, kind)))
+}
+
+fn Reader.read_switch(self, verb: Word, rest: [Word]) -> Changeover {
+  usage = "write switch V1 to V2, which opens V2 and then closes V1"
+  [first, word, second] = rest else fail verb.mistake(usage)
+  if word.text.lower_ascii() != "to" { fail word.mistake(usage) }
+
+  from = @find(first, :valve)
+  to = @find(second, :valve)
+  if from == to { fail second.mistake("switch takes two different valves") }
+  Changeover { from, to }
 }
 
 fn Reader.add_step(edit self, verb: Word, step: Step) {

@@ -154,6 +154,55 @@ test "a begin is a first step, and a transfer doesn't say how its pump stood" {
     .starts_with("2:1 this stops P1,")
 }
 
+test "a switch closes its first valve and opens its second, however they stood" {
+  plan =
+    plan_of("initially {each(Position.all)} V1\ninitially {each(Position.all)} V3\nSwitch v1 TO v3")
+  expect plan.steps == [:switch(Changeover { from: 0, to: 2 })]
+  expect plan.start.after(plan.steps[0])
+    == Lineup { positions: Map.of_pairs([(0, :closed), (2, :open)]) }
+}
+
+test "refuses a switch that isn't from one valve to another" {
+  usage = "write switch V1 to V2, which opens V2 and then closes V1"
+  expect refusal_of("switch {each("", "V1", "V1 V2", "V1 to", "to V2", "V1 to V2 V3")}")
+    == ["1:1 {usage}"]
+  plan = """
+    switch V1 -> V2
+    switch V9 to V2
+    switch V1 to *
+    switch V1 to P1
+    switch T1 to V2
+    switch V1 to NRV
+    switch V2 to v2
+    """
+  expect refusal_of(plan) == [
+    "1:11 {usage}",
+    "2:8 the diagram has no V9",
+    "3:14 the diagram has no *",
+    "4:14 P1 is a pump, and not a valve",
+    "5:8 T1 is a tank, and not a valve",
+    "6:14 NRV is a one-way valve, and not a valve",
+    "7:14 switch takes two different valves",
+  ]
+}
+
+test "a switch is a first step" {
+  expect refusal_of("switch V1 to V2\nallow T1 -> T2\ninitially open V3") == [
+    "2:1 allow has to come before the first step",
+    "3:1 initially has to come before the first step",
+  ]
+}
+
+test "a switch's valves may have its keywords for their tags" {
+  network = read_diagram("    TO    SWITCH\n[A]-X-------X-[B]").network
+  expect read_plan("switch switch to to", network).steps == [:switch(Changeover { from: 1, to: 0 })]
+}
+
+test "a line that begins with no keyword is told them all" {
+  expect refusal_of("swap V1 to V2")
+    == ["1:1 a line begins with allow, initially, open, close, switch, start, stop, begin or end"]
+}
+
 type Pump = p1 | p2
 type State = running | stopped
 data Switch { pump: Pump, is_stop: Bool }

@@ -112,6 +112,8 @@ pub fn heading(network: Network, plan: Plan, number: Size) -> Text {
   if number == 0 { return "START\n" }
   step = match plan.steps[number - 1] {
     :move(action, link) => "{action} {network.links[link].name()}"
+    :switch(valves) =>
+      "switch {network.links[valves.from].name()} to {network.links[valves.to].name()}"
     :begin(transfer) => "begin {plan.transfers[transfer].name(network)}"
     :end(transfer) => "end {plan.transfers[transfer].course.name(network)}"
   }
