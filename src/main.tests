@@ -618,6 +618,202 @@ test "two transfers may overlap in a changeover" with scenarios {
   })
 }
 
+test "a switch has one heading and one drawing" with scenarios {
+  plan = """
+    allow T1 -> JETTY
+    allow T2 -> JETTY
+    initially open V1 V3
+    initially closed V2
+    initially running P1
+    switch V1 to V2
+    """
+  stdout = """
+    DESK REVIEW of 1 step, on 3 tanks, 3 valves, 1 pump
+    Allowed: T1 -> JETTY, T2 -> JETTY
+
+    No problems found.
+
+    Pipes:  ### part of a problem   ═══ open to a tank   --- shut off
+    Valves: O open   X closed   ? position unknown
+
+    START
+
+               V1
+        [T1]═══O═══>═══╗   P1        V3
+                       ╠═══(>)═══>═══O═══[JETTY]
+        [T2]═══X--->═══╝
+               V2
+
+      allowed  T1 can reach JETTY through V1, P1, V3
+      running  P1 has an outlet to JETTY through V3
+
+    STEP 1: switch V1 to V2
+
+               V1
+        [T1]═══X--->═══╗   P1        V3
+                       ╠═══(>)═══>═══O═══[JETTY]
+        [T2]═══O═══>═══╝
+               V2
+
+      allowed  T2 can reach JETTY through V2, P1, V3
+      running  P1 has an outlet to JETTY through V3
+
+    """
+  with_tool(() => {
+    write_file("site", jetty_site)
+    write_file("plan", plan)
+    expect run_command("site plan") == CommandResult { stdout }
+  })
+}
+
+test "a switch lines up just the transfers that are lined up once it's done" with scenarios {
+  plan = """
+    initially open V1 V3
+    initially closed V2
+    initially running P1
+    initially transferring T1 -> JETTY by P1
+    begin T2 -> JETTY by P1
+    SWITCH v1 TO v2
+    end T1 -> JETTY
+    """
+  stdout = """
+    DESK REVIEW of 3 steps, on 3 tanks, 3 valves, 1 pump
+    Allowed: no connections
+    Transfer: T1 -> JETTY by P1, lined up at start, step 1
+    Transfer: T2 -> JETTY by P1, lined up at steps 2-3
+
+    No problems found.
+
+    START
+      allowed  T1 can reach JETTY through V1, P1, V3
+      running  P1 has an outlet to JETTY through V3
+
+    STEP 1: begin T2 -> JETTY by P1
+      allowed  T1 can reach JETTY through V1, P1, V3
+      running  P1 has an outlet to JETTY through V3
+
+    STEP 2: switch V1 to V2
+      allowed  T2 can reach JETTY through V2, P1, V3
+      running  P1 has an outlet to JETTY through V3
+
+    STEP 3: end T1 -> JETTY
+      allowed  T2 can reach JETTY through V2, P1, V3
+      running  P1 has an outlet to JETTY through V3
+
+    """
+  with_tool(() => {
+    write_file("site", jetty_site)
+    expect review_of(plan) == CommandResult { stdout }
+  })
+}
+
+test "a connection that a switch leaves open is listed once" with scenarios {
+  plan = """
+    allow T1 -> JETTY
+    initially open V1 V3
+    initially closed V2
+    switch V1 to V2
+    close V3
+    """
+  stdout = """
+    DESK REVIEW of 2 steps, on 3 tanks, 3 valves, 1 pump
+    Allowed: T1 -> JETTY
+
+    1 PROBLEM FOUND
+      T2 can reach JETTY: step 1
+
+    START
+      allowed  T1 can reach JETTY through V1, P1, V3
+
+    STEP 1: switch V1 to V2
+      PROBLEM  T2 can reach JETTY through V2, P1, V3
+
+    STEP 2: close V3
+      No tanks are connected.
+
+    """
+  with_tool(() => {
+    write_file("site", jetty_site)
+    expect review_of(plan) == CommandResult { exit_code: 1, stdout }
+  })
+}
+
+test "a switch may move valves of unknown position, or change nothing" with scenarios {
+  plan = """
+    initially closed V3
+    switch V1 to V2
+    switch V1 to V2
+    """
+  stdout = """
+    DESK REVIEW of 2 steps, on 3 tanks, 3 valves, 1 pump
+    Allowed: no connections
+
+    No problems found.
+
+    START
+      No tanks are connected.
+      Position unknown: V1, V2
+
+    STEP 1: switch V1 to V2
+      No tanks are connected.
+
+    STEP 2: switch V1 to V2
+      No tanks are connected.
+
+    """
+  with_tool(() => {
+    write_file("site", jetty_site)
+    expect review_of(plan) == CommandResult { stdout }
+  })
+}
+
+test "a switch may shut a pump's outlet" with scenarios {
+  plan = """
+    allow T1 -> JETTY
+    allow T2 -> JETTY
+    initially open V1 V3
+    initially closed V2
+    initially running P1
+    switch V3 to V2
+    """
+  stdout = """
+    DESK REVIEW of 1 step, on 3 tanks, 3 valves, 1 pump
+    Allowed: T1 -> JETTY, T2 -> JETTY
+
+    1 PROBLEM FOUND
+      P1 is running with no open outlet: step 1
+
+    START
+      allowed  T1 can reach JETTY through V1, P1, V3
+      running  P1 has an outlet to JETTY through V3
+
+    STEP 1: switch V3 to V2
+      PROBLEM  P1 is running with no open outlet: held in by V3 (closed)
+      No tanks are connected.
+
+    """
+  with_tool(() => {
+    write_file("site", jetty_site)
+    expect review_of(plan) == CommandResult { exit_code: 1, stdout }
+  })
+}
+
+test "a plan with a mistake in a switch gets no review" with scenarios {
+  (steps, mistake) = each(
+    ("switch V1 to V2\nswitch V2 to v2", "3:14: switch takes two different valves"),
+    ("switch V1 to P1", "2:14: P1 is a pump, and not a valve"),
+    (
+      "switch V1 to V2\nswitch V2 V1",
+      "3:1: write switch V1 to V2, which opens V2 and then closes V1",
+    ),
+  )
+  with_tool(() => {
+    write_file("site", jetty_site)
+    expect review_of("initially closed *\n{steps}\n")
+      == CommandResult { exit_code: 2, stderr: "plan:{mistake}\n" }
+  })
+}
+
 const series_site = """
         P1      P2
   [A]---(>)-----(>)----->---[B]
