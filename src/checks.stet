@@ -16,6 +16,10 @@ pub data Outlet { pump: Size, tank: Size, route: List<Hop> }
 // A running pump that's shut in on one side. `sections` is all that it pushes into, or draws from.
 pub data BlockedPump { pump: Size, sections: List<Size>, held_by: List<(Size, Obstacle)> }
 
+// The unintended connections that arise only partway through a switch, and how things stand then.
+pub data Transients { lineup: Lineup, connections: List<Connection> }
+  where not connections.is_empty()
+
 pub data Check {
   lineup: Lineup,
   connections: List<Connection>,
@@ -25,6 +29,7 @@ pub data Check {
   reached: Set<Size>,                // The nodes that liquid from any tank could get to.
   lined_up: Set<Size>,               // The transfers that are under way and lined up.
   never_lined_up: List<Size> = [],   // The transfers that finish here, and never were.
+  transients: Transients? = none,
 }
 
 pub fn Check.has_problem(self) -> Bool {
@@ -32,6 +37,7 @@ pub fn Check.has_problem(self) -> Bool {
     or not @blocked_pumps.is_empty()
     or not @starved_pumps.is_empty()
     or not @never_lined_up.is_empty()
+    or @transients is not none
 }
 
 // Whether every other tank that liquid from this one might get to is among the connections.
@@ -220,12 +226,32 @@ pub fn check_plan(network: Network, plan: Plan) -> List<Check> {
     invariant identical(checks[0].lineup, plan.start) and identical(checks[done].lineup, lineup)
 
     lineup = lineup.after(step)
-    checks.push(check_lineup(network, upstream, plan, lineup))
+    var check = check_lineup(network, upstream, plan, lineup)
+    if step is :switch(valves) {
+      partway = checks[done].lineup.after(:move(:open, valves.to))
+      check.transients =
+        find_transients(checks[done], check_lineup(network, upstream, plan, partway), check)
+    }
+
+    checks.push(check)
   }
 
   note_never_lined_up(edit checks, plan)
   checks
 }
+
+// A switch opens one valve before it closes the other, which may connect tanks that are apart both
+// before and after it. It can't shut in a pump that's free afterward, so only connections matter.
+fn find_transients(earlier: Check, partway: Check, later: Check) -> Transients? {
+  var listed = Set.of(earlier.connections.map(found => found.finding()))
+  listed.extend(later.connections.map(found => found.finding()))
+  connections =
+    partway.connections.filter(found => not found.is_allowed and not listed.has(found.finding()))
+  if connections.is_empty() { none } else { Transients { lineup: partway.lineup, connections } }
+}
+
+// What a connection tells the planner, whatever its route.
+fn Connection.finding(self) -> (Size, Size, Bool) { (@from, @to, @is_certain) }
 
 // A transfer that no check has lined up is a problem at its `end`, or else at the last check.
 fn note_never_lined_up(edit checks: [Check], plan: Plan) {

@@ -814,6 +814,57 @@ test "a plan with a mistake in a switch gets no review" with scenarios {
   })
 }
 
+test "tanks that are connected only partway through a switch fail the plan" with scenarios {
+  stdout = """
+    DESK REVIEW of 1 step, on 3 tanks, 3 valves, 1 pump
+    Allowed: T1 -> T3, T2 -> T3
+
+    2 PROBLEMS FOUND
+      T1 can reach T2: step 1
+      T2 can reach T1: step 1
+
+    START
+      allowed  T1 can reach T3 through V1, P1, V3
+
+    STEP 1: switch V1 to V2
+      PROBLEM  T1 can reach T2 through V1, V2 during the switch
+      PROBLEM  T2 can reach T1 through V2, V1 during the switch
+      allowed  T2 can reach T3 through V2, P1, V3
+
+    """
+  plan = "allow T1 -> T3\nallow T2 -> T3\ninitially open *\ninitially closed V2\nswitch V1 to V2"
+  with_tool(() => {
+    expect review_of(plan) == CommandResult { exit_code: 1, stdout }
+  })
+}
+
+test "a switch's first valve stands as it did until the second is open" with scenarios {
+  with_tool(() => {
+    expect problems_of(site, "initially closed *\nswitch V1 to V2").is_empty()
+    expect problems_of(site, "allow T2 -> T1\ninitially closed V2 V3\nswitch V1 to V2")
+      == ["T1 might reach T2 through V1 (position unknown), V2 during the switch"]
+  })
+}
+
+test "a connection that a switch shuts is listed again only if it became certain" with scenarios {
+  plan = "allow T2 -> T1\ninitially open V1\ninitially closed V3\nswitch V1 to V2"
+  with_tool(() => {
+    expect problems_of(site, "initially open V2\n{plan}") == ["T1 can reach T2 through V1, V2"]
+    expect problems_of(site, plan) == [
+      "T1 might reach T2 through V1, V2 (position unknown)",
+      "T1 can reach T2 through V1, V2 during the switch",
+    ]
+  })
+}
+
+test "a transfer covers its line partway through a switch, but isn't lined up by it"
+    with scenarios {
+  plan = "initially open V1\ninitially closed V2\ninitially transferring A <-> B\nswitch V1 to V2"
+  with_tool(() => {
+    expect problems_of("    V1  V2\n[A]-X---X-[B]", plan) == ["A <-> B was never lined up"]
+  })
+}
+
 const series_site = """
         P1      P2
   [A]---(>)-----(>)----->---[B]

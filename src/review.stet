@@ -84,7 +84,14 @@ fn problem_headlines(network: Network, plan: Plan, check: Check) -> List<Text> {
     connection_headline(network, found)
   })
 
-  connections
+  partway: List<Text> = if check.transients is some(transients) {
+    transients.connections.map(found => connection_headline(network, found))
+  } else {
+    []
+  }
+
+  partway
+    + connections
     + check.blocked_pumps.map(blocked => outlet_headline(network, blocked))
     + check.starved_pumps.map(starved => inlet_headline(network, starved))
     + check.never_lined_up.map(id => transfer_headline(network, plan.transfers[id]))
@@ -124,6 +131,13 @@ pub fn heading(network: Network, plan: Plan, number: Size) -> Text {
 // One line for each finding, with the problems first.
 pub fn findings(network: Network, plan: Plan, check: Check) -> Text {
   var problems = "", notes = ""
+  if check.transients is some(transients) {
+    for found in transients.connections {
+      route = describe_route(network, transients.lineup, found.route)
+      problems += "  PROBLEM  {connection_headline(network, found)} {route} during the switch\n"
+    }
+  }
+
   for connection in check.connections {
     route = describe_route(network, check.lineup, connection.route)
     line = "{connection_headline(network, connection)} {route}\n"
