@@ -17,10 +17,12 @@ pub fn expected_review(trial: Trial, printed: Str) -> Review {
       printed: (printed_steps.get(number + 1) else "").lines().map(line => "{line}"),
     }
 
-    for (from, to) in model.tank_pairs() { page.note_connection(from, to) }
+    page.note_connections()
     if page.problems.is_empty() and page.notes.is_empty() {
       page.notes.push("  No tanks are connected.")
     }
+
+    if model.states_partway is some(states) { page.note_switch(trial.steps[number - 1], states) }
 
     running = model.sheet.all_of([:pump]).filter(pump => model.state(pump) == "running")
     for pump in running { page.note_outlet(pump) }
@@ -120,6 +122,31 @@ type Page {
   problems: Map<Text, Text> = Map(),  // The line for each headline.
   notes: List<Text> = [],
   marked: Set<Int> = Set(),  // The sections that are part of a problem.
+}
+
+// Puts first the problems that an `open` alone would have had, and that neither step has.
+fn Page.note_switch(edit self, earlier: Model, states: Map<Text, Text>) {
+  var previous = Page { model: earlier, printed: [] }
+  previous.note_connections()
+  var partway = Page {
+    model: Model { ..earlier, states },
+    printed: @printed.filter_map(line => "{try line.strip_suffix(" during the switch")}"),
+  }
+
+  partway.note_connections()
+
+  var problems = Map<Text, Text>()
+  for headline, line in partway.problems {
+    if previous.problems.has(headline) or @problems.has(headline) { continue }
+    problems[headline] = "{line} during the switch"
+  }
+
+  for headline, line in @problems { problems[headline] = line }
+  @problems = problems
+}
+
+fn Page.note_connections(edit self) {
+  for (from, to) in @model.tank_pairs() { @note_connection(from, to) }
 }
 
 fn Page.note_connection(edit self, from: Item, to: Item) {

@@ -24,7 +24,8 @@ pub data Model {
   heading: Text = "START",
   allowed: List<(Text, Text)> = [],
   states: Map<Text, Text> = Map(),
-  shipments: List<Shipment> = [],  // Every transfer that has been begun so far.
+  shipments: List<Shipment> = [],           // Every transfer that has been begun so far.
+  states_partway: Map<Text, Text>? = none,  // If this step is a switch, between its two moves.
 }
 
 // A plan's text, and the terminal at the start and after each step.
@@ -41,11 +42,19 @@ pub fn random_trial(sheet: Sheet, edit rng: random.Rng) -> Trial {
   }
 
   var steps: List<Model> = [model], step_lines = "", moves = 0
+  is_switching = rng.chance(0.6)
   loop {
     if is_shipping and rng.chance(0.45) and model.begin_or_end(edit rng) is some(step) {
       model.heading = "STEP {steps.size}: {step}"
       step_lines += "{step}\n"
       steps.push(model)
+      continue
+    }
+
+    if is_switching and rng.chance(0.35) and model.switch_one(edit rng) is some((step, partway)) {
+      model.heading = "STEP {steps.size}: {step}"
+      step_lines += "{step}\n"
+      steps.push(Model { ..model, states_partway: partway })
       continue
     }
 
@@ -104,6 +113,44 @@ fn Model.start_somehow(edit self, edit rng: random.Rng) -> Text {
 
   rng.shuffle(edit lines)
   lines.join("")
+}
+
+// Returns the step, and the states between its two moves. Chance alone would seldom give a switch
+// that connects tanks only then.
+fn Model.switch_one(edit self, edit rng: random.Rng) -> (Text, Map<Text, Text>)? {
+  valves = @sheet.all_of([:valve])
+  var pairs =
+    valves.flat_map(first => valves.filter(other => other != first).map(second => (first, second)))
+  rng.shuffle(edit pairs)
+  reaches = @reaches_with([])
+  (from, to) = pairs.first_items(20).first_where(((first, second)) => {
+    if @state(first) == "closed" or @state(second) == "open" { return false }
+    gained = @reaches_with([(second, "open")]).difference(reaches)
+    not gained.is_empty()
+      and not @reaches_with([(second, "open"), (first, "closed")]).has_all(gained)
+  }) else try pairs.first()
+
+  @states[to.name()] = "open"
+  partway = @states
+  @states[from.name()] = "closed"
+  ("switch {from.name()} to {to.name()}", partway)
+}
+
+// Which tanks might reach which, if some valves stood otherwise.
+fn Model.reaches_with(self, changes: [(Item, Text)]) -> Set<(Text, Text)> {
+  var model = copy self, reaches = Set<(Text, Text)>()
+  for (valve, state) in changes { model.states[valve.name()] = state }
+  tanks = @sheet.all_of([:tank])
+  for from in tanks {
+    ends = model.trails_from_tank(from, is_unknown_open: true).map(trail => trail.end())
+    for to in tanks {
+      if @sections_at(to).any(section => ends.has(section)) {
+        reaches.add((from.name(), to.name()))
+      }
+    }
+  }
+
+  reaches
 }
 
 // Returns the step, if there's one to take.
