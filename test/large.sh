@@ -63,6 +63,20 @@ expect_line "2 PROBLEMS FOUND"
 expect_line "  P1 is running with no open inlet: step 2996"
 expect_line "  T500 -> JETTY by P1 was never lined up: step 2999"
 
+# The pump is changed over from each tank to the next, and no one-way valve keeps the two apart.
+awk 'BEGIN {
+  print "initially closed *"
+  print "initially open OUT V001"
+  print "initially running P1"
+  for (n = 1; n <= 500; n++) printf "allow T%03d -> JETTY\n", n
+  for (n = 1; n < 500; n++) printf "switch V%03d to V%03d\n", n, n + 1
+}' > switches
+
+expect_exit 1 site switches
+expect_line "998 PROBLEMS FOUND"
+expect_line "STEP 499: switch V499 to V500"
+expect_line "  PROBLEM  T499 can reach T500 through V499, V500 during the switch"
+
 # With no positions known, every tank might reach every other, and the jetty.
 : > empty
 expect_exit 1 --brief site empty
