@@ -1,10 +1,13 @@
 // Checks each lineup that a plan passes through, for connected tanks, for pumps with no outlet or
 // no inlet, and for the transfers that it lines up.
 import ./flow { Hop, Obstacle, Search, Spread, hop_from, obstacle, spread_from }
-import ./lineup { Lineup }
+import ./lineup { Changeover, Lineup, Step }
 import ./network { Link, Network }
 import ./plan { Plan }
-import ./routes { has_route, is_passable, is_route, reversing_turns_routes }
+import ./routes {
+  has_route, is_passable, is_route, known_routes_are_possible, opening_keeps_routes,
+  reversing_turns_routes,
+}
 
 // Liquid could go from one tank to another by `route`. If it isn't certain, every route between
 // them needs a valve of unknown position to be open.
@@ -210,6 +213,65 @@ spec fn is_among(pump: Int, outlets: [Outlet], blocked_pumps: [BlockedPump]) -> 
   (any found in outlets { found.pump == pump }) or any found in blocked_pumps { found.pump == pump }
 }
 
+// Whether a step has just the transients that it should. Only a switch has any.
+pub spec fn judge_transients(
+  transients: Transients?,
+  network: Network,
+  plan: Plan,
+  earlier: Lineup,
+  step: Step,
+  later: Lineup,
+) -> Bool {
+  :switch(valves) = step else return transients is none
+  any partway: Lineup {
+    partway.follows(earlier, :move(:open, valves.to))
+      and are_transients(transients, network, plan, Stages { earlier, partway, later })
+  }
+}
+
+// How things stand before a switch, between its two moves, and after it.
+data Stages { earlier: Lineup, partway: Lineup, later: Lineup }
+
+spec fn are_transients(
+  transients: Transients?,
+  network: Network,
+  plan: Plan,
+  stages: Stages,
+) -> Bool {
+  (if transients is some(listed) {
+    identical(listed.lineup, stages.partway) and every found in listed.connections {
+      found.is_real(network, plan, stages.partway)
+        and is_transient(network, plan, stages, found.from, found.to)
+    }
+  })
+    and every from in 0..network.tanks.size, to in 0..network.tanks.size {
+      if is_transient(network, plan, stages, from, to) {
+        transients is some(listed)
+          and any found in listed.connections { found.from == from and found.to == to }
+      }
+    }
+}
+
+// Whether an unintended connection is possible only partway, or is certain only then.
+spec fn is_transient(network: Network, plan: Plan, stages: Stages, from: Size, to: Size) -> Bool {
+  from != to
+    and not plan.allows(stages.partway, from, to)
+    and (is_only_partway(network, stages, :possible, from, to)
+      or is_only_partway(network, stages, :known, from, to))
+}
+
+spec fn is_only_partway(
+  network: Network,
+  stages: Stages,
+  search: Search,
+  from: Size,
+  to: Size,
+) -> Bool {
+  has_route(network, stages.partway, search, from, to)
+    and not has_route(network, stages.earlier, search, from, to)
+    and not has_route(network, stages.later, search, from, to)
+}
+
 // Returns a check of the starting positions, and then one for each step.
 pub fn check_plan(network: Network, plan: Plan) -> List<Check> {
   claim result.size == plan.steps.size + 1
@@ -217,6 +279,16 @@ pub fn check_plan(network: Network, plan: Plan) -> List<Check> {
   claim every at, step in plan.steps { result[at + 1].lineup.follows(result[at].lineup, step) }
   claim every check in result { check.is_right(network, plan) }
   claim judge_transfers(result, plan, plan.transfers.size)
+  claim every at, step in plan.steps {
+    judge_transients(
+      result[at + 1].transients,
+      network,
+      plan,
+      result[at].lineup,
+      step,
+      result[at + 1].lineup,
+    )
+  }
 
   upstream = network.reversed()
   var lineup = plan.start
@@ -228,9 +300,7 @@ pub fn check_plan(network: Network, plan: Plan) -> List<Check> {
     lineup = lineup.after(step)
     var check = check_lineup(network, upstream, plan, lineup)
     if step is :switch(valves) {
-      partway = checks[done].lineup.after(:move(:open, valves.to))
-      check.transients =
-        find_transients(checks[done], check_lineup(network, upstream, plan, partway), check)
+      check.transients = find_transients(network, upstream, plan, checks[done], valves, check)
     }
 
     checks.push(check)
@@ -242,12 +312,103 @@ pub fn check_plan(network: Network, plan: Plan) -> List<Check> {
 
 // A switch opens one valve before it closes the other, which may connect tanks that are apart both
 // before and after it. It can't shut in a pump that's free afterward, so only connections matter.
-fn find_transients(earlier: Check, partway: Check, later: Check) -> Transients? {
-  var listed = Set.of(earlier.connections.map(found => found.finding()))
-  listed.extend(later.connections.map(found => found.finding()))
-  connections =
-    partway.connections.filter(found => not found.is_allowed and not listed.has(found.finding()))
-  if connections.is_empty() { none } else { Transients { lineup: partway.lineup, connections } }
+fn find_transients(
+  network: Network,
+  upstream: Network,
+  plan: Plan,
+  earlier: Check,
+  valves: Changeover,
+  later: Check,
+) -> Transients? {
+  proved require upstream.is_reverse_of(network)
+  proved require earlier.is_right(network, plan) and later.is_right(network, plan)
+  proved require later.lineup.follows(earlier.lineup, :switch(valves))
+  claim judge_transients(result, network, plan, earlier.lineup, :switch(valves), later.lineup)
+
+  partway = check_lineup(network, upstream, plan, earlier.lineup.after(:move(:open, valves.to)))
+  connections = unlisted_problems(partway.connections, earlier.connections, later.connections)
+
+  spec stages = Stages { earlier: earlier.lineup, partway: partway.lineup, later: later.lineup }
+  prove every found in partway.connections {
+    is_transient(network, plan, stages, found.from, found.to)
+      == (not found.is_allowed
+        and not lists(earlier.connections, found)
+        and not lists(later.connections, found))
+  } by {
+    listed_if_as_open(network, plan, earlier, partway.lineup, found)
+    listed_if_as_open(network, plan, later, partway.lineup, found)
+  }
+
+  proof known_routes_are_possible(network, partway.lineup)
+  prove every from in 0..network.tanks.size, to in 0..network.tanks.size {
+    if is_transient(network, plan, stages, from, to) {
+      any found in partway.connections { found.from == from and found.to == to }
+    }
+  }
+
+  transients: Transients? = if connections.is_empty() {
+    none
+  } else {
+    Transients { lineup: partway.lineup, connections }
+  }
+
+  prove are_transients(transients, network, plan, stages)
+  transients
+}
+
+// Whether one of these says what `found` does, whatever its route.
+spec fn lists(connections: [Connection], found: Connection) -> Bool {
+  any other in connections {
+    other.from == found.from and other.to == found.to and other.is_certain == found.is_certain
+  }
+}
+
+// A connection that's found with more valves open is listed by a check just when that has a route
+// that's as sure.
+proof fn listed_if_as_open(
+  network: Network,
+  plan: Plan,
+  check: Check,
+  opened: Lineup,
+  found: Connection,
+) {
+  require check.is_right(network, plan), opened.is_as_open_as(check.lineup)
+  require found.is_real(network, plan, opened)
+  claim lists(check.connections, found) == has_route(
+    network,
+    check.lineup,
+    if found.is_certain { :known } else { :possible },
+    found.from,
+    found.to,
+  )
+
+  opening_keeps_routes(network, check.lineup, opened)
+  known_routes_are_possible(network, check.lineup)
+  prove if has_route(network, check.lineup, :possible, found.from, found.to) {
+    any other in check.connections { other.from == found.from and other.to == found.to }
+  }
+
+  prove every other in check.connections {
+    other.is_certain == has_route(network, check.lineup, :known, other.from, other.to)
+  }
+}
+
+fn unlisted_problems(
+  partway: [Connection],
+  earlier: [Connection],
+  later: [Connection],
+) -> List<Connection> {
+  claim every found: Connection {
+    result.has(found)
+      == (partway.has(found)
+        and not found.is_allowed
+        and not lists(earlier, found)
+        and not lists(later, found))
+  }
+
+  var listed = Set.of(earlier.map(found => found.finding()))
+  listed.extend(later.map(found => found.finding()))
+  partway.filter(found => not found.is_allowed and not listed.has(found.finding()))
 }
 
 // What a connection tells the planner, whatever its route.
@@ -282,6 +443,7 @@ fn check_lineup(network: Network, upstream: Network, plan: Plan, lineup: Lineup)
   proved require upstream.is_reverse_of(network)
   claim identical(result.lineup, lineup)
   claim result.is_right(network, plan) and result.never_lined_up.is_empty()
+  claim result.transients is none
 
   transferring = plan.transferring(lineup)
   var connections = List<Connection>(), reached = Set<Size>()

@@ -46,6 +46,16 @@ pub spec fn Lineup.follows(self, earlier: Lineup, step: Step) -> Bool {
     }
 }
 
+// Whether this differs from the other only by having more valves open, or fewer closed.
+pub spec fn Lineup.is_as_open_as(self, other: Lineup) -> Bool {
+  every id: Size {
+    (if other.positions.get(id) == :open { @positions.get(id) == :open })
+      and (if @positions.get(id) == :closed { other.positions.get(id) == :closed })
+      and @running.has(id) == other.running.has(id)
+      and @under_way.has(id) == other.under_way.has(id)
+  }
+}
+
 pub fn Lineup.after(take self, step: Step) -> Lineup {
   claim result.follows(old self, step)
 

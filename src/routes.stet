@@ -52,6 +52,24 @@ pub spec fn has_route(
   any route: List<Hop> { is_route(network, lineup, search, from, to, route) }
 }
 
+pub proof fn known_routes_are_possible(network: Network, lineup: Lineup) {
+  claim every from: Size, to: Size, route: List<Hop> {
+    if is_route(network, lineup, :known, from, to, route) {
+      is_route(network, lineup, :possible, from, to, route)
+    }
+  }
+}
+
+// Opening a valve takes no route away.
+pub proof fn opening_keeps_routes(network: Network, lineup: Lineup, opened: Lineup) {
+  require opened.is_as_open_as(lineup)
+  claim every search: Search, from: Size, to: Size, route: List<Hop> {
+    if is_route(network, lineup, search, from, to, route) {
+      is_route(network, opened, search, from, to, route)
+    }
+  }
+}
+
 // A reversed network has a route from one node to another just when the real one has a route back.
 pub proof fn reversing_turns_routes(
   network: Network,

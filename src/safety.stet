@@ -1,10 +1,10 @@
 // The harm that must never come to a planner, as claims about the checks that a review is made of.
-import ./checks { Check, judge_transfers }
+import ./checks { Check, judge_transfers, judge_transients }
 import ./flow { Hop, Search }
-import ./lineup { Lineup }
+import ./lineup { Changeover, Lineup }
 import ./network { Network }
 import ./plan { Plan }
-import ./routes { has_route, is_route }
+import ./routes { has_route, is_route, opening_keeps_routes }
 import ./transfers { Transfer }
 
 // Whether the plant could really be in the state `actual`, when the plan says `planned`. The valves
@@ -33,6 +33,67 @@ pub proof fn a_passed_step_mixes_no_tanks(
 
   // The real route is a possible one, so the check has listed it.
   prove is_route(network, check.lineup, :possible, from, to, route)
+}
+
+// Nor does a switch mix tanks between its two moves, if it and the step before it are passed.
+pub proof fn a_passed_switch_mixes_no_tanks(
+  network: Network,
+  plan: Plan,
+  earlier: Check,
+  valves: Changeover,
+  later: Check,
+  actual: Lineup,
+  partway: Lineup,
+  from: Size,
+  to: Size,
+  route: List<Hop>,
+) {
+  require earlier.is_right(network, plan), later.is_right(network, plan)
+  require later.lineup.follows(earlier.lineup, :switch(valves))
+  require judge_transients(
+    later.transients,
+    network,
+    plan,
+    earlier.lineup,
+    :switch(valves),
+    later.lineup,
+  )
+  require could_be(actual, earlier.lineup), partway.follows(actual, :move(:open, valves.to))
+  require from < network.tanks.size, to < network.tanks.size, from != to
+  require is_route(network, partway, :known, from, to, route)
+  claim plan.allows(later.lineup, from, to) or earlier.has_problem() or later.has_problem()
+
+  prove every planned: Lineup {
+    if planned.follows(earlier.lineup, :move(:open, valves.to)) {
+      is_route(network, planned, :possible, from, to, route)
+        and plan.allows(planned, from, to) == plan.allows(later.lineup, from, to)
+    }
+  }
+
+  prove plan.allows(earlier.lineup, from, to) == plan.allows(later.lineup, from, to)
+  prove if has_route(network, earlier.lineup, :possible, from, to) {
+    plan.allows(earlier.lineup, from, to) or earlier.has_problem()
+  }
+
+  prove if has_route(network, later.lineup, :possible, from, to) {
+    plan.allows(later.lineup, from, to) or later.has_problem()
+  }
+}
+
+// Any outlet or inlet that a pump has once a switch is done, it also has between the two moves.
+pub proof fn a_switch_hides_no_blocked_pump(
+  network: Network,
+  earlier: Lineup,
+  valves: Changeover,
+  partway: Lineup,
+  later: Lineup,
+) {
+  require partway.follows(earlier, :move(:open, valves.to)), later.follows(earlier, :switch(valves))
+  claim every search: Search, from: Size, to: Size {
+    if has_route(network, later, search, from, to) { has_route(network, partway, search, from, to) }
+  }
+
+  opening_keeps_routes(network, later, partway)
 }
 
 // A connection is played down as "might" just when its route has a valve of unknown position.
