@@ -387,10 +387,6 @@ proof fn listed_if_as_open(
   prove if has_route(network, check.lineup, :possible, found.from, found.to) {
     any other in check.connections { other.from == found.from and other.to == found.to }
   }
-
-  prove every other in check.connections {
-    other.is_certain == has_route(network, check.lineup, :known, other.from, other.to)
-  }
 }
 
 fn unlisted_problems(

@@ -4,7 +4,7 @@ import ./flow { Hop, Search }
 import ./lineup { Changeover, Lineup }
 import ./network { Network }
 import ./plan { Plan }
-import ./routes { has_route, is_route, opening_keeps_routes }
+import ./routes { has_route, is_route }
 import ./transfers { Transfer }
 
 // Whether the plant could really be in the state `actual`, when the plan says `planned`. The valves
@@ -92,8 +92,6 @@ pub proof fn a_switch_hides_no_blocked_pump(
   claim every search: Search, from: Size, to: Size {
     if has_route(network, later, search, from, to) { has_route(network, partway, search, from, to) }
   }
-
-  opening_keeps_routes(network, later, partway)
 }
 
 // A connection is played down as "might" just when its route has a valve of unknown position.
