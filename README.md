@@ -72,6 +72,19 @@ close V1
 If a pump's first step is `stop`, the plan is refused unless an `initially` line says whether that
 pump was running or stopped.
 
+### Changeovers
+```text
+switch V1 to V3        # one step, which opens V3 and then closes V1
+```
+A `switch` takes two different valves, however they stood before. It has one number, one heading and
+one drawing, which shows how things stand once it's done. Pumps and transfers are judged then too.
+
+But the second valve opens before the first closes, which may connect tanks that are apart both
+before and after. Unless an `allow` or a transfer covers that, it's a problem at that step:
+```text
+  PROBLEM  TK-1 can reach TK-2 through V1, V3 during the switch
+```
+
 ### Transfers
 An `allow` lasts for the whole plan. A transfer says when liquid is meant to move, so that the review
 catches a line that's never opened, or is left open afterward.
@@ -159,14 +172,19 @@ steps. They cover any diagram and any plan, but don't show that a run finishes w
 src/safety.stet):
 - A plan that stops a pump before starting it is never reviewed unless that pump is among those that
   were read from its `initially` lines.
-- The start and every step are checked, and a step changes only the valve, pump or transfer that it
-  names. A transfer is under way from its `begin`, or from the start, until its `end`.
+- The start and every step are checked, and a step changes only the valves, pump or transfer that it
+  names. After a switch, its first valve is closed and its second is open. A transfer is under way
+  from its `begin`, or from the start, until its `end`.
 - A check finds every pair of tanks that liquid could travel between on the drawing, however the
   unknown valves really stand, and counts it as a problem unless an `allow` or a transfer under way
   at that step covers it.
 - Each connection that's found is real. It passes no closed valve, goes backward through no one-way
   valve and turns at no crossing.
 - A connection is marked as doubtful ("might") just when every path needs an unknown valve.
+- An unintended connection between a switch's two moves is counted as a further problem just when
+  it's possible, or certain, then but neither before nor after. So a plan that's passed mixes no
+  tanks during a switch, however the unknown valves really stand. No other step gets such a problem.
+- Any outlet or inlet that a pump has after a switch, it also has between the two moves.
 - A running pump is counted as a problem exactly when it has no open outlet, as NOTES.md defines one.
   Each fitting that holds it in is found, with a true reason.
 - The same goes for a running pump that has no open inlet, and each fitting that cuts it off.
@@ -192,10 +210,11 @@ These are only tested:
   is accepted.
 - That the path shown is a shortest one, which problem or transfer each step is listed under, and the
   order of problems and of fittings.
-- Turning the results into words, characters and an exit code.
+- Turning the results into words, characters and an exit code, and so that a plan with no `switch`
+  keeps its review word for word.
 
 Besides examples, the tests compare every character of a review with a separate model's, on made-up
 terminals. Some are widely spaced. Others are crowded, with pipes side by side, `+` signs that touch,
 runs of crossings and tags within reach of several symbols, and one that's ambiguous has to be
 refused, as does a tank that has no pipe or touches the side of one. The tests also try files with
-gaps, typos and notes, and run up to 3,000 steps and 500 transfers on 500 tanks.
+gaps, typos and notes, and run up to 3,000 steps, 500 transfers or 499 switches on 500 tanks.
