@@ -155,12 +155,14 @@ series can be started. If there's none, the pipes that it can draw from are draw
 ```
 
 ## What's proved, and what's tested
-The proofs begin once the diagram's characters have been read as pipes and symbols, and the plan as
-steps. They cover any diagram and any plan, but don't show that a run finishes without a panic.
+The proofs begin once the diagram has been read as pipes and symbols, and the plan as allowed
+connections, starting states and steps. That reading is only tested. The proofs cover any diagram
+and any plan, but don't show that a run finishes without crashing.
 
 **Tracing** (src/pipework.stet says what these words mean):
 - A crossing is found just where a pipe meets others square on, and goes on at their far side.
-- A diagram that has a loose end is refused.
+- A diagram that has a loose end is refused. That's proved for a pipe or a fitting that runs into
+  nothing, and only tested for a pipe that stops at a `+`.
 - In a diagram that's accepted, every tank has something running into it, and every pipe, valve or
   pump that touches a tank is joined to it.
 - Two pipes are traced as one just when plain pipe connects them, turning only at a `+` and never at
@@ -170,8 +172,8 @@ steps. They cover any diagram and any plan, but don't show that a run finishes w
 
 **Checking** (src/plan.stet, src/transfers.stet, src/walks.stet, src/checks.stet and
 src/safety.stet):
-- A plan that stops a pump before starting it is never reviewed unless that pump is among those that
-  were read from its `initially` lines.
+- A plan that stops a pump before starting it is never reviewed unless it gives that pump a starting
+  state.
 - The start and every step are checked, and a step changes only the valves, pump or transfer that it
   names. After a switch, its first valve is closed and its second is open. A transfer is under way
   from its `begin`, or from the start, until its `end`.
@@ -181,9 +183,11 @@ src/safety.stet):
 - Each connection that's found is real. It passes no closed valve, goes backward through no one-way
   valve and turns at no crossing.
 - A connection is marked as doubtful ("might") just when every path needs an unknown valve.
-- An unintended connection between a switch's two moves is counted as a further problem just when
-  it's possible, or certain, then but neither before nor after. So a plan that's passed mixes no
-  tanks during a switch, however the unknown valves really stand. No other step gets such a problem.
+- A plan that's passed makes no unintended connection during a switch, however the unknown valves
+  really stand.
+- An unintended connection is counted as a problem "during the switch" just when it exists between
+  the two moves, and neither that step nor the one before lists it. A "might" there doesn't stand in
+  for a "can". Only a switch gets such a problem.
 - Any outlet or inlet that a pump has after a switch, it also has between the two moves.
 - A running pump is counted as a problem exactly when it has no open outlet, as NOTES.md defines one.
   Each fitting that holds it in is found, with a true reason.
@@ -197,21 +201,25 @@ src/safety.stet):
 - What's checked is the plan and the diagram that were read. A plan is passed just when no check has
   a problem.
 - The steps that are gathered for the summary are just those that have a problem.
-- A pipe is chosen for `###` just when it's on the path shown for an unintended connection, or is
-  joined to that path with no fitting between, or a pump with no outlet pushes into it, or one with
-  no inlet can draw from it. Any other is chosen for `═══` just when a tank might reach it.
+- A pipe is chosen for `###` just when it's part of a problem once the step is done, so **a path
+  that's open only during a switch isn't marked.** A problem's pipes are:
+  - the path shown for an unintended connection, with each branch as far as its first fitting;
+  - those that a pump with no outlet pushes into, or that one with no inlet can draw from.
+- Any other pipe is chosen for `═══` just when liquid from a tank might reach it.
 
 These are only tested:
-- Reading the characters of both files, which way a valve lies, and marking the crossings that were
+- Reading the diagram's characters, which way a valve lies, and marking the crossings that were
   found.
+- Reading the plan's lines, including the direction of an `allow`, which valve of a `switch` is
+  which, and that `*` sets only the valves that aren't named.
 - Finding a tag's nearest symbols, and putting the tag on the one that was chosen.
 - Matching each `begin`, `end` and `initially transferring` line to its transfer.
 - Every refusal that isn't listed above, such as that of `VALVE #2`, and that a sound diagram or plan
   is accepted.
 - That the path shown is a shortest one, which problem or transfer each step is listed under, and the
   order of problems and of fittings.
-- Turning the results into words, characters and an exit code, and so that a plan with no `switch`
-  keeps its review word for word.
+- Turning the results into words, characters and an exit code.
+- That the rules for `switch` never change the review of a plan that has none.
 
 Besides examples, the tests compare every character of a review with a separate model's, on made-up
 terminals. Some are widely spaced. Others are crowded, with pipes side by side, `+` signs that touch,
