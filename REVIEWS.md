@@ -49,3 +49,66 @@ The gaps that the owner has already settled behave as NOTES.md says:
   taken as stopped.
 - `allow A -> B` and `allow B -> C` pass, with nothing said of A reaching C through B.
 - With no starting positions, 500 tanks and 40 steps take 1.7 GB of memory and 6 seconds.
+
+## 2027-01-08, a second review, at 3705535
+**One small bug was found, in the column of a refusal.** None was found that changes a verdict.
+
+### The bug
+**A plan's mistake gets the wrong column if it follows a character that isn't ASCII.** With
+examples/terminal.txt, take this line, which has a word processor's en dash and arrow:
+
+    allow TK–1 → JETTY
+
+It's rightly refused for its arrow, which is the 12th character, so the place should be `1:12`. The
+program says `1:14`, which points at `JETTY`, a tag that has nothing wrong with it. It does say
+`1:12` for `allow TK-1 => JETTY`, and for `allow TK–1 #2`.
+
+### What was tried
+- 150,000 tangled diagrams, made by walking pipes at random, with loops, crossings, caps, fittings
+  that face all four ways and tanks piped on any side. None caused a panic, and 55,507 were accepted.
+  Of the refusals, one of each kind was read.
+- In 70 of the accepted ones, a one-way valve's tag went to a neighboring one-way valve. That was
+  the nearer in the six that were read. In all the rest, the listing had the pipes that were walked,
+  and every character of the drawing and the exit code agreed with a new model, under made-up
+  starting states.
+- The command line: empty, extra and misplaced arguments, `-`, a folder, odd file names, a closed
+  standard output, and 100,000 mistakes sent to a slow reader.
+- Tags that are keywords, plans with pasted punctuation, control characters in notes, notes that
+  hold pipework, and pumps that face each other.
+- 50,000 valves in a row or a column, 490,000 touching `+` signs, 20,000 stacked tags, 500 pumps in
+  series, 2,000 valves with 2,000 steps, 100,000 steps and 50,000 transfers. Each took under 3 seconds.
+
+### For the owner to decide
+These follow README.md and NOTES.md, and aren't in the first review. Each exits with 0. In the first
+two, the plan is `allow A -> B` and `allow C <-> D`.
+
+1. **A note in the left margin can hide a link.** This passes, since the `v` is part of the note.
+   With spaces in place of `# spill`, it fails, as A can reach C and D.
+
+       [A]-------+--->---[B]
+       # spill   v
+       [C]-------+-------[D]
+
+2. **A valve that touches its tag can vanish.** This passes, since `XV1` becomes the tag of the
+   one-way valve. So does an `x`, or an `O` that's copied from a review. It takes an untagged one-way
+   valve nearby, or else the stray tag is refused.
+
+       [A]---+-->--[B]
+             XV1
+       [C]---+-----[D]
+
+3. **A `+` against the side of a valve or a pipe is accepted, and isn't joined to it.** A planner
+   who means this as a three-way valve gets no path from A to C, even with V1 open.
+
+       [A]---+---[B]
+       [C]---X---[D]
+             V1
+
+   In all three, a `+` is left in a straight pipe, where it neither turns nor branches. The review
+   draws such a `+` as a plain `═` when it's open to a tank, which makes the lost link hard to see.
+4. **A transfer can be lined up by a pump that points the other way.** On the first review's diagram
+   with the bypass, `initially open *`, `initially transferring B <-> A by P1` and `start P1` pass as
+   "lined up at step 1". P1 pumps toward B, and the two ways that are counted need liquid to go through
+   V2 from the discharge to the suction, so the pump does nothing to move it from B to A.
+5. **A plan that's cut short between lines can pass.** One that ends after `initially closed *` gets
+   "No problems found." Only "0 steps" in the first line shows that its steps are missing.
