@@ -310,6 +310,21 @@ test "tanks may touch each other, and a spare one may have a capped stub" with s
   })
 }
 
+test "a branch that's lost to a note, a tag or a valve's side is refused at its +" with scenarios {
+  (diagram, places): (Str, List<Text>) = each(
+    ("[A]-------+--->---[B]\n# spill   v\n[C]-------+-------[D]\n", ["1:11", "3:11"]),
+    ("[A]---+-->--[B]\n      XV1\n[C]---+-----[D]\n", ["1:7", "3:7"]),
+    ("[A]---+---[B]\n[C]---X---[D]\n      V1\n", ["1:7"]),
+  )
+  advice = "this + neither turns nor branches. Finish the branch, or type a plain pipe"
+  stderr = places.map(place => "site:{place}: {advice}\n").join("")
+  with_tool(() => {
+    write_file("site", diagram)
+    expect review_of("allow A -> B\nallow C <-> D\n") == CommandResult { exit_code: 2, stderr }
+    expect run_command("site") == CommandResult { exit_code: 2, stderr }
+  })
+}
+
 // The problems that a review lists under its steps.
 fn problems_of(diagram: Str, plan: Str) -> List<Text> {
   write_file("site", diagram)
