@@ -74,6 +74,14 @@ pub spec fn has_no_loose_end(drawing: Drawing, place: Place) -> Bool {
   }
 }
 
+// Whether any + that's here is a corner or a branch, and so is joined both across and down.
+pub spec fn has_no_idle_joint(drawing: Drawing, place: Place) -> Bool {
+  if tile_at(drawing, place.row, place.column) is :joint {
+    (has_arm(drawing, place, :west) or has_arm(drawing, place, :east))
+      and (has_arm(drawing, place, :north) or has_arm(drawing, place, :south))
+  }
+}
+
 // Whether something runs into a tank, and every pipe or fitting that touches it is joined to it.
 pub spec fn is_properly_joined(drawing: Drawing, tank: Symbol) -> Bool {
   (any place: Place, side: Side { covers(tank, place) and has_arm(drawing, place, side) })

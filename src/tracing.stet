@@ -6,7 +6,7 @@ import ./network { Link, LinkKind, Network }
 import ./pipework {
   Move, are_nozzles, are_sections, border_at, covers, is_link_of, is_network_of, meets, is_join,
   is_piped, are_connected, leads_on, pipe_leads_both_ways, has_arm, has_no_loose_end, keeps_apart,
-  keeps_together, is_properly_joined, tanks_of,
+  keeps_together, is_properly_joined, tanks_of, has_no_idle_joint,
 }
 import ./tags { attach_tags }
 
@@ -30,6 +30,7 @@ pub type Diagram {
   pub readonly sections: Map<Border, Size>,
 }
   claim every place: Place { has_no_loose_end(@drawing, place) }
+  claim every place: Place { has_no_idle_joint(@drawing, place) }
   claim every tank in tanks_of(@drawing) { is_properly_joined(@drawing, tank) }
   claim are_sections(@drawing, @sections)
   claim is_network_of(@drawing, @sections, @network)

@@ -164,6 +164,23 @@ test "a crowded diagram is refused for just its stray tanks, each by name" (seed
   }
 }
 
+test "a crowded diagram with a + typed over any straight pipe is refused" (seed: u64) {
+  set_time_limit(120s)
+  var rng = random.new(seed)
+  sheet = crowded_draft(edit rng, :careful).sheet
+  for cell in Set.of(sheet.arms.map(arm => arm.cell)) {
+    ways = sheet.ways_from(cell)
+    if sheet.at(cell) is not some('-' | '|') or ways.size != 2 { continue }
+
+    // It would branch to a + that's alongside.
+    if Way.all.any(way => not ways.has(way) and sheet.at(cell.next(way)) == '+') { continue }
+
+    var slip = copy sheet
+    slip.write(cell, "+")
+    expect not mistakes_of(() => { _ = read_diagram(slip.text()) }).is_empty()
+  }
+}
+
 // Each pipe here is one character long, so losing it leaves no loose end.
 test "a diagram that's typed in capitals keeps all its fittings, or is refused" {
   above = each("*-[A ]", "*-++++-*")
