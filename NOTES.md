@@ -27,6 +27,7 @@
 11. After a `switch`, its first valve is closed, its second is open, and no other valve, pump or
     transfer has changed.
 12. The rules for `switch` never change the review of a plan that has none.
+13. In a diagram that's accepted, every `+` is a corner or a branch.
 
 ## Other rules
 - `allow T1 -> T2` covers that direction alone, and lasts for the whole plan. Every other path
@@ -57,8 +58,8 @@
 - Such a connection comes first among its step's problems. It isn't marked in the drawing, and "No
   tanks are connected." may follow it, since both show how things stand once the switch is done.
 - A whole pipe that's left out, between things that have other pipes, can't be noticed. That
-  includes two `+` signs that each still join two pipes, even if a tag was typed over the pipe
-  between them.
+  includes one between two `+` signs that are each still a corner or a branch, even if a tag or a
+  note was typed over it.
 - A review is never cut short. It lists every pair of tanks at every step, and keeps them all in
   memory. With no starting positions, 500 tanks and 40 steps print 0.9 GB and take 1.7 GB of memory.
 - Tags and a plan's keywords are matched without regard to case.
@@ -83,6 +84,7 @@
   same tank is directly above or below the arrow.
 - A tank that has no pipe, or touches the side of one, gets one message, once the diagram has no
   other mistakes.
+- A `+` that neither turns nor branches is refused last, once the diagram has no other mistakes.
 - A diagram needs at least one tank, and a plan needs no steps.
 - `allow` and `initially` come before the first step, which may be a `begin` or an `end`. A line of
   starting states may have several tags, but nothing may be given two starting states.

@@ -49,8 +49,12 @@ Every tank needs a pipe, a valve, a one-way valve or a pump that runs into it, s
 with a capped stub, as `[SPARE]-*`. A tank that's directly above, below, left or right of the side
 of any of those is refused, since it only looks joined. It may touch a cap, a tag or another tank.
 
-A pipe that's left out whole, between things that have other pipes, leaves no loose end and can't be
-noticed. So read a new diagram's listing before you rely on its reviews.
+A `+` that neither turns nor branches is refused, since its branch may have been read as part of a
+note or a tag, or may meet the side of a valve. Finish the branch, or type a plain pipe.
+
+**A link that's lost between two corners or branches can't be noticed,** and nor can any other pipe
+that's left out whole and leaves no loose end, as between two tanks that have other pipes. So read a
+new diagram's listing before you rely on its reviews.
 
 ## The plan
 ```text
@@ -161,8 +165,8 @@ and any plan, but don't show that a run finishes without crashing.
 
 **Tracing** (src/pipework.stet says what these words mean):
 - A crossing is found just where a pipe meets others square on, and goes on at their far side.
-- A diagram that has a loose end is refused. That's proved for a pipe or a fitting that runs into
-  nothing, and only tested for a pipe that stops at a `+`.
+- A diagram is refused if a pipe or a fitting runs into nothing.
+- In a diagram that's accepted, every `+` is a corner or a branch.
 - In a diagram that's accepted, every tank has something running into it, and every pipe, valve or
   pump that touches a tank is joined to it.
 - Two pipes are traced as one just when plain pipe connects them, turning only at a `+` and never at

@@ -1,8 +1,10 @@
-// Decides which neighboring tiles are joined, and refuses a loose end or a stray tank. A gap that
-// was let through would look like a closed valve, and could hide a path.
-import ./drawing { Drawing, Side, Symbol, Tile, beside, opposite }
+// Decides which neighboring tiles are joined, and refuses a loose end, a lost branch or a stray
+// tank. A gap that was let through would look like a closed valve, and could hide a path.
+import ./drawing { Axis, Drawing, Side, Symbol, Tile, beside, opposite }
 import ./mistakes { Mistake, Mistakes, Place }
-import ./pipework { covers, has_arm, has_no_loose_end, is_properly_joined, joins_what_it_touches }
+import ./pipework {
+  covers, has_arm, has_no_idle_joint, has_no_loose_end, is_properly_joined, joins_what_it_touches,
+}
 
 // What a tile offers on one of its sides. A pipe has to be joined to something, and the rest don't.
 type End = wall | pipe | joint | tank | cap
@@ -115,6 +117,32 @@ fn arrows_in_tags(drawing: Drawing) -> List<(Place, u8)> {
     while letters.has(below) { below = beside(below, :south) }
     if drawing.tile(below) is :joint | :tank { (place, letter) } else { none }
   })
+}
+
+// Refuses a + in a straight pipe. It may be all that's left of a branch that was read as part of a
+// note or a tag, or that meets the side of something.
+pub fn check_joints(drawing: Drawing) {
+  claim succeeds == every place: Place { has_no_idle_joint(drawing, place) }
+
+  var mistakes = Mistakes()
+  places = drawing.places()
+  for done, place in places {
+    invariant mistakes.found.is_empty()
+      == every at in 0..done { has_no_idle_joint(drawing, places[at]) }
+
+    if drawing.tile(place) is :joint and not turns_or_branches(drawing, place) {
+      mistakes.add(
+        place,
+        "this + neither turns nor branches. Finish the branch, or type a plain pipe",
+      )
+    }
+  }
+
+  mistakes.refuse_if_any()
+}
+
+fn turns_or_branches(drawing: Drawing, joint: Place) -> Bool {
+  Axis.all.all(axis => Side.all.any(side => side.axis == axis and is_joined(drawing, joint, side)))
 }
 
 // Refuses a tank that nothing runs into, or that only looks joined to something that it touches.

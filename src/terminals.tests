@@ -59,11 +59,13 @@ pub fn Site.sheet(self, edit rng: random.Rng) -> Sheet {
   var sheet = blank_sheet(rows * 6, columns * 16)
   for run in @runs { type_run(edit sheet, edit rng, run) }
   for spot, kind in @spots {
-    symbol: Text = match (kind, run_count(@runs, spot)) {
+    symbol: Text = match (kind, sheet.ways_from(cell_of(spot))) {
       (:tank, _) => "[{tank_tag(spot)}]"
       (:crossing, _) => if rng.chance(0.5) { "-" } else { "|" }
-      (:joint, 0) => " "
-      (:joint, 1) => "*"
+      (:joint, []) => " "
+      (:joint, [_]) => "*"
+      (:joint, [:right, :left]) => "-"
+      (:joint, [:up, :down]) => "|"
       (:joint, _) => "+"
     }
 

@@ -1,6 +1,6 @@
 // Follows the pipes of a drawing, to turn it into a network.
 import ./drawing { Drawing, Side, Symbol, Tile, beside, opposite, read_drawing }
-import ./joins { check_ends, check_tanks, is_joined }
+import ./joins { check_ends, check_joints, check_tanks, is_joined }
 import ./mistakes { Mistakes, Place }
 import ./network { Link, LinkKind, Network }
 import ./pipework {
@@ -53,6 +53,9 @@ pub fn read_diagram(text: Str) -> Diagram {
 
   mistakes.refuse_if_any()
   check_tanks(drawing, tanks)
+
+  // This comes last, since one of those mistakes may be why a + has lost its branch.
+  check_joints(drawing)
 
   (sections, section_count) = trace_sections(drawing, tanks.size)
   fittings = drawing.symbols.filter(symbol => symbol.kind is not :tank)

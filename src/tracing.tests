@@ -76,6 +76,21 @@ test "a cap or a tank that touches a tank doesn't run into it" {
   expect refusal_of(each("[A]*-[B]", "[A][B]-*", "[ ] A")) == ["1:1 nothing runs into A."]
 }
 
+test "refuses a + that joins just two things on opposite sides, whatever they are" {
+  (text, place) = each(
+    ("[A]\n |\n +\n |\n[B]", "3:2"),
+    ("[A]>+(>)[B]\n      P1", "1:5"),
+    ("[A]-+++-[B]\n    | |\n    * *", "1:6"),
+    ("[A]-+-[B]\n[C]---[D]", "1:5"),
+  )
+  expect refusal_of(text) == ["{place} this + neither turns"]
+}
+
+test "a + isn't blamed for another mistake that cost it its branch" {
+  expect refusal_of("[A]-+-[B]\n    XV1\n[C]-+-[D]") == ["2:5 XV1 isn't near a"]
+  expect refusal_of("[A]-+-[B]\n\n    |\n   [C]") == ["3:5 loose end above. Join"]
+}
+
 test "a diagram with any one character of pipework rubbed out is refused" (seed: u64) {
   var rng = random.new(seed)
   text = random_site(edit rng).sheet(edit rng).text()
@@ -183,8 +198,8 @@ test "a crowded diagram with a + typed over any straight pipe is refused" (seed:
 
 // Each pipe here is one character long, so losing it leaves no loose end.
 test "a diagram that's typed in capitals keeps all its fittings, or is refused" {
-  above = each("*-[A ]", "*-++++-*")
-  below = each("*-[B ]", "*-++++-*")
+  above = each("*-[A ]", "  ++++\n*-++++-*")
+  below = each("*-[B ]", "*-++++-*\n  ++++")
   var rows: List<Text> = [""], accepted = 0
   for _ in 0..4 {
     rows = rows.flat_map(row => [" ", "|", "v", "^", "N"].map(key => row + key))
