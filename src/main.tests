@@ -325,6 +325,15 @@ test "a branch that's lost to a note, a tag or a valve's side is refused at its 
   })
 }
 
+test "two valves side by side aren't taken for a one-way valve's tag" with scenarios {
+  stderr = "site:1:7: XX may be valves or a tag. "
+    + "Write X for one valve or X-X for two, or give the tag another letter or a digit\n"
+  with_tool(() => {
+    write_file("site", "[A]--+XX+--[B]\n     v  |\n     *  *\n")
+    expect review_of("") == CommandResult { exit_code: 2, stderr }
+  })
+}
+
 // The problems that a review lists under its steps.
 fn problems_of(diagram: Str, plan: Str) -> List<Text> {
   write_file("site", diagram)
