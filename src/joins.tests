@@ -83,3 +83,19 @@ test "pipes, caps and tanks that only lie side by side aren't joined" {
   drawing = read_drawing("*-X-[T1]\n*-X-[T2]")
   expect drawing.places().all(place => not is_joined(drawing, place, :south))
 }
+
+// The run lies between two corners, so losing all of it leaves no loose end.
+test "a run of pipework keeps all its valves, in either case, or is refused" {
+  var runs: List<Text> = [""], accepted = 0
+  for _ in 0..5 {
+    runs = runs.flat_map(run => ["-", "X", "x", ">", "<"].map(key => run + key))
+    for run in runs {
+      drawing = read_drawing("*-+{run}+-*\n*-+{" ".repeat(run.size)}+-*") catch _ { continue }
+      check_ends(drawing) catch _ { continue }
+      accepted += 1
+      expect drawing.symbols.count(symbol => symbol.kind is :valve) == run.upper_ascii().count("X")
+    }
+  }
+
+  expect accepted > 100
+}
