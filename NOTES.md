@@ -64,7 +64,8 @@
   memory. With no starting positions, 500 tanks and 40 steps print 0.9 GB and take 1.7 GB of memory.
 - Tags and a plan's keywords are matched without regard to case.
 - A tag is ASCII letters, digits and underscores, with single hyphens between them. A lone `X` or
-  `v` is a symbol, even before a hyphen, unless a digit comes next, as in `X-101`.
+  `v` is a symbol, even before a hyphen, unless a digit comes next, as in `X-101`. So `X-X` is
+  two valves, while `x-X` and `XX-X` are tags, and are refused.
 - A `#` inside a word, as in `V#A`, is refused. A space before or after it makes it a note.
 - A `#` that would begin a note is refused if a digit from 0 to 9 comes straight after it, as in
   `VALVE #2`. `# 2 seals` is a note, and a note may have `#12` further on in it.

@@ -45,6 +45,9 @@ A tag goes to the nearest symbol that's within one line and three columns. A loo
 tag or a tag that could belong to two symbols is refused, with its line and column. So is `-+|+-`,
 which may or may not be a crossing: write `-+-|-+-` if it is, and `-+ | +-` if it isn't.
 
+Outside a tank's brackets, a tag that has nothing but `X`, `x` and hyphens is refused, since `XX` may
+be two valves. Write those as `X-X`. `XV1`, `X-101` and `[XX]` are good.
+
 Every tank needs a pipe, a valve, a one-way valve or a pump that runs into it, so draw a spare one
 with a capped stub, as `[SPARE]-*`. A tank that's directly above, below, left or right of the side
 of any of those is refused, since it only looks joined. It may touch a cap, a tag or another tank.

@@ -74,6 +74,16 @@ pub fn check_ends(drawing: Drawing) {
     }
   }
 
+  for label in drawing.labels {
+    if might_be_valves(label.text) {
+      mistakes.add(
+        label.place,
+        "{label.text} may be valves or a tag. "
+          + "Write X for one valve or X-X for two, or give the tag another letter or a digit",
+      )
+    }
+  }
+
   for (place, letter) in arrows_in_tags(drawing) {
     mistakes.add(
       place,
@@ -96,6 +106,9 @@ fn might_cross(drawing: Drawing, joint: Place, side: Side) -> Bool {
   while drawing.tile(place) is :pipe(axis) and axis != side.axis { place = beside(place, side) }
   place != first and drawing.tile(place) is :joint | :tank
 }
+
+// Valves that touch each other are read as a tag, and so is an x that was meant for an X.
+fn might_be_valves(tag: Str) -> Bool { tag.bytes.all(byte => byte is 'X' | 'x' | '-') }
 
 // A v that touches a letter is read as part of a tag, even in vv, and so is a V that was meant for
 // a v. These are the ones that stand where a one-way valve could, and where losing it would leave

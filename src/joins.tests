@@ -79,6 +79,21 @@ test "refuses a tag of nothing but V that stands where a one-way valve could" {
   expect refusal_of(each("[ A ]\n V", " V\n[ B ]", "[ A ]\n MOV\n[ B ]")).is_empty()
 }
 
+test "refuses a tag of nothing but X and hyphens, wherever it stands" {
+  tag = each("XX", "x", "xX", "XXX", "x-x", "x-X", "XX-X")
+  expect refusal_of("  {tag}\n{each("*-X-*", "*-(>)-*", " [  ]-*", "")}")
+    == ["1:3 {tag} may be valves or a tag"]
+}
+
+test "valves side by side are named along with the loose ends that they leave" {
+  expect refusal_of("*-XX-*")
+    == ["1:2 loose end on the right", "1:3 XX may be valves or a tag", "1:5 loose end on the left"]
+}
+
+test "accepts an X with more to its tag, in a tank's brackets, or apart from the next" {
+  expect refusal_of(each("XV1", "X-101", "XX-1", "X_X", "[XX]", "[ x-x ]", "*-X-X-*")).is_empty()
+}
+
 test "pipes, caps and tanks that only lie side by side aren't joined" {
   drawing = read_drawing("*-X-[T1]\n*-X-[T2]")
   expect drawing.places().all(place => not is_joined(drawing, place, :south))
