@@ -502,6 +502,20 @@ test "a line that's left open is reported, and a repeat has to be lined up again
   })
 }
 
+test "a plan that starts with a pumped transfer has to say how the pump stood" with scenarios {
+  heading = "initially open *\ninitially transferring A -> B by P1\n"
+  steps = "close V2\nopen V2\nstart P1\n"
+  stderr = "plan:2:1: this transfer is by P1, but nothing says how it stood at the start. "
+    + "Write initially running P1 or initially stopped P1 before the first step\n"
+  with_tool(() => {
+    write_file("site", loading_site)
+    expect review_of(heading + steps) == CommandResult { exit_code: 2, stderr }
+    expect problems_of(loading_site, "{heading}initially stopped P1\n{steps}").is_empty()
+    expect problems_of(loading_site, "initially running P1\n{heading}{steps}")
+      == ["P1 is running with no open outlet: held in by V2 (closed)"]
+  })
+}
+
 const gravity_site = """
         V1
   [A]---X---[B]
