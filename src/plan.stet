@@ -74,8 +74,17 @@ spec fn Plan.explains_stops_before(self, end: Int) -> Bool {
   }
 }
 
+// Whether, of the first `count` transfers, each that's under way at the start by a pump has a
+// starting state for that pump.
+spec fn Plan.explains_transfers(self, count: Int) -> Bool {
+  every id, transfer in @transfers {
+    if id < count and @start.under_way.has(id) and transfer.pump is some(pump) { @named.has(pump) }
+  }
+}
+
 pub fn read_plan(text: Str, network: Network) -> Plan {
   claim if succeeds { result.explains_stops_before(result.steps.size) }
+  claim if succeeds { result.explains_transfers(result.transfers.size) }
 
   var reader = Reader { equipment: equipment_by_tag(network) }, mistakes = Mistakes()
   for row, line in read_lines(text) {

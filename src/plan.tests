@@ -1,3 +1,4 @@
+import random
 import ./helpers { mistakes_of }
 import ./tracing { read_diagram }
 
@@ -226,5 +227,34 @@ test "a plan is refused for just the pumps that it first stops, and gives no sta
 
   network = read_diagram("    V1 P1  P2\n[A]-X-(>)-(>)-[B]").network
   mistakes = mistakes_of(() => { _ = read_plan(lines.join("\n"), network) })
+  expect mistakes.map(message => "{message.cut(',').0}") == expected
+}
+
+data Shipment { pump: Pump?, is_initial: Bool }
+
+test "a plan is refused for just the transfers that it starts with by a pump of no given state" (
+  states: Map<Pump, State>,
+  shipments: [Shipment; 3],
+  seed: u64,
+) {
+  var lines: List<Text> = ["initially open *"], steps = List<Text>(), unstated = Map<Text, Pump>()
+  for pump, state in states { lines.push("initially {state} {pump}") }
+  for at, course in ["A -> B", "B <-> A", "A -> C"] {
+    Shipment { pump, is_initial } = shipments[at]
+    line = "{if is_initial { "initially transferring" } else { "begin" }} {course}"
+      + (pump.map(tag => " by {tag}") else "")
+    if is_initial { lines.push(line) } else { steps.push(line) }
+    if is_initial and pump is some(tag) and not states.has(tag) { unstated[line] = tag }
+  }
+
+  var rng = random.new(seed), expected = List<Text>()
+  rng.shuffle(edit lines)
+  for row, line in lines {
+    pump = unstated.get(line) else continue
+    expected.push("{row + 1}:1 this transfer is by {pump.name.upper_ascii()}")
+  }
+
+  network = read_diagram("    V1 P1  P2\n[A]-X-(>)-(>)-[B]-[C]").network
+  mistakes = mistakes_of(() => { _ = read_plan((lines + steps).join("\n"), network) })
   expect mistakes.map(message => "{message.cut(',').0}") == expected
 }
