@@ -28,6 +28,8 @@
     transfer has changed.
 12. The rules for `switch` never change the review of a plan that has none.
 13. In a diagram that's accepted, every `+` is a corner or a branch.
+14. A plan that starts with a transfer by a pump is never reviewed unless it says how that pump stood
+    at the start.
 
 ## Other rules
 - `allow T1 -> T2` covers that direction alone, and lasts for the whole plan. Every other path
@@ -92,6 +94,8 @@
 - A pump whose first step is `stop`, and that no `initially` line names, is refused at that step,
   once the plan has no other mistakes. Any other step that changes nothing is accepted and checked,
   even on a valve that `*` covered, since planners write such steps to confirm a position.
+- Each `initially transferring` line whose pump has no starting state is refused at its first word,
+  along with any such `stop`, once the plan has no other mistakes.
 - A problem in the starting positions counts like any other.
 - The path that's shown is one with the fewest fittings, among those known to be open if there are
   any. Pipes marked `###` are those of that path, with each branch as far as its first fitting, or

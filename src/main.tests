@@ -911,6 +911,7 @@ const series_site = """
 test "pumps in series can be started, and line up their transfer once both run" with scenarios {
   plan = """
     initially transferring A -> B by P2
+    initially stopped P2
     start P2
     start P1
     """
@@ -937,6 +938,11 @@ test "pumps in series can be started, and line up their transfer once both run" 
   with_tool(() => {
     write_file("site", series_site)
     expect review_of(plan) == CommandResult { stdout }
+    expect review_of(plan.replace("initially stopped P2\n", "")) == CommandResult {
+      exit_code: 2,
+      stderr: "plan:1:1: this transfer is by P2, but nothing says how it stood at the start. "
+        + "Write initially running P2 or initially stopped P2 before the first step\n",
+    }
   })
 }
 

@@ -39,6 +39,10 @@ pub fn random_trial(sheet: Sheet, edit rng: random.Rng) -> Trial {
   while is_shipping and rng.chance(0.5) {
     shipment = model.begin_one(edit rng) else break
     plan += "initially transferring {shipment}\n"
+    if model.shipments.last()?.pump is some(pump) and not model.states.has(pump.name()) {
+      model.states[pump.name()] = "stopped"
+      plan += "initially stopped {pump.name()}\n"  // The plan would be refused without this.
+    }
   }
 
   var steps: List<Model> = [model], step_lines = "", moves = 0

@@ -97,20 +97,46 @@ pub fn read_plan(text: Str, network: Network) -> Plan {
 
   // This comes first, since a line that was refused may be the one that starts or names a pump.
   mistakes.refuse_if_any()
-  places = reader.step_places
+  (transfer_places, step_places) = (reader.transfer_places, reader.step_places)
   plan = reader.finish(network)
-  check_stops(plan, places, network)
+  check_starting_transfers(plan, transfer_places, network, edit mistakes)
+  check_stops(plan, step_places, network, edit mistakes)
+  mistakes.refuse_if_any()
   plan
+}
+
+// A pump that's transferring at the start is probably running, and would be checked as though it
+// weren't.
+fn check_starting_transfers(
+  plan: Plan,
+  places: [Place],
+  network: Network,
+  edit mistakes: Mistakes,
+) {
+  claim mistakes.found.is_empty()
+    == ((old mistakes).found.is_empty() and plan.explains_transfers(plan.transfers.size))
+
+  for id, transfer in plan.transfers {
+    invariant mistakes.found.is_empty()
+      == ((old mistakes).found.is_empty() and plan.explains_transfers(id))
+
+    if plan.start.under_way.has(id) and transfer.pump is some(link) and not plan.named.has(link) {
+      pump = network.links[link].name()
+      mistakes.add(places[id], "this transfer is by {pump}, but {ask_for_state(pump)}")
+    }
+  }
 }
 
 // A pump whose first step is `stop` was probably running, and the steps before that would be
 // checked as though it weren't.
-fn check_stops(plan: Plan, places: [Place], network: Network) {
-  claim succeeds == plan.explains_stops_before(plan.steps.size)
+fn check_stops(plan: Plan, places: [Place], network: Network, edit mistakes: Mistakes) {
+  claim mistakes.found.is_empty()
+    == ((old mistakes).found.is_empty() and plan.explains_stops_before(plan.steps.size))
 
-  var mistakes = Mistakes(), switched = Set<Size>()
+  var switched = Set<Size>()
   for at, step in plan.steps {
-    invariant mistakes.found.is_empty() == plan.explains_stops_before(at)
+    invariant mistakes.found.is_empty()
+      == ((old mistakes).found.is_empty() and plan.explains_stops_before(at))
     invariant every link: Size {
       if mistakes.found.is_empty() and not plan.named.has(link) {
         switched.has(link) == plan.starts_before(link, at)
@@ -119,17 +145,16 @@ fn check_stops(plan: Plan, places: [Place], network: Network) {
 
     if step is :move(:stop, link) and not switched.has(link) and not plan.named.has(link) {
       pump = network.links[link].name()
-      mistakes.add(
-        places[at],
-        "this stops {pump}, but nothing says how it stood at the start. "
-          + "Write initially running {pump} or initially stopped {pump} before the first step",
-      )
+      mistakes.add(places[at], "this stops {pump}, but {ask_for_state(pump)}")
     }
 
     if step is :move(:start | :stop, link) { switched.add(link) }
   }
+}
 
-  mistakes.refuse_if_any()
+fn ask_for_state(pump: Str) -> Text {
+  "nothing says how it stood at the start. "
+    + "Write initially running {pump} or initially stopped {pump} before the first step"
 }
 
 data Word { text: Text, place: Place }
@@ -169,6 +194,7 @@ type Reader {
   equipment: Map<Text, Equipment>,
   plan: Plan = Plan {},
   step_places: List<Place> = [],               // Where each of the plan's steps begins.
+  transfer_places: List<Place> = [],           // Where the line that begins each transfer is.
   others: Position? = none,                    // The starting position that was given for *.
   under_way: Map<(Size, Size), Size> = Map(),  // Transfers, by their source and destination.
 }
@@ -238,6 +264,7 @@ fn Reader.read_begin(edit self, verb: Word, rest: [Word], opening: Str) -> Size 
   // It's begun before its pump is read, so that its `end` isn't blamed for a mistake there.
   id = @plan.transfers.size
   @plan.transfers.push(Transfer { course, pump: none })
+  @transfer_places.push(verb.place)
   @under_way[(course.from, course.to)] = id
 
   word = rest.get(3) else return id

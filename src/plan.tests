@@ -102,7 +102,8 @@ test "a stop isn't blamed for a mistake in the line that names or starts its pum
 
 test "reads transfers in the order begun, and a repeat as a new one" {
   plan = plan_of(
-    "Initially TRANSFERRING t1 <-> t2 BY p1\nbegin T2 <-> T1\nEnd T1 <-> T2\nBEGIN T1 -> T2\nend T1 -> T2"
+    "Initially TRANSFERRING t1 <-> t2 BY p1\ninitially stopped P1\n"
+      + "begin T2 <-> T1\nEnd T1 <-> T2\nBEGIN T1 -> T2\nend T1 -> T2"
   )
   expect plan.transfers.map(transfer => transfer.name(read_diagram(site).network))
     == ["T1 <-> T2 by P1", "T2 <-> T1", "T1 -> T2"]
@@ -151,8 +152,16 @@ test "refuses a by that names anything but one pump, and doesn't blame the end" 
 test "a begin is a first step, and a transfer doesn't say how its pump stood" {
   expect refusal_of("begin T1 -> T2\ninitially transferring T2 -> T1")
     == ["2:1 initially has to come before the first step"]
-  expect refusal_of("{each("begin", "initially transferring")} T1 -> T2 by P1\nstop P1")[0]
-    .starts_with("2:1 this stops P1,")
+  expect refusal_of("begin T1 -> T2 by P1\nstop P1")[0].starts_with("2:1 this stops P1,")
+  expect refusal_of("initially transferring T1 -> T2 by P1\nstop P1")
+      .map(message => "{message.cut(',').0}")
+    == ["1:1 this transfer is by P1", "2:1 this stops P1"]
+}
+
+test "a transfer isn't blamed for a mistake in the line that names its pump" {
+  line = each("initially running P9 P1", "initially runing P1")
+  expect refusal_of("initially transferring T1 -> T2 by P1\n{line}").map(message => message[0])
+    == ['2']
 }
 
 test "a switch closes its first valve and opens its second, however they stood" {
