@@ -1027,6 +1027,67 @@ test "the full review draws the diagram" with scenarios {
   })
 }
 
+test "a blocked pump's pipe is drawn as open at a crossing only once a tank can reach it"
+    with scenarios {
+  diagram = """
+                  *
+        XV1 P1    |   X-101
+    [A]--X--(>)-------X-----[XX]
+                  |
+                  *
+    """
+  stdout = """
+    DESK REVIEW of 2 steps, on 2 tanks, 2 valves, 1 pump
+    Allowed: no connections
+
+    2 PROBLEMS FOUND
+      P1 is running with no open outlet: steps 1-2
+      P1 is running with no open inlet: step 1
+
+    Pipes:  ### part of a problem   ═══ open to a tank   --- shut off
+    Valves: O open   X closed   ? position unknown
+
+    START
+
+                      *
+            XV1 P1    |   X-101
+        [A]══X--(>)-------X═════[XX]
+                      |
+                      *
+
+      No tanks are connected.
+
+    STEP 1: start P1
+
+                      *
+            XV1 P1    |   X-101
+        [A]══X##(>)###-###X═════[XX]
+                      |
+                      *
+
+      PROBLEM  P1 is running with no open outlet: held in by X-101 (closed)
+      PROBLEM  P1 is running with no open inlet: cut off by XV1 (closed)
+      No tanks are connected.
+
+    STEP 2: open XV1
+
+                      *
+            XV1 P1    |   X-101
+        [A]══O══(>)###═###X═════[XX]
+                      |
+                      *
+
+      PROBLEM  P1 is running with no open outlet: held in by X-101 (closed)
+      No tanks are connected.
+
+    """
+  with_tool(() => {
+    write_file("site", diagram)
+    write_file("plan", "initially closed *\nstart P1\nopen XV1\n")
+    expect run_command("site plan") == CommandResult { exit_code: 1, stdout }
+  })
+}
+
 type Spacing = wide | crowded
 
 fn random_sheet(spacing: Spacing, edit rng: random.Rng) -> Sheet {
