@@ -280,7 +280,7 @@ fn Page.picture(self) -> Text {
     section = @section_shown(cell) else continue
     if @marked.has(section) and not @is_crossing(cell) {
       paper[cell.row][cell.column] = '#'
-    } else if @marked.has(section) or trails.any(trail => trail.end() == section) {
+    } else if trails.any(trail => trail.end() == section) {
       ways =
         sheet.ways_from(cell).filter(way => sheet.at(cell) == '+' or sheet.at(cell) == way.pipe)
       paper[cell.row][cell.column] = double_lines.char_list()[ways.sum(way => 1 << Int(way))]

@@ -4,6 +4,7 @@ import ./checks { BlockedPump, Check, Connection }
 import ./drawing { Side }
 import ./lineup { Position }
 import ./mistakes { Place }
+import ./pipework { border_at, tile_at }
 import ./tracing { Diagram }
 
 pub const key = """
@@ -31,7 +32,7 @@ pub fn draw(diagram: Diagram, check: Check) -> Text {
         if valves.get(place) is some(position) {
           valve_glyph(position)
         } else {
-          pipe_glyph(diagram, highlights, place, Char(typed))
+          pipe_glyph(diagram, check, highlights, place, Char(typed))
         }
       )
     }
@@ -66,12 +67,16 @@ spec fn highlight_of(
   }
 }
 
-fn highlights_by_node(diagram: Diagram, check: Check) -> List<Highlight> {
-  claim every node, highlight in result {
+spec fn are_highlights_of(check: Check, highlights: [Highlight]) -> Bool {
+  every node, highlight in highlights {
     highlight == highlight_of(
       node, check.reached, check.connections, check.blocked_pumps, check.starved_pumps,
     )
   }
+}
+
+fn highlights_by_node(diagram: Diagram, check: Check) -> List<Highlight> {
+  claim are_highlights_of(check, result)
 
   var highlights = List.filled(diagram.network.links_at.size, Highlight.shut_off)
   for node in check.reached {
@@ -133,8 +138,32 @@ table valve_glyph(position: Position) -> Char {
   :unknown => '?'
 }
 
+// Whether liquid from a tank might reach the pipe that leaves a tile by one side.
+spec fn is_wet(diagram: Diagram, check: Check, place: Place, side: Side) -> Bool {
+  diagram.sections.get(border_at(place, side)) is some(section) and check.reached.has(section)
+}
+
 // Anything but a pipe is left as it was typed.
-fn pipe_glyph(diagram: Diagram, highlights: [Highlight], place: Place, typed: Char) -> Char {
+fn pipe_glyph(
+  diagram: Diagram,
+  check: Check,
+  highlights: [Highlight],
+  place: Place,
+  typed: Char,
+) -> Char {
+  proved require are_highlights_of(check, highlights)
+
+  // A dry pipe is never drawn as open to a tank.
+  claim result == typed or result == '#' or any side: Side { is_wet(diagram, check, place, side) }
+  claim if tile_at(diagram.drawing, place.row, place.column) is :crossing {
+    (if typed == '-' {
+      result == if is_wet(diagram, check, place, :east) { '═' } else { '-' }
+    })
+      and if typed == '|' {
+        result == if is_wet(diagram, check, place, :north) { '║' } else { '|' }
+      }
+  }
+
   tile = diagram.drawing.tile(place)
   if tile is not :pipe(_) | :joint | :crossing { return typed }
 
