@@ -30,6 +30,7 @@
 13. In a diagram that's accepted, every `+` is a corner or a branch.
 14. A plan that starts with a transfer by a pump is never reviewed unless it says how that pump stood
     at the start.
+15. No pipe is drawn as open to a tank unless liquid from a tank might reach it.
 
 ## Other rules
 - `allow T1 -> T2` covers that direction alone, and lasts for the whole plan. Every other path
@@ -100,6 +101,5 @@
 - The path that's shown is one with the fewest fittings, among those known to be open if there are
   any. Pipes marked `###` are those of that path, with each branch as far as its first fitting, or
   those that a pump with no outlet pushes into, or that one with no inlet can draw from.
-- At a crossing, the review shows the pipe that was typed on top, and never as `#`. It shows a note
-  after `//`.
+- The review shows a diagram's note after `//`.
 - With no plan, nothing is checked, and the exit code is 0 if the diagram could be read.

@@ -146,6 +146,9 @@ STEP 6: open V3
   allowed  TK-2 can reach JETTY through V3, V5, P1, V7
   running  P1 has an outlet to JETTY through V7
 ```
+At a crossing, the pipe that was typed on top is `═` or `║` just when liquid from a tank might reach
+it. Otherwise it's drawn as typed, even if it's part of a problem, as in `###-###`.
+
 A tank *might* reach another if every path between them needs an unknown valve to be open. Only one
 path is shown for each pair, so check the plan again after you mend it.
 
@@ -214,6 +217,8 @@ src/safety.stet):
   - the path shown for an unintended connection, with each branch as far as its first fitting;
   - those that a pump with no outlet pushes into, or that one with no inlet can draw from.
 - Any other pipe is chosen for `═══` just when liquid from a tank might reach it.
+- No pipe's character is changed to a double line unless liquid from a tank might reach it. At a
+  crossing, the top pipe's is `═` or `║` just when it might, and is otherwise as typed.
 
 These are only tested:
 - Reading the diagram's characters, which way a valve lies, and marking the crossings that were
@@ -226,7 +231,7 @@ These are only tested:
   is accepted.
 - That the path shown is a shortest one, which problem or transfer each step is listed under, and the
   order of problems and of fittings.
-- Turning the results into words, characters and an exit code.
+- Turning the results into words and an exit code, and the rest of making a drawing.
 - That the rules for `switch` never change the review of a plan that has none.
 
 Besides examples, the tests compare every character of a review with a separate model's, on made-up

@@ -155,13 +155,15 @@ fn pipe_glyph(
 
   // A dry pipe is never drawn as open to a tank.
   claim result == typed or result == '#' or any side: Side { is_wet(diagram, check, place, side) }
-  claim if tile_at(diagram.drawing, place.row, place.column) is :crossing {
-    (if typed == '-' {
-      result == if is_wet(diagram, check, place, :east) { '═' } else { '-' }
-    })
-      and if typed == '|' {
-        result == if is_wet(diagram, check, place, :north) { '║' } else { '|' }
-      }
+
+  // At a crossing, the pipe on top is drawn that way whenever it's wet.
+  spec is_crossing = tile_at(diagram.drawing, place.row, place.column) is :crossing
+  claim if is_crossing and typed == '-' {
+    result == if is_wet(diagram, check, place, :east) { '═' } else { typed }
+  }
+
+  claim if is_crossing and typed == '|' {
+    result == if is_wet(diagram, check, place, :north) { '║' } else { typed }
   }
 
   tile = diagram.drawing.tile(place)
@@ -174,12 +176,13 @@ fn pipe_glyph(
   })
 
   section = diagram.section_at(place, arms[0]) else panic("an arm has a section")
+  doubled = double_line(arms.has(:north), arms.has(:east), arms.has(:south), arms.has(:west))
   match highlights[section] {
     :shut_off => typed
-    :reached => double_line(arms.has(:north), arms.has(:east), arms.has(:south), arms.has(:west))
+    :reached => doubled
 
-    // A # there would look like a join.
-    :problem if tile is :crossing => if typed == '-' { '═' } else { '║' }
+    // A # there would look like a join. A pump's pipes may be part of a problem, and still be dry.
+    :problem if tile is :crossing => if check.reached.has(section) { doubled } else { typed }
     :problem => '#'
   }
 }

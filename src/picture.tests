@@ -44,6 +44,14 @@ test "a highlight doesn't spread to the other pipe at a crossing" {
     == "    *\n    |\n[A]#═#[B]\n    |\n    *"
 }
 
+test "an upright pipe that a pump can't draw from is open at a crossing only if it might be wet" {
+  (position, valve, top) = each(("closed", "X", "|"), ("unknown", "?", "║"))
+  expect picture_of(
+    "   [A]\n    X V1\n    |\n[C]-|-*\n    |\n   (v) P1\n    v\n   [B]",
+    "allow A -> B\ninitially {position} V1\ninitially running P1",
+  ) == "   [A]\n    {valve} V1\n    #\n[C]═{top}═*\n    #\n   (v) P1\n    v\n   [B]"
+}
+
 test "a tag's hyphen isn't highlighted, and a note can't control the terminal" {
   expect picture_of("[T-1]-* # Süd \u{1b}[2J", "") == "[T-1]═* // Süd \u{fffd}[2J"
 }
