@@ -154,6 +154,22 @@ test "a plan that's refused gets no review" with scenarios {
   })
 }
 
+test "a refusal's column counts characters, however many bytes they take" with scenarios {
+  odd = each("–", "-", "ü", "\u{301}", "🛢")
+  with_tool(() => {
+    write_file("site", "         V1\n[TK-1]---X---[JETTY]\n")
+    expect review_of("allow TK{odd}1 → JETTY\n") == CommandResult {
+      exit_code: 2,
+      stderr: "plan:1:12: write allow T1 -> T2, or allow T1 <-> T2 for both ways\n",
+    }
+
+    expect review_of("\tswitch V{odd}{odd}1, → V2").stderr.starts_with("plan:1:15: ")
+
+    write_file("site", "[A]-* # {odd}{odd}\r[B]-*")
+    expect run_command("site").stderr.starts_with("site:1:11: ")
+  })
+}
+
 test "a carriage return after a note doesn't hide the next line" with scenarios {
   advice = "this may or may not end the line. Replace it with an ordinary line break\n"
   with_tool(() => {
