@@ -77,7 +77,8 @@
 - In finding a tag's nearest symbol, a line counts as two columns. A tie is settled if all the
   symbols but one have taken other tags.
 - A tank that's drawn empty, as `[ ]`, takes a nearby tag.
-- Outside its notes, a diagram is ASCII and has no tabs. Both files have to be UTF-8.
+- Outside its notes, a diagram is ASCII and has no tabs. Both files have to be UTF-8. A byte order
+  mark at the start of either is dropped, and doesn't count as a column.
 - Lines end with LF or CR LF. A file that has any other line break, such as a lone CR or a form
   feed, is refused, even if it's in a note.
 - A valve needs a `-` or a `|` next to it, and a `+` may not touch a tank.

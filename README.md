@@ -11,6 +11,8 @@ never lined up.
 
 It exits with 0 if it found no problems, 1 if it found some, 2 if a file or the command line was
 refused, and 3 if the output couldn't be written. A closed pipe, as after `| head`, gives 141.
+A refusal gives each mistake's file, line and column. A column counts characters (Unicode code
+points), from 1.
 
 ## The diagram
 ```text

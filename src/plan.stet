@@ -167,7 +167,7 @@ fn split_words(line: Str, row: Int) -> List<Word> {
   var words = List<Word>(), column = 0
   for text in line.split_in(separators) {
     if not text.is_empty() { words.push(Word { text, place: Place { row, column } }) }
-    column += text.size + 1
+    column += text.char_count() + 1
   }
 
   words
