@@ -1,11 +1,7 @@
 # Notes
 
 ## Open questions
-- **Should a connection that exists only partway through a `switch` fail the plan?** It does here.
-  The review of a switch is meant to describe how things stand once it's done, but its second valve
-  opens before its first closes, and one tank may run into another meanwhile. Rule 1 says to report
-  that, and the same two moves fail as separate steps. To accept such an overlap, a planner has to
-  cover it with an `allow` or a transfer.
+None.
 
 ## Rules that must always hold
 1. If liquid could get from one tank to another at any step, the review reports it, unless an

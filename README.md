@@ -93,6 +93,15 @@ before and after. Unless an `allow` or a transfer covers that, it's a problem at
 ```text
   PROBLEM  TK-1 can reach TK-2 through V1, V3 during the switch
 ```
+A transfer that's written just to cover that overlap fails too, as never lined up. If the overlap is
+intended, write `allow TK-1 <-> TK-2`, which lasts for the whole plan, or use separate `open` and
+`close` steps inside a transfer:
+```text
+begin TK-1 <-> TK-2
+open V3
+close V1
+end TK-1 <-> TK-2
+```
 
 ### Transfers
 An `allow` lasts for the whole plan. A transfer says when liquid is meant to move, so that the review

@@ -919,6 +919,17 @@ test "a transfer covers its line partway through a switch, but isn't lined up by
   })
 }
 
+test "an overlap passes with an allow, or as separate steps inside a transfer" with scenarios {
+  states = "initially open V1\ninitially closed *"
+  with_tool(() => {
+    expect problems_of(site, "{states}\nallow T1 <-> T2\nswitch V1 to V2").is_empty()
+    expect problems_of(site, "{states}\nbegin T1 <-> T2\nopen V2\nclose V1\nend T1 <-> T2")
+      .is_empty()
+    expect problems_of(site, "{states}\nbegin T1 <-> T2\nswitch V1 to V2\nend T1 <-> T2")
+      == ["T1 <-> T2 was never lined up"]
+  })
+}
+
 const series_site = """
         P1      P2
   [A]---(>)-----(>)----->---[B]
