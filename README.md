@@ -81,6 +81,9 @@ close V1
 If a pump's first step is `stop`, the plan is refused unless an `initially` line says whether that
 pump was running or stopped.
 
+In either file, **`VALVE #A` is the tag `VALVE` and a note,** though `VALVE #2` is refused. So
+`initially open VALVE #A V1` says nothing of V1.
+
 ### Changeovers
 ```text
 switch V1 to V3        # one step, which opens V3 and then closes V1
@@ -122,7 +125,8 @@ A transfer under way is *lined up* when there's a way from its source to its des
 valves known to be open, forward through one-way valves and running pumps, and through no tank. With
 `by`, that pump has to be running, with such a way from the source to its suction, and one from its
 discharge to the destination. **Levels and pressures aren't considered,** so a transfer that's lined
-up may still not flow.
+up may still not flow. And **an open bypass can line up a transfer whose pump points the other way,**
+since the ways to its suction and from its discharge may both go through the bypass.
 
 ## The review
 It begins with the problems, and then draws the diagram at the start and after each step. This is
