@@ -118,8 +118,9 @@ A transfer is under way at its `begin`, and no longer at its `end`. With no `end
 the last step. Meanwhile its connection is allowed, by any path. With `<->`, liquid may also run
 back, but the first tank is still the source. Transfers may overlap, unless they have the same source
 and destination, and one may be repeated after it ends. None of these lines moves anything, or gives
-a pump its starting state. So an `initially transferring` line with `by P1` is refused unless the plan
-also says `initially running P1` or `initially stopped P1`, before or after it. A `begin` needs neither.
+a pump its starting state. So an `initially transferring` line with `by P1` is refused unless the
+plan also says `initially running P1` or `initially stopped P1`, before or after it. A `begin` needs
+neither.
 
 A transfer under way is *lined up* when there's a way from its source to its destination through
 valves known to be open, forward through one-way valves and running pumps, and through no tank. With
@@ -199,7 +200,9 @@ and any plan, but don't show that a run finishes without crashing.
 **Checking** (src/plan.stet, src/transfers.stet, src/walks.stet, src/checks.stet and
 src/safety.stet):
 - A plan that stops a pump before starting it is never reviewed unless it gives that pump a starting
-  state. Nor is one that starts with a transfer by a pump.
+  state.
+- A plan that starts with a transfer by a pump is never reviewed unless it gives that pump a starting
+  state.
 - The start and every step are checked, and a step changes only the valves, pump or transfer that it
   names. After a switch, its first valve is closed and its second is open. A transfer is under way
   from its `begin`, or from the start, until its `end`.
@@ -242,8 +245,8 @@ These are only tested:
   which, and that `*` sets only the valves that aren't named.
 - Finding a tag's nearest symbols, and putting the tag on the one that was chosen.
 - Matching each `begin`, `end` and `initially transferring` line to its transfer.
-- Every refusal that isn't listed above, such as that of `VALVE #2`, and that a sound diagram or plan
-  is accepted.
+- Every refusal that isn't listed above, such as that of `VALVE #2` or `XX`, where each refusal
+  points, and that a sound diagram or plan is accepted.
 - That the path shown is a shortest one, which problem or transfer each step is listed under, and the
   order of problems and of fittings.
 - Turning the results into words and an exit code, and the rest of making a drawing.
