@@ -74,17 +74,16 @@ spec fn Plan.explains_stops_before(self, end: Int) -> Bool {
   }
 }
 
-// Whether, of the first `count` transfers, each that's under way at the start by a pump has a
-// starting state for that pump.
-spec fn Plan.explains_transfers(self, count: Int) -> Bool {
+// Whether each pump that's transferring at the start has a starting state.
+spec fn Plan.explains_transfers(self) -> Bool {
   every id, transfer in @transfers {
-    if id < count and @start.under_way.has(id) and transfer.pump is some(pump) { @named.has(pump) }
+    if @start.under_way.has(id) and transfer.pump is some(pump) { @named.has(pump) }
   }
 }
 
 pub fn read_plan(text: Str, network: Network) -> Plan {
   claim if succeeds { result.explains_stops_before(result.steps.size) }
-  claim if succeeds { result.explains_transfers(result.transfers.size) }
+  claim if succeeds { result.explains_transfers() }
 
   var reader = Reader { equipment: equipment_by_tag(network) }, mistakes = Mistakes()
   for row, line in read_lines(text) {
@@ -113,13 +112,9 @@ fn check_starting_transfers(
   network: Network,
   edit mistakes: Mistakes,
 ) {
-  claim mistakes.found.is_empty()
-    == ((old mistakes).found.is_empty() and plan.explains_transfers(plan.transfers.size))
+  claim mistakes.found.is_empty() == ((old mistakes).found.is_empty() and plan.explains_transfers())
 
   for id, transfer in plan.transfers {
-    invariant mistakes.found.is_empty()
-      == ((old mistakes).found.is_empty() and plan.explains_transfers(id))
-
     if plan.start.under_way.has(id) and transfer.pump is some(link) and not plan.named.has(link) {
       pump = network.links[link].name()
       mistakes.add(places[id], "this transfer is by {pump}, but {ask_for_state(pump)}")
