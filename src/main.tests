@@ -1,22 +1,42 @@
 // These tests run the real main on a simulated machine.
 import random
-import server/scenarios { CommandResult, run_command, write_file }
+import server/scenarios { CommandResult, run_command }
 import ./crowded { crowded_draft }
 import ./expected { expected_review }
 import ./model { random_trial }
 import ./sheets { Sheet }
+import ./sites {
+  gravity_line, guarded_sources, loading_line, pumped_line, pumps_in_series, two_sources,
+}
 import ./terminals { random_site }
 
-const site = """
-       V1      P1         V3
-  [T1]-X---+--(>)-->------X--[T3]
-           |
-  [T2]-X---+
-       V2
-  """
+// Runs the real main on a simulated machine, where the diagram's file is "site" and the plan's is
+// "plan".
+pub fn run_tool(arguments: Str, diagram: [u8], plan: [u8]) -> CommandResult {
+  var result = CommandResult {}
+  scenarios.run(main, autostart: false, files: [("site", diagram), ("plan", plan)], () => {
+    result = run_command(arguments)
+  })
 
-fn with_tool(scene: fn()) {
-  scenarios.run(main, autostart: false, files: [("site", site)], scene)
+  result
+}
+
+pub fn listing_of(diagram: [u8]) -> CommandResult { run_tool("site", diagram, "") }
+
+pub fn review_of(diagram: [u8], plan: [u8]) -> CommandResult {
+  run_tool("--brief site plan", diagram, plan)
+}
+
+pub fn full_review_of(diagram: [u8], plan: [u8]) -> CommandResult {
+  run_tool("site plan", diagram, plan)
+}
+
+// The problems that a review lists under its steps.
+pub fn problems_of(diagram: Str, plan: Str) -> List<Text> {
+  result = review_of(diagram, plan)
+  problems = result.stdout.lines().filter_map(line => "{try line.strip_prefix("  PROBLEM  ")}")
+  expect result.exit_code == if problems.is_empty() { 0 } else { 1 }
+  problems
 }
 
 test "lists a diagram's equipment" with scenarios {
@@ -40,48 +60,32 @@ test "lists a diagram's equipment" with scenarios {
       V2, T2
 
     """
-  with_tool(() => { expect run_command("site") == CommandResult { stdout } })
+  expect listing_of(two_sources) == CommandResult { stdout }
 }
 
 test "lists a fitting that's bypassed, and a pipe that joins nothing" with scenarios {
-  with_tool(() => {
-    write_file("site", "      N1\n[A]-+->-+ *-*\n    +---+")
-    expect run_command("site").stdout
-      .ends_with("joins\n  N1 (bypassed), N1 (bypassed), A\n  nothing\n")
-  })
+  expect listing_of("      N1\n[A]-+->-+ *-*\n    +---+").stdout
+    .ends_with("joins\n  N1 (bypassed), N1 (bypassed), A\n  nothing\n")
 }
 
 test "a diagram that's refused exits with 2, and says where each mistake is" with scenarios {
   stderr = """
-    bad:1:6: V1 isn't near a symbol that needs a tag
-    bad:3:6: this valve has no tag
+    site:1:6: V1 isn't near a symbol that needs a tag
+    site:3:6: this valve has no tag
 
     """
-  with_tool(() => {
-    write_file("bad", "     V1\n\n[T1]-X-[T2]")
-    expect run_command("bad") == CommandResult { exit_code: 2, stderr }
-  })
+  expect listing_of("     V1\n\n[T1]-X-[T2]") == CommandResult { exit_code: 2, stderr }
 }
 
 test "a file that's missing or isn't text exits with 2" with scenarios {
-  with_tool(() => {
-    expect run_command("x")
-      == CommandResult { exit_code: 2, stderr: "valvecheck: x: no such file or folder\n" }
-    write_file("binary", [0xff])
-    expect run_command("binary").exit_code == 2
-  })
+  expect run_tool("x", two_sources, "")
+    == CommandResult { exit_code: 2, stderr: "valvecheck: x: no such file or folder\n" }
+  expect listing_of([0xff]).exit_code == 2
 }
 
 test "a wrong command line exits with 2" with scenarios {
-  with_tool(() => {
-    expect run_command("").exit_code == 2
-    expect run_command("--help").stdout.contains("usage")
-  })
-}
-
-fn review_of(plan: Str) -> CommandResult {
-  write_file("plan", plan)
-  run_command("--brief site plan")
+  expect run_tool("", two_sources, "").exit_code == 2
+  expect run_tool("--help", two_sources, "").stdout.contains("usage")
 }
 
 test "a safe plan exits with 0" with scenarios {
@@ -103,7 +107,7 @@ test "a safe plan exits with 0" with scenarios {
 
     """
   plan = "allow T1 -> T3\ninitially open V3\ninitially closed *\nopen V1\nstart P1"
-  with_tool(() => { expect review_of(plan) == CommandResult { stdout } })
+  expect review_of(two_sources, plan) == CommandResult { stdout }
 }
 
 test "a plan with problems exits with 1, though its last step is safe" with scenarios {
@@ -132,89 +136,70 @@ test "a plan with problems exits with 1, though its last step is safe" with scen
 
     """
   plan = "allow T1 -> T2\ninitially open V1\ninitially closed V3\nclose V2\nstart P1\nstop P1"
-  with_tool(() => {
-    expect review_of(plan) == CommandResult { exit_code: 1, stdout }
-  })
+  expect review_of(two_sources, plan) == CommandResult { exit_code: 1, stdout }
 }
 
 test "names a backward pump, a path with no valve and a pump that leads nowhere" with scenarios {
-  with_tool(() => {
-    write_file("site", "    P1\n[A]-(>)-[B]-[C]-(>)-*\n                P2")
-    lines = review_of("initially running P2").stdout.lines()
-    expect lines.has("  PROBLEM  B can reach A through P1 (backward)")
-    expect lines.has("  PROBLEM  B can reach C with no valve to close")
-    expect lines.has("  PROBLEM  P2 is running with no open outlet: its pipes lead to no tank")
-  })
+  diagram = "    P1\n[A]-(>)-[B]-[C]-(>)-*\n                P2"
+  lines = review_of(diagram, "initially running P2").stdout.lines()
+  expect lines.has("  PROBLEM  B can reach A through P1 (backward)")
+  expect lines.has("  PROBLEM  B can reach C with no valve to close")
+  expect lines.has("  PROBLEM  P2 is running with no open outlet: its pipes lead to no tank")
 }
 
 test "a plan that's refused gets no review" with scenarios {
-  with_tool(() => {
-    expect review_of("open V1\nopen V33")
-      == CommandResult { exit_code: 2, stderr: "plan:2:6: the diagram has no V33\n" }
-  })
+  expect review_of(two_sources, "open V1\nopen V33")
+    == CommandResult { exit_code: 2, stderr: "plan:2:6: the diagram has no V33\n" }
 }
 
 test "a refusal's column counts characters, however many bytes they take" with scenarios {
   odd = each("–", "-", "ü", "\u{301}", "🛢")
-  with_tool(() => {
-    write_file("site", "         V1\n[TK-1]---X---[JETTY]\n")
-    expect review_of("allow TK{odd}1 → JETTY\n") == CommandResult {
-      exit_code: 2,
-      stderr: "plan:1:12: write allow T1 -> T2, or allow T1 <-> T2 for both ways\n",
-    }
+  diagram = "         V1\n[TK-1]---X---[JETTY]\n"
+  expect review_of(diagram, "allow TK{odd}1 → JETTY\n") == CommandResult {
+    exit_code: 2,
+    stderr: "plan:1:12: write allow T1 -> T2, or allow T1 <-> T2 for both ways\n",
+  }
 
-    expect review_of("\tswitch V{odd}{odd}1, → V2").stderr.starts_with("plan:1:15: ")
+  expect review_of(diagram, "\tswitch V{odd}{odd}1, → V2").stderr.starts_with("plan:1:15: ")
 
-    write_file("site", "[A]-* # {odd}{odd}\r[B]-*")
-    expect run_command("site").stderr.starts_with("site:1:11: ")
-  })
+  expect listing_of("[A]-* # {odd}{odd}\r[B]-*").stderr.starts_with("site:1:11: ")
 }
 
 test "a carriage return after a note doesn't hide the next line" with scenarios {
   advice = "this may or may not end the line. Replace it with an ordinary line break\n"
-  with_tool(() => {
-    expect review_of("initially closed *\nopen V1 # Süd\ropen V2")
-      == CommandResult { exit_code: 2, stderr: "plan:2:14: {advice}" }
+  expect review_of(two_sources, "initially closed *\nopen V1 # Süd\ropen V2")
+    == CommandResult { exit_code: 2, stderr: "plan:2:14: {advice}" }
 
-    write_file("site", "[A]-* # spare\r[B]---[C]")
-    expect review_of("") == CommandResult { exit_code: 2, stderr: "site:1:14: {advice}" }
-  })
+  expect review_of("[A]-* # spare\r[B]---[C]", "")
+    == CommandResult { exit_code: 2, stderr: "site:1:14: {advice}" }
 }
 
 test "a # in a tag doesn't hide the rest of its line" with scenarios {
   advice = "a tag can't have a # in it. If this begins a note, put a space"
-  with_tool(() => {
-    expect review_of("initially open V1#A V2\ninitially closed *")
-      == CommandResult { exit_code: 2, stderr: "plan:1:18: {advice} before it\n" }
+  expect review_of(two_sources, "initially open V1#A V2\ninitially closed *")
+    == CommandResult { exit_code: 2, stderr: "plan:1:18: {advice} before it\n" }
 
-    write_file("site", "    V2  V#1\n[A]-X---X-[B]")
-    expect review_of("initially open V#1 V2\ninitially closed *\nopen V#1")
-      == CommandResult { exit_code: 2, stderr: "site:1:10: {advice} after it\n" }
-  })
+  expect review_of(
+    "    V2  V#1\n[A]-X---X-[B]",
+    "initially open V#1 V2\ninitially closed *\nopen V#1",
+  ) == CommandResult { exit_code: 2, stderr: "site:1:10: {advice} after it\n" }
 }
 
 test "a tag such as VALVE #2 doesn't hide the rest of its line" with scenarios {
   advice = "a tag can't have a # in it. If this begins a note, put a space after it\n"
-  with_tool(() => {
-    write_file("site", "      V1\n[A]---X---[B]\n\n      VALVE\n[C]---X---[D]\n")
-    expect review_of("allow C <-> D\ninitially open VALVE #2 V1\ninitially closed *\n")
-      == CommandResult { exit_code: 2, stderr: "plan:2:22: {advice}" }
+  diagram = "      V1\n[A]---X---[B]\n\n      VALVE\n[C]---X---[D]\n"
+  expect review_of(diagram, "allow C <-> D\ninitially open VALVE #2 V1\ninitially closed *\n")
+    == CommandResult { exit_code: 2, stderr: "plan:2:22: {advice}" }
 
-    write_file("site", "      VALVE #2\n[A]---X---[B]\n")
-    expect run_command("site") == CommandResult { exit_code: 2, stderr: "site:1:13: {advice}" }
-  })
+  expect listing_of("      VALVE #2\n[A]---X---[B]\n")
+    == CommandResult { exit_code: 2, stderr: "site:1:13: {advice}" }
 }
-
-const pumped_site = "      V1   P1    V2\n[A]---X----(>)---X---[B]\n"
 
 test "a plan that stops a pump that it never started is refused" with scenarios {
   stderr = "plan:4:1: this stops P1, but nothing says how it stood at the start. "
     + "Write initially running P1 or initially stopped P1 before the first step\n"
-  with_tool(() => {
-    write_file("site", pumped_site)
-    expect review_of("allow A <-> B\ninitially open *\nclose V2\nstop P1\n")
-      == CommandResult { exit_code: 2, stderr }
-  })
+  expect review_of(pumped_line, "allow A <-> B\ninitially open *\nclose V2\nstop P1\n")
+    == CommandResult { exit_code: 2, stderr }
 }
 
 test "a pump that's said to be running is checked until it's stopped" with scenarios {
@@ -238,11 +223,8 @@ test "a pump that's said to be running is checked until it's stopped" with scena
       No tanks are connected.
 
     """
-  with_tool(() => {
-    write_file("site", pumped_site)
-    expect review_of("allow A <-> B\ninitially open *\ninitially running P1\nclose V2\nstop P1\n")
-      == CommandResult { exit_code: 1, stdout }
-  })
+  plan = "allow A <-> B\ninitially open *\ninitially running P1\nclose V2\nstop P1\n"
+  expect review_of(pumped_line, plan) == CommandResult { exit_code: 1, stdout }
 }
 
 test "a step may confirm that a pump is stopped, or that a valve is closed" with scenarios {
@@ -269,10 +251,7 @@ test "a step may confirm that a pump is stopped, or that a valve is closed" with
       No tanks are connected.
 
     """
-  with_tool(() => {
-    write_file("site", pumped_site)
-    expect review_of(plan) == CommandResult { stdout }
-  })
+  expect review_of(pumped_line, plan) == CommandResult { stdout }
 }
 
 test "a tank that sits on a pipe is refused, even if it has another" with scenarios {
@@ -282,25 +261,21 @@ test "a tank that sits on a pipe is refused, even if it has another" with scenar
     site:1:12: TK-2 touches the side of the pipework at 2:12, {advice}
 
     """
-  with_tool(() => {
-    write_file("site", " [TK-1]    [TK-2]     V1\n*---------------------X---[JETTY]\n")
-    expect review_of("initially closed *\n") == CommandResult { exit_code: 2, stderr }
+  diagram = " [TK-1]    [TK-2]     V1\n*---------------------X---[JETTY]\n"
+  expect review_of(diagram, "initially closed *\n") == CommandResult { exit_code: 2, stderr }
 
-    write_file("site", "         V1\n[TK-1]---X---[TK-2]\n          *----------[SLOPS]\n")
-    expect review_of("initially closed *\n") == CommandResult {
-      exit_code: 2,
-      stderr: "site:2:14: TK-2 touches the side of the pipework at 3:14, {advice}\n",
-    }
-  })
+  piped = "         V1\n[TK-1]---X---[TK-2]\n          *----------[SLOPS]\n"
+  expect review_of(piped, "initially closed *\n") == CommandResult {
+    exit_code: 2,
+    stderr: "site:2:14: TK-2 touches the side of the pipework at 3:14, {advice}\n",
+  }
 }
 
 test "a tank that nothing runs into is refused, even with no plan" with scenarios {
   stderr = "site:4:1: nothing runs into SPARE. "
     + "Draw its pipe, or if it's a spare, a capped stub such as [SPARE]-*\n"
-  with_tool(() => {
-    write_file("site", "      V1\n[A]---X---[B]\n\n[SPARE]\n")
-    expect run_command("site") == CommandResult { exit_code: 2, stderr }
-  })
+  expect listing_of("      V1\n[A]---X---[B]\n\n[SPARE]\n")
+    == CommandResult { exit_code: 2, stderr }
 }
 
 test "tanks may touch each other, and a spare one may have a capped stub" with scenarios {
@@ -320,10 +295,9 @@ test "tanks may touch each other, and a spare one may have a capped stub" with s
       PROBLEM  T4 can reach T2 through V2
 
     """
-  with_tool(() => {
-    write_file("site", "       V1\n[T1]---X---[T3]\n[T2]---X---[T4]\n       V2      *-[SPARE]\n")
-    expect review_of("initially closed *\nopen V2\n") == CommandResult { exit_code: 1, stdout }
-  })
+  diagram = "       V1\n[T1]---X---[T3]\n[T2]---X---[T4]\n       V2      *-[SPARE]\n"
+  expect review_of(diagram, "initially closed *\nopen V2\n")
+    == CommandResult { exit_code: 1, stdout }
 }
 
 test "a branch that's lost to a note, a tag or a valve's side is refused at its +" with scenarios {
@@ -334,29 +308,16 @@ test "a branch that's lost to a note, a tag or a valve's side is refused at its 
   )
   advice = "this + neither turns nor branches. Finish the branch, or type a plain pipe"
   stderr = places.map(place => "site:{place}: {advice}\n").join("")
-  with_tool(() => {
-    write_file("site", diagram)
-    expect review_of("allow A -> B\nallow C <-> D\n") == CommandResult { exit_code: 2, stderr }
-    expect run_command("site") == CommandResult { exit_code: 2, stderr }
-  })
+  expect review_of(diagram, "allow A -> B\nallow C <-> D\n")
+    == CommandResult { exit_code: 2, stderr }
+  expect listing_of(diagram) == CommandResult { exit_code: 2, stderr }
 }
 
 test "two valves side by side aren't taken for a one-way valve's tag" with scenarios {
   stderr = "site:1:7: XX may be valves or a tag. "
     + "Write X for one valve or X-X for two, or give the tag another letter or a digit\n"
-  with_tool(() => {
-    write_file("site", "[A]--+XX+--[B]\n     v  |\n     *  *\n")
-    expect review_of("") == CommandResult { exit_code: 2, stderr }
-  })
-}
-
-// The problems that a review lists under its steps.
-fn problems_of(diagram: Str, plan: Str) -> List<Text> {
-  write_file("site", diagram)
-  result = review_of(plan)
-  problems = result.stdout.lines().filter_map(line => "{try line.strip_prefix("  PROBLEM  ")}")
-  expect result.exit_code == if problems.is_empty() { 0 } else { 1 }
-  problems
+  expect review_of("[A]--+XX+--[B]\n     v  |\n     *  *\n", "")
+    == CommandResult { exit_code: 2, stderr }
 }
 
 test "names what cuts off a pump's inlet in reading order, and not nearest first" with scenarios {
@@ -372,51 +333,36 @@ test "names what cuts off a pump's inlet in reading order, and not nearest first
     + "allow C -> B\nallow C -> D\nallow C -> E"
   problem = "P1 is running with no open inlet: cut off by V1 (closed), V3 (position unknown), "
     + "P2 (facing the other way), one-way valve at 6:15 (facing the other way)"
-  with_tool(() => { expect problems_of(diagram, plan) == [problem] })
+  expect problems_of(diagram, plan) == [problem]
 }
 
 test "a pump may draw from no tank, and a bypassed valve isn't to blame" with scenarios {
   diagram = each("    V1  P1\n*-+-X-+-(>)-[A]\n  +---+", "  P1\n*-(>)-[A]")
-  with_tool(() => {
-    expect problems_of(diagram, "initially closed *\nstart P1")
-      == ["P1 is running with no open inlet: its pipes come from no tank"]
-  })
+  expect problems_of(diagram, "initially closed *\nstart P1")
+    == ["P1 is running with no open inlet: its pipes come from no tank"]
 }
 
 test "an inlet may be through a stopped pump, or from any tank by a bypass" with scenarios {
-  with_tool(() => {
-    expect problems_of("    P1  P2\n[A]-(>)-(>)->-[B]", "allow A -> B\nstart P2").is_empty()
-    expect problems_of("  P1\n+-(>)-+-[A]\n+-----+", "start P1").is_empty()
-  })
+  expect problems_of("    P1  P2\n[A]-(>)-(>)->-[B]", "allow A -> B\nstart P2").is_empty()
+  expect problems_of("  P1\n+-(>)-+-[A]\n+-----+", "start P1").is_empty()
 }
 
 test "a transfer's steps are headed with the diagram's spelling" with scenarios {
-  with_tool(() => {
-    review = review_of("BEGIN t1 <-> t3 BY p1\nEND t1 <-> t3").stdout
-    expect review.lines().filter(line => line.starts_with("STEP"))
-      == ["STEP 1: begin T1 <-> T3 by P1", "STEP 2: end T1 <-> T3"]
-  })
+  review = review_of(two_sources, "BEGIN t1 <-> t3 BY p1\nEND t1 <-> t3").stdout
+  expect review.lines().filter(line => line.starts_with("STEP"))
+    == ["STEP 1: begin T1 <-> T3 by P1", "STEP 2: end T1 <-> T3"]
 }
 
 test "a transfer that's never lined up is a problem even in a plan of no steps" with scenarios {
-  with_tool(() => {
-    expect problems_of(site, "initially closed *\ninitially transferring T1 -> T3")
-      == ["T1 -> T3 was never lined up"]
-  })
+  expect problems_of(two_sources, "initially closed *\ninitially transferring T1 -> T3")
+    == ["T1 -> T3 was never lined up"]
 }
 
 test "transfers that fail at the same step are listed in the order begun" with scenarios {
   plan = "initially closed *\nbegin T2 -> T3\nbegin T1 -> T3\nbegin T1 -> T2\nend T1 -> T3"
-  with_tool(() => {
-    expect problems_of(site, plan)
-      == ["T2 -> T3", "T1 -> T3", "T1 -> T2"].map(name => "{name} was never lined up")
-  })
+  expect problems_of(two_sources, plan)
+    == ["T2 -> T3", "T1 -> T3", "T1 -> T2"].map(name => "{name} was never lined up")
 }
-
-const loading_site = """
-        V1   P1        V2
-  [A]---X----(>)--->---X---[B]
-  """
 
 test "a plan that carries out its transfer, and shuts the line again, passes" with scenarios {
   plan = """
@@ -462,10 +408,7 @@ test "a plan that carries out its transfer, and shuts the line again, passes" wi
       No tanks are connected.
 
     """
-  with_tool(() => {
-    write_file("site", loading_site)
-    expect review_of(plan) == CommandResult { stdout }
-  })
+  expect review_of(loading_line, plan) == CommandResult { stdout }
 }
 
 test "a line that's left open is reported, and a repeat has to be lined up again" with scenarios {
@@ -512,10 +455,7 @@ test "a line that's left open is reported, and a repeat has to be lined up again
       PROBLEM  A -> B by P1 was never lined up
 
     """
-  with_tool(() => {
-    write_file("site", loading_site)
-    expect review_of(plan) == CommandResult { exit_code: 1, stdout }
-  })
+  expect review_of(loading_line, plan) == CommandResult { exit_code: 1, stdout }
 }
 
 test "a plan that starts with a pumped transfer has to say how the pump stood" with scenarios {
@@ -523,19 +463,11 @@ test "a plan that starts with a pumped transfer has to say how the pump stood" w
   steps = "close V2\nopen V2\nstart P1\n"
   stderr = "plan:2:1: this transfer is by P1, but nothing says how it stood at the start. "
     + "Write initially running P1 or initially stopped P1 before the first step\n"
-  with_tool(() => {
-    write_file("site", loading_site)
-    expect review_of(heading + steps) == CommandResult { exit_code: 2, stderr }
-    expect problems_of(loading_site, "{heading}initially stopped P1\n{steps}").is_empty()
-    expect problems_of(loading_site, "initially running P1\n{heading}{steps}")
-      == ["P1 is running with no open outlet: held in by V2 (closed)"]
-  })
+  expect review_of(loading_line, heading + steps) == CommandResult { exit_code: 2, stderr }
+  expect problems_of(loading_line, "{heading}initially stopped P1\n{steps}").is_empty()
+  expect problems_of(loading_line, "initially running P1\n{heading}{steps}")
+    == ["P1 is running with no open outlet: held in by V2 (closed)"]
 }
-
-const gravity_site = """
-        V1
-  [A]---X---[B]
-  """
 
 test "a transfer through a valve of unknown position is allowed, but isn't lined up"
     with scenarios {
@@ -565,19 +497,8 @@ test "a transfer through a valve of unknown position is allowed, but isn't lined
       No tanks are connected.
 
     """
-  with_tool(() => {
-    write_file("site", gravity_site)
-    expect review_of(plan) == CommandResult { exit_code: 1, stdout }
-  })
+  expect review_of(gravity_line, plan) == CommandResult { exit_code: 1, stdout }
 }
-
-const jetty_site = """
-         V1
-  [T1]---X--->---+   P1        V3
-                 +---(>)--->---X---[JETTY]
-  [T2]---X--->---+
-         V2
-  """
 
 test "an outlet's problem comes before an inlet's, and that before a transfer's" with scenarios {
   plan = """
@@ -619,10 +540,7 @@ test "an outlet's problem comes before an inlet's, and that before a transfer's"
       Position unknown: V2
 
     """
-  with_tool(() => {
-    write_file("site", jetty_site)
-    expect review_of(plan) == CommandResult { exit_code: 1, stdout }
-  })
+  expect review_of(guarded_sources, plan) == CommandResult { exit_code: 1, stdout }
 }
 
 test "two transfers may overlap in a changeover" with scenarios {
@@ -666,10 +584,7 @@ test "two transfers may overlap in a changeover" with scenarios {
       running  P1 has an outlet to JETTY through V3
 
     """
-  with_tool(() => {
-    write_file("site", jetty_site)
-    expect review_of(plan) == CommandResult { stdout }
-  })
+  expect review_of(guarded_sources, plan) == CommandResult { stdout }
 }
 
 test "a switch has one heading and one drawing" with scenarios {
@@ -713,11 +628,7 @@ test "a switch has one heading and one drawing" with scenarios {
       running  P1 has an outlet to JETTY through V3
 
     """
-  with_tool(() => {
-    write_file("site", jetty_site)
-    write_file("plan", plan)
-    expect run_command("site plan") == CommandResult { stdout }
-  })
+  expect full_review_of(guarded_sources, plan) == CommandResult { stdout }
 }
 
 test "a switch lines up just the transfers that are lined up once it's done" with scenarios {
@@ -755,10 +666,7 @@ test "a switch lines up just the transfers that are lined up once it's done" wit
       running  P1 has an outlet to JETTY through V3
 
     """
-  with_tool(() => {
-    write_file("site", jetty_site)
-    expect review_of(plan) == CommandResult { stdout }
-  })
+  expect review_of(guarded_sources, plan) == CommandResult { stdout }
 }
 
 test "a connection that a switch leaves open is listed once" with scenarios {
@@ -786,10 +694,7 @@ test "a connection that a switch leaves open is listed once" with scenarios {
       No tanks are connected.
 
     """
-  with_tool(() => {
-    write_file("site", jetty_site)
-    expect review_of(plan) == CommandResult { exit_code: 1, stdout }
-  })
+  expect review_of(guarded_sources, plan) == CommandResult { exit_code: 1, stdout }
 }
 
 test "a switch may move valves of unknown position, or change nothing" with scenarios {
@@ -815,10 +720,7 @@ test "a switch may move valves of unknown position, or change nothing" with scen
       No tanks are connected.
 
     """
-  with_tool(() => {
-    write_file("site", jetty_site)
-    expect review_of(plan) == CommandResult { stdout }
-  })
+  expect review_of(guarded_sources, plan) == CommandResult { stdout }
 }
 
 test "a switch may shut a pump's outlet" with scenarios {
@@ -846,10 +748,7 @@ test "a switch may shut a pump's outlet" with scenarios {
       No tanks are connected.
 
     """
-  with_tool(() => {
-    write_file("site", jetty_site)
-    expect review_of(plan) == CommandResult { exit_code: 1, stdout }
-  })
+  expect review_of(guarded_sources, plan) == CommandResult { exit_code: 1, stdout }
 }
 
 test "a plan with a mistake in a switch gets no review" with scenarios {
@@ -861,11 +760,8 @@ test "a plan with a mistake in a switch gets no review" with scenarios {
       "3:1: write switch V1 to V2, which opens V2 and then closes V1",
     ),
   )
-  with_tool(() => {
-    write_file("site", jetty_site)
-    expect review_of("initially closed *\n{steps}\n")
-      == CommandResult { exit_code: 2, stderr: "plan:{mistake}\n" }
-  })
+  expect review_of(guarded_sources, "initially closed *\n{steps}\n")
+    == CommandResult { exit_code: 2, stderr: "plan:{mistake}\n" }
 }
 
 test "tanks that are connected only partway through a switch fail the plan" with scenarios {
@@ -887,53 +783,38 @@ test "tanks that are connected only partway through a switch fail the plan" with
 
     """
   plan = "allow T1 -> T3\nallow T2 -> T3\ninitially open *\ninitially closed V2\nswitch V1 to V2"
-  with_tool(() => {
-    expect review_of(plan) == CommandResult { exit_code: 1, stdout }
-  })
+  expect review_of(two_sources, plan) == CommandResult { exit_code: 1, stdout }
 }
 
 test "a switch's first valve stands as it did until the second is open" with scenarios {
-  with_tool(() => {
-    expect problems_of(site, "initially closed *\nswitch V1 to V2").is_empty()
-    expect problems_of(site, "allow T2 -> T1\ninitially closed V2 V3\nswitch V1 to V2")
-      == ["T1 might reach T2 through V1 (position unknown), V2 during the switch"]
-  })
+  expect problems_of(two_sources, "initially closed *\nswitch V1 to V2").is_empty()
+  expect problems_of(two_sources, "allow T2 -> T1\ninitially closed V2 V3\nswitch V1 to V2")
+    == ["T1 might reach T2 through V1 (position unknown), V2 during the switch"]
 }
 
 test "a connection that a switch shuts is listed again only if it became certain" with scenarios {
   plan = "allow T2 -> T1\ninitially open V1\ninitially closed V3\nswitch V1 to V2"
-  with_tool(() => {
-    expect problems_of(site, "initially open V2\n{plan}") == ["T1 can reach T2 through V1, V2"]
-    expect problems_of(site, plan) == [
-      "T1 might reach T2 through V1, V2 (position unknown)",
-      "T1 can reach T2 through V1, V2 during the switch",
-    ]
-  })
+  expect problems_of(two_sources, "initially open V2\n{plan}") == ["T1 can reach T2 through V1, V2"]
+  expect problems_of(two_sources, plan) == [
+    "T1 might reach T2 through V1, V2 (position unknown)",
+    "T1 can reach T2 through V1, V2 during the switch",
+  ]
 }
 
 test "a transfer covers its line partway through a switch, but isn't lined up by it"
     with scenarios {
   plan = "initially open V1\ninitially closed V2\ninitially transferring A <-> B\nswitch V1 to V2"
-  with_tool(() => {
-    expect problems_of("    V1  V2\n[A]-X---X-[B]", plan) == ["A <-> B was never lined up"]
-  })
+  expect problems_of("    V1  V2\n[A]-X---X-[B]", plan) == ["A <-> B was never lined up"]
 }
 
 test "an overlap passes with an allow, or as separate steps inside a transfer" with scenarios {
   states = "initially open V1\ninitially closed *"
-  with_tool(() => {
-    expect problems_of(site, "{states}\nallow T1 <-> T2\nswitch V1 to V2").is_empty()
-    expect problems_of(site, "{states}\nbegin T1 <-> T2\nopen V2\nclose V1\nend T1 <-> T2")
-      .is_empty()
-    expect problems_of(site, "{states}\nbegin T1 <-> T2\nswitch V1 to V2\nend T1 <-> T2")
-      == ["T1 <-> T2 was never lined up"]
-  })
+  expect problems_of(two_sources, "{states}\nallow T1 <-> T2\nswitch V1 to V2").is_empty()
+  expect problems_of(two_sources, "{states}\nbegin T1 <-> T2\nopen V2\nclose V1\nend T1 <-> T2")
+    .is_empty()
+  expect problems_of(two_sources, "{states}\nbegin T1 <-> T2\nswitch V1 to V2\nend T1 <-> T2")
+    == ["T1 <-> T2 was never lined up"]
 }
-
-const series_site = """
-        P1      P2
-  [A]---(>)-----(>)----->---[B]
-  """
 
 test "pumps in series can be started, and line up their transfer once both run" with scenarios {
   plan = """
@@ -962,15 +843,12 @@ test "pumps in series can be started, and line up their transfer once both run" 
       running  P2 has an outlet to B with no valve to close
 
     """
-  with_tool(() => {
-    write_file("site", series_site)
-    expect review_of(plan) == CommandResult { stdout }
-    expect review_of(plan.replace("initially stopped P2\n", "")) == CommandResult {
-      exit_code: 2,
-      stderr: "plan:1:1: this transfer is by P2, but nothing says how it stood at the start. "
-        + "Write initially running P2 or initially stopped P2 before the first step\n",
-    }
-  })
+  expect review_of(pumps_in_series, plan) == CommandResult { stdout }
+  expect review_of(pumps_in_series, plan.replace("initially stopped P2\n", "")) == CommandResult {
+    exit_code: 2,
+    stderr: "plan:1:1: this transfer is by P2, but nothing says how it stood at the start. "
+      + "Write initially running P2 or initially stopped P2 before the first step\n",
+  }
 }
 
 test "a transfer may overlap one that goes the other way" with scenarios {
@@ -1013,18 +891,12 @@ test "a transfer may overlap one that goes the other way" with scenarios {
       No tanks are connected.
 
     """
-  with_tool(() => {
-    write_file("site", gravity_site)
-    expect review_of(plan) == CommandResult { exit_code: 1, stdout }
-  })
+  expect review_of(gravity_line, plan) == CommandResult { exit_code: 1, stdout }
 }
 
 test "an end with its tanks swapped is refused, even for a two-way transfer" with scenarios {
-  with_tool(() => {
-    write_file("site", gravity_site)
-    expect review_of("initially closed V1\nbegin A <-> B\nend B <-> A\n")
-      == CommandResult { exit_code: 2, stderr: "plan:3:1: no transfer from B to A is under way\n" }
-  })
+  expect review_of(gravity_line, "initially closed V1\nbegin A <-> B\nend B <-> A\n")
+    == CommandResult { exit_code: 2, stderr: "plan:3:1: no transfer from B to A is under way\n" }
 }
 
 test "the full review draws the diagram" with scenarios {
@@ -1048,10 +920,8 @@ test "the full review draws the diagram" with scenarios {
       allowed  T1 can reach T3 through V1, P1, V3
 
     """
-  with_tool(() => {
-    write_file("plan", "allow T1 -> T3\ninitially open V1 V3\ninitially closed V2")
-    expect run_command("site plan") == CommandResult { stdout }
-  })
+  expect full_review_of(two_sources, "allow T1 -> T3\ninitially open V1 V3\ninitially closed V2")
+    == CommandResult { stdout }
 }
 
 test "a blocked pump's pipe is drawn as open at a crossing only once a tank can reach it"
@@ -1108,11 +978,8 @@ test "a blocked pump's pipe is drawn as open at a crossing only once a tank can 
       No tanks are connected.
 
     """
-  with_tool(() => {
-    write_file("site", diagram)
-    write_file("plan", "initially closed *\nstart P1\nopen XV1\n")
-    expect run_command("site plan") == CommandResult { exit_code: 1, stdout }
-  })
+  expect full_review_of(diagram, "initially closed *\nstart P1\nopen XV1\n")
+    == CommandResult { exit_code: 1, stdout }
 }
 
 type Spacing = wide | crowded
@@ -1135,22 +1002,18 @@ fn words_of(review: Str) -> List<Str> {
 test "the whole review agrees with a plain model, on made-up terminals" (seed: u64) with scenarios {
   set_time_limit(120s)
   var rng = random.new(seed)
-  with_tool(
-    () => for spacing in Spacing.all {
-      sheet = random_sheet(spacing, edit rng)
-      trial = random_trial(sheet, edit rng)
-      write_file("site", sheet.text())
-      write_file("plan", trial.plan)
-      result = run_command("site plan")
-      review = expected_review(trial, result.stdout)
-      expect result.stderr == ""
-      expect result.stdout == review.text
-      expect result.exit_code == if review.has_problem { 1 } else { 0 }
+  for spacing in Spacing.all {
+    sheet = random_sheet(spacing, edit rng)
+    trial = random_trial(sheet, edit rng)
+    result = full_review_of(sheet.text(), trial.plan)
+    review = expected_review(trial, result.stdout)
+    expect result.stderr == ""
+    expect result.stdout == review.text
+    expect result.exit_code == if review.has_problem { 1 } else { 0 }
 
-      brief = run_command("--brief site plan")
-      expect brief.exit_code == result.exit_code and words_of(brief.stdout) == words_of(review.text)
-    }
-  )
+    brief = review_of(sheet.text(), trial.plan)
+    expect brief.exit_code == result.exit_code and words_of(brief.stdout) == words_of(review.text)
+  }
 }
 
 fn with_typos(text: Str, edit rng: random.Rng) -> List<u8> {
@@ -1168,20 +1031,58 @@ fn with_typos(text: Str, edit rng: random.Rng) -> List<u8> {
 test "files with typos get a review or a refusal, and never both" (seed: u64) with scenarios {
   set_time_limit(120s)
   var rng = random.new(seed)
-  with_tool(
-    () => for spacing in Spacing.all {
-      sheet = random_sheet(spacing, edit rng)
-      write_file("site", with_typos(sheet.text(), edit rng))
-      write_file("plan", with_typos(random_trial(sheet, edit rng).plan, edit rng))
-      result = run_command("site plan")
-      if result.exit_code == 2 {
-        expect result.stdout == "" and result.stderr != ""
-      } else {
-        expect result.exit_code is 0 | 1
-        expect result.stdout.starts_with("DESK REVIEW") and result.stderr == ""
-      }
+  for spacing in Spacing.all {
+    sheet = random_sheet(spacing, edit rng)
+    diagram = with_typos(sheet.text(), edit rng)
+    result = full_review_of(diagram, with_typos(random_trial(sheet, edit rng).plan, edit rng))
+    if result.exit_code == 2 {
+      expect result.stdout == "" and result.stderr != ""
+    } else {
+      expect result.exit_code is 0 | 1
+      expect result.stdout.starts_with("DESK REVIEW") and result.stderr == ""
     }
-  )
+  }
+}
+
+type File = site | plan
+
+// A made-up diagram, and a plan for it.
+data Files { site: Text, plan: Text }
+
+fn random_files(edit rng: random.Rng) -> Files {
+  sheet = random_sheet(:wide, edit rng)
+  Files { site: sheet.text(), plan: random_trial(sheet, edit rng).plan }
+}
+
+fn Files.text(self, file: File) -> Str {
+  match file {
+    :site => @site
+    :plan => @plan
+  }
+}
+
+// The review with one of the files typed differently.
+fn Files.review_with(self, file: File, retyped: Str) -> CommandResult {
+  match file {
+    :site => review_of(retyped, @plan)
+    :plan => review_of(@site, retyped)
+  }
+}
+
+// Tries ten of the ways to mistype each of two made-up files. Each has to be refused at its #.
+fn expect_refused_at_hash(seed: u64, slips_in: fn(Str) -> List<Text>) {
+  var rng = random.new(seed)
+  files = random_files(edit rng)
+  for file in File.all {
+    slips = slips_in(files.text(file))
+    for slip in rng.sample(slips, min(slips.size, 10)) {
+      // A diagram is tried alone, so that its refusal can't be the plan's.
+      result = if file is :site { listing_of(slip) } else { review_of(files.site, slip) }
+      above = slip.cut('#').0.split('\n').list()
+      expect result.exit_code == 2 and result.stdout == ""
+      expect result.stderr.starts_with("{file}:{above.size}:{above[above.size - 1].size + 1}: ")
+    }
+  }
 }
 
 // All that Unicode counts as the end of a line.
@@ -1213,21 +1114,14 @@ fn with_notes(text: Str, line_break: Str, edit rng: random.Rng) -> Text {
 test "notes never change a review, however their lines end" (seed: u64) with scenarios {
   set_time_limit(120s)
   var rng = random.new(seed)
-  sheet = random_sheet(:wide, edit rng)
-  files: List<(Text, Text)> = [("site", sheet.text()), ("plan", random_trial(sheet, edit rng).plan)]
-  with_tool(() => {
-    for (name, text) in files { write_file(name, text) }
-    plain = run_command("--brief site plan")
-    for (name, text) in files {
-      for line_break in line_breaks {
-        write_file(name, with_notes(text, line_break, edit rng))
-        result = run_command("--brief site plan")
-        if line_break.ends_with("\n") or result.exit_code != 2 { expect result == plain }
-      }
-
-      write_file(name, text)
+  files = random_files(edit rng)
+  plain = review_of(files.site, files.plan)
+  for file in File.all {
+    for line_break in line_breaks {
+      result = files.review_with(file, with_notes(files.text(file), line_break, edit rng))
+      if line_break.ends_with("\n") or result.exit_code != 2 { expect result == plain }
     }
-  })
+  }
 }
 
 // Every way to type a # between two characters of a word, which is a tag or a keyword.
@@ -1242,22 +1136,9 @@ fn with_split_word(text: Str) -> List<Text> {
   splits
 }
 
-test "a file with a # inside any of its words is refused" (seed: u64) with scenarios {
+test "a file with a # inside any of its words is refused at that #" (seed: u64) with scenarios {
   set_time_limit(120s)
-  var rng = random.new(seed)
-  sheet = random_sheet(:wide, edit rng)
-  files: List<(Text, Text)> = [("site", sheet.text()), ("plan", random_trial(sheet, edit rng).plan)]
-  with_tool(
-    () => for (name, text) in files {
-      splits = with_split_word(text)
-      for split in rng.sample(splits, min(splits.size, 10)) {
-        write_file(name, split)
-        expect run_command(if name == "site" { "site" } else { "--brief site plan" }).exit_code == 2
-      }
-
-      write_file(name, text)
-    }
-  )
+  expect_refused_at_hash(seed, with_split_word)
 }
 
 // Every way to type `mark` before a number, as a planner might in a tag.
@@ -1274,21 +1155,7 @@ fn with_marked_number(text: Str, mark: Str) -> List<Text> {
 
 test "a file with a # before any of its numbers is refused at that #" (seed: u64) with scenarios {
   set_time_limit(120s)
-  var rng = random.new(seed)
-  sheet = random_sheet(:wide, edit rng)
-  files: List<(Text, Text)> = [("site", sheet.text()), ("plan", random_trial(sheet, edit rng).plan)]
-  with_tool(
-    () => for (name, text) in files {
-      slips = ["#", " #", "\t#", ",#"].flat_map(mark => with_marked_number(text, mark))
-      for slip in rng.sample(slips, min(slips.size, 10)) {
-        write_file(name, slip)
-        result = run_command(if name == "site" { "site" } else { "--brief site plan" })
-        above = slip.cut('#').0.split('\n').list()
-        expect result.exit_code == 2 and result.stdout == ""
-        expect result.stderr.starts_with("{name}:{above.size}:{above[above.size - 1].size + 1}: ")
-      }
-
-      write_file(name, text)
-    }
-  )
+  expect_refused_at_hash(seed, text => {
+    ["#", " #", "\t#", ",#"].flat_map(mark => with_marked_number(text, mark))
+  })
 }
