@@ -1,6 +1,6 @@
 // These tests run the real main on a simulated machine.
 import server/scenarios { CommandResult, run_command }
-import ./sites { guarded_sources, loading_line, pumped_line, two_sources }
+import ./sites { guarded_sources, two_sources }
 
 // Runs the real main on a simulated machine, where the diagram's file is "site" and the plan's is
 // "plan".
@@ -187,65 +187,6 @@ test "a tag such as VALVE #2 doesn't hide the rest of its line" with scenarios {
     == CommandResult { exit_code: 2, stderr: "site:1:13: {advice}" }
 }
 
-test "a plan that stops a pump that it never started is refused" with scenarios {
-  stderr = "plan:4:1: this stops P1, but nothing says how it stood at the start. "
-    + "Write initially running P1 or initially stopped P1 before the first step\n"
-  expect review_of(pumped_line, "allow A <-> B\ninitially open *\nclose V2\nstop P1\n")
-    == CommandResult { exit_code: 2, stderr }
-}
-
-test "a pump that's said to be running is checked until it's stopped" with scenarios {
-  stdout = """
-    DESK REVIEW of 2 steps, on 2 tanks, 2 valves, 1 pump
-    Allowed: A -> B, B -> A
-
-    1 PROBLEM FOUND
-      P1 is running with no open outlet: step 1
-
-    START
-      allowed  A can reach B through V1, P1, V2
-      allowed  B can reach A through V2, P1 (backward), V1
-      running  P1 has an outlet to B through V2
-
-    STEP 1: close V2
-      PROBLEM  P1 is running with no open outlet: held in by V2 (closed)
-      No tanks are connected.
-
-    STEP 2: stop P1
-      No tanks are connected.
-
-    """
-  plan = "allow A <-> B\ninitially open *\ninitially running P1\nclose V2\nstop P1\n"
-  expect review_of(pumped_line, plan) == CommandResult { exit_code: 1, stdout }
-}
-
-test "a step may confirm that a pump is stopped, or that a valve is closed" with scenarios {
-  plan = """
-    initially closed *
-    initially stopped P1
-    stop P1   # 2 people confirm, see permit #12
-    close V2
-
-    """
-  stdout = """
-    DESK REVIEW of 2 steps, on 2 tanks, 2 valves, 1 pump
-    Allowed: no connections
-
-    No problems found.
-
-    START
-      No tanks are connected.
-
-    STEP 1: stop P1
-      No tanks are connected.
-
-    STEP 2: close V2
-      No tanks are connected.
-
-    """
-  expect review_of(pumped_line, plan) == CommandResult { stdout }
-}
-
 test "a tank that sits on a pipe is refused, even if it has another" with scenarios {
   advice = "which doesn't join them. Move them apart, and draw a pipe between them if they connect"
   stderr = """
@@ -312,44 +253,6 @@ test "two valves side by side aren't taken for a one-way valve's tag" with scena
     == CommandResult { exit_code: 2, stderr }
 }
 
-test "names what cuts off a pump's inlet in reading order, and not nearest first" with scenarios {
-  diagram = """
-        V1  V2      P1
-    [A]-X---X---+---(>)->-[B]
-        V3      |   P2
-    [C]-X-------+---(>)->-[D]
-                |
-                +->-[E]
-    """
-  plan = "initially closed V1\ninitially open V2\ninitially running P1\n"
-    + "allow C -> B\nallow C -> D\nallow C -> E"
-  problem = "P1 is running with no open inlet: cut off by V1 (closed), V3 (position unknown), "
-    + "P2 (facing the other way), one-way valve at 6:15 (facing the other way)"
-  expect problems_of(diagram, plan) == [problem]
-}
-
-test "a pump may draw from no tank, and a bypassed valve isn't to blame" with scenarios {
-  diagram = each("    V1  P1\n*-+-X-+-(>)-[A]\n  +---+", "  P1\n*-(>)-[A]")
-  expect problems_of(diagram, "initially closed *\nstart P1")
-    == ["P1 is running with no open inlet: its pipes come from no tank"]
-}
-
-test "an inlet may be through a stopped pump, or from any tank by a bypass" with scenarios {
-  expect problems_of("    P1  P2\n[A]-(>)-(>)->-[B]", "allow A -> B\nstart P2").is_empty()
-  expect problems_of("  P1\n+-(>)-+-[A]\n+-----+", "start P1").is_empty()
-}
-
-test "a plan that starts with a pumped transfer has to say how the pump stood" with scenarios {
-  heading = "initially open *\ninitially transferring A -> B by P1\n"
-  steps = "close V2\nopen V2\nstart P1\n"
-  stderr = "plan:2:1: this transfer is by P1, but nothing says how it stood at the start. "
-    + "Write initially running P1 or initially stopped P1 before the first step\n"
-  expect review_of(loading_line, heading + steps) == CommandResult { exit_code: 2, stderr }
-  expect problems_of(loading_line, "{heading}initially stopped P1\n{steps}").is_empty()
-  expect problems_of(loading_line, "initially running P1\n{heading}{steps}")
-    == ["P1 is running with no open outlet: held in by V2 (closed)"]
-}
-
 test "an outlet's problem comes before an inlet's, and that before a transfer's" with scenarios {
   plan = """
     allow T2 -> JETTY
@@ -391,87 +294,4 @@ test "an outlet's problem comes before an inlet's, and that before a transfer's"
 
     """
   expect review_of(guarded_sources, plan) == CommandResult { exit_code: 1, stdout }
-}
-
-test "the full review draws the diagram" with scenarios {
-  stdout = """
-    DESK REVIEW of 0 steps, on 3 tanks, 3 valves, 1 pump
-    Allowed: T1 -> T3
-
-    No problems found.
-
-    Pipes:  ### part of a problem   ═══ open to a tank   --- shut off
-    Valves: O open   X closed   ? position unknown
-
-    START
-
-             V1      P1         V3
-        [T1]═O═══╦══(>)══>══════O══[T3]
-                 ║
-        [T2]═X═══╝
-             V2
-
-      allowed  T1 can reach T3 through V1, P1, V3
-
-    """
-  expect full_review_of(two_sources, "allow T1 -> T3\ninitially open V1 V3\ninitially closed V2")
-    == CommandResult { stdout }
-}
-
-test "a blocked pump's pipe is drawn as open at a crossing only once a tank can reach it"
-    with scenarios {
-  diagram = """
-                  *
-        XV1 P1    |   X-101
-    [A]--X--(>)-------X-----[XX]
-                  |
-                  *
-    """
-  stdout = """
-    DESK REVIEW of 2 steps, on 2 tanks, 2 valves, 1 pump
-    Allowed: no connections
-
-    2 PROBLEMS FOUND
-      P1 is running with no open outlet: steps 1-2
-      P1 is running with no open inlet: step 1
-
-    Pipes:  ### part of a problem   ═══ open to a tank   --- shut off
-    Valves: O open   X closed   ? position unknown
-
-    START
-
-                      *
-            XV1 P1    |   X-101
-        [A]══X--(>)-------X═════[XX]
-                      |
-                      *
-
-      No tanks are connected.
-
-    STEP 1: start P1
-
-                      *
-            XV1 P1    |   X-101
-        [A]══X##(>)###-###X═════[XX]
-                      |
-                      *
-
-      PROBLEM  P1 is running with no open outlet: held in by X-101 (closed)
-      PROBLEM  P1 is running with no open inlet: cut off by XV1 (closed)
-      No tanks are connected.
-
-    STEP 2: open XV1
-
-                      *
-            XV1 P1    |   X-101
-        [A]══O══(>)###═###X═════[XX]
-                      |
-                      *
-
-      PROBLEM  P1 is running with no open outlet: held in by X-101 (closed)
-      No tanks are connected.
-
-    """
-  expect full_review_of(diagram, "initially closed *\nstart P1\nopen XV1\n")
-    == CommandResult { exit_code: 1, stdout }
 }

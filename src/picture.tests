@@ -1,5 +1,8 @@
+import server/scenarios { CommandResult }
 import ./checks { check_plan }
+import ./main { full_review_of }
 import ./plan { read_plan }
+import ./sites { two_sources }
 import ./tracing { read_diagram }
 
 // The picture of a plan's starting positions, without its margin.
@@ -54,4 +57,87 @@ test "an upright pipe that a pump can't draw from is open at a crossing only if 
 
 test "a tag's hyphen isn't highlighted, and a note can't control the terminal" {
   expect picture_of("[T-1]-* # Süd \u{1b}[2J", "") == "[T-1]═* // Süd \u{fffd}[2J"
+}
+
+test "the full review draws the diagram" with scenarios {
+  stdout = """
+    DESK REVIEW of 0 steps, on 3 tanks, 3 valves, 1 pump
+    Allowed: T1 -> T3
+
+    No problems found.
+
+    Pipes:  ### part of a problem   ═══ open to a tank   --- shut off
+    Valves: O open   X closed   ? position unknown
+
+    START
+
+             V1      P1         V3
+        [T1]═O═══╦══(>)══>══════O══[T3]
+                 ║
+        [T2]═X═══╝
+             V2
+
+      allowed  T1 can reach T3 through V1, P1, V3
+
+    """
+  expect full_review_of(two_sources, "allow T1 -> T3\ninitially open V1 V3\ninitially closed V2")
+    == CommandResult { stdout }
+}
+
+test "a blocked pump's pipe is drawn as open at a crossing only once a tank can reach it"
+    with scenarios {
+  diagram = """
+                  *
+        XV1 P1    |   X-101
+    [A]--X--(>)-------X-----[XX]
+                  |
+                  *
+    """
+  stdout = """
+    DESK REVIEW of 2 steps, on 2 tanks, 2 valves, 1 pump
+    Allowed: no connections
+
+    2 PROBLEMS FOUND
+      P1 is running with no open outlet: steps 1-2
+      P1 is running with no open inlet: step 1
+
+    Pipes:  ### part of a problem   ═══ open to a tank   --- shut off
+    Valves: O open   X closed   ? position unknown
+
+    START
+
+                      *
+            XV1 P1    |   X-101
+        [A]══X--(>)-------X═════[XX]
+                      |
+                      *
+
+      No tanks are connected.
+
+    STEP 1: start P1
+
+                      *
+            XV1 P1    |   X-101
+        [A]══X##(>)###-###X═════[XX]
+                      |
+                      *
+
+      PROBLEM  P1 is running with no open outlet: held in by X-101 (closed)
+      PROBLEM  P1 is running with no open inlet: cut off by XV1 (closed)
+      No tanks are connected.
+
+    STEP 2: open XV1
+
+                      *
+            XV1 P1    |   X-101
+        [A]══O══(>)###═###X═════[XX]
+                      |
+                      *
+
+      PROBLEM  P1 is running with no open outlet: held in by X-101 (closed)
+      No tanks are connected.
+
+    """
+  expect full_review_of(diagram, "initially closed *\nstart P1\nopen XV1\n")
+    == CommandResult { exit_code: 1, stdout }
 }
