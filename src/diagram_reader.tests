@@ -1,0 +1,68 @@
+import server/scenarios { CommandResult }
+import ./main { listing_of, review_of }
+
+test "a tank that sits on a pipe is refused, even if it has another" with scenarios {
+  advice = "which doesn't join them. Move them apart, and draw a pipe between them if they connect"
+  stderr = """
+    site:1:2: TK-1 touches the side of the pipework at 2:2, {advice}
+    site:1:12: TK-2 touches the side of the pipework at 2:12, {advice}
+
+    """
+  diagram = " [TK-1]    [TK-2]     V1\n*---------------------X---[JETTY]\n"
+  expect review_of(diagram, "initially closed *\n") == CommandResult { exit_code: 2, stderr }
+
+  piped = "         V1\n[TK-1]---X---[TK-2]\n          *----------[SLOPS]\n"
+  expect review_of(piped, "initially closed *\n") == CommandResult {
+    exit_code: 2,
+    stderr: "site:2:14: TK-2 touches the side of the pipework at 3:14, {advice}\n",
+  }
+}
+
+test "a tank that nothing runs into is refused, even with no plan" with scenarios {
+  stderr = "site:4:1: nothing runs into SPARE. "
+    + "Draw its pipe, or if it's a spare, a capped stub such as [SPARE]-*\n"
+  expect listing_of("      V1\n[A]---X---[B]\n\n[SPARE]\n")
+    == CommandResult { exit_code: 2, stderr }
+}
+
+test "tanks may touch each other, and a spare one may have a capped stub" with scenarios {
+  stdout = """
+    DESK REVIEW of 1 step, on 5 tanks, 2 valves, 0 pumps
+    Allowed: no connections
+
+    2 PROBLEMS FOUND
+      T2 can reach T4: step 1
+      T4 can reach T2: step 1
+
+    START
+      No tanks are connected.
+
+    STEP 1: open V2
+      PROBLEM  T2 can reach T4 through V2
+      PROBLEM  T4 can reach T2 through V2
+
+    """
+  diagram = "       V1\n[T1]---X---[T3]\n[T2]---X---[T4]\n       V2      *-[SPARE]\n"
+  expect review_of(diagram, "initially closed *\nopen V2\n")
+    == CommandResult { exit_code: 1, stdout }
+}
+
+test "a branch that's lost to a note, a tag or a valve's side is refused at its +" with scenarios {
+  (diagram, places): (Str, List<Text>) = each(
+    ("[A]-------+--->---[B]\n# spill   v\n[C]-------+-------[D]\n", ["1:11", "3:11"]),
+    ("[A]---+-->--[B]\n      XV1\n[C]---+-----[D]\n", ["1:7", "3:7"]),
+    ("[A]---+---[B]\n[C]---X---[D]\n      V1\n", ["1:7"]),
+  )
+  advice = "this + neither turns nor branches. Finish the branch, or type a plain pipe"
+  stderr = places.map(place => "site:{place}: {advice}\n").join("")
+  expect review_of(diagram, "allow A -> B\nallow C <-> D\n")
+    == CommandResult { exit_code: 2, stderr }
+  expect listing_of(diagram) == CommandResult { exit_code: 2, stderr }
+}
+
+test "two valves side by side aren't taken for a one-way valve's tag" with scenarios {
+  stderr = "site:1:7: XX may be valves or a tag. "
+    + "Write X for one valve or X-X for two, or give the tag another letter or a digit\n"
+  expect review_of("[A]--+XX+--[B]\n     v  |\n     *  *\n", "")
+    == CommandResult { exit_code: 2, stderr }
+}
