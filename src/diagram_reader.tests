@@ -66,3 +66,25 @@ test "two valves side by side aren't taken for a one-way valve's tag" with scena
   expect review_of("[A]--+XX+--[B]\n     v  |\n     *  *\n", "")
     == CommandResult { exit_code: 2, stderr }
 }
+
+test "a tag that's midway between two valves is refused" with scenarios {
+  stderr = """
+    site:1:7: this valve has no tag
+    site:2:7: V1 is as near to the valve at 1:7 as to the valve at 3:7
+    site:3:7: this valve has no tag
+
+    """
+  expect listing_of("[A]---X---[B]\n      V1\n[C]---X---[D]\n")
+    == CommandResult { exit_code: 2, stderr }
+}
+
+test "two + signs with a pipe between them are each refused" with scenarios {
+  advice = "Put a pipe or a space between them"
+  stderr = """
+    site:3:5: this + may or may not cross the pipe on the right. {advice}
+    site:3:7: this + may or may not cross the pipe on the left. {advice}
+
+    """
+  expect listing_of("    ***\n    |||\n[A]-+|+-[B]\n    |||\n    ***\n")
+    == CommandResult { exit_code: 2, stderr }
+}

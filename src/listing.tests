@@ -30,3 +30,31 @@ test "lists a fitting that's bypassed, and a pipe that joins nothing" with scena
   expect listing_of("      N1\n[A]-+->-+ *-*\n    +---+").stdout
     .ends_with("joins\n  N1 (bypassed), N1 (bypassed), A\n  nothing\n")
 }
+
+test "lists an empty tank by its nearby tag, and an upright pump's ends" with scenarios {
+  diagram = """
+     T1
+    [  ]-X-->-[B]
+         V1    |
+              (v) P1
+               |
+               *
+    """
+  stdout = """
+    Tag  Kind           At
+    T1   tank
+    B    tank
+    V1   valve          2:6
+         one-way valve  2:9
+    P1   pump           4:12
+
+    What each pipe joins
+      V1, T1
+      V1, one-way valve at 2:9 (inlet)
+      one-way valve at 2:9 (outlet), B
+      P1 (inlet), B
+      P1 (outlet)
+
+    """
+  expect listing_of(diagram) == CommandResult { stdout }
+}

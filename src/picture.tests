@@ -141,3 +141,34 @@ test "a blocked pump's pipe is drawn as open at a crossing only once a tank can 
   expect full_review_of(diagram, "initially closed *\nstart P1\nopen XV1\n")
     == CommandResult { exit_code: 1, stdout }
 }
+
+test "draws a run of crossings, from files with byte order marks and CR LF" with scenarios {
+  diagram =
+    "\u{feff}# Rack 2\r\n     **\r\n     ||  V1\r\n[A]--||--X--[B]\r\n     ||\r\n     *+-[C]\r\n"
+  plan = "\u{feff}allow a -> b\r\n"
+  stdout = """
+    DESK REVIEW of 0 steps, on 3 tanks, 1 valve, 0 pumps
+    Allowed: A -> B
+
+    1 PROBLEM FOUND
+      B might reach A: start
+
+    Pipes:  ### part of a problem   ═══ open to a tank   --- shut off
+    Valves: O open   X closed   ? position unknown
+
+    START
+
+        // Rack 2
+             **
+             |║  V1
+        [A]##|║##?##[B]
+             |║
+             *╚═[C]
+
+      PROBLEM  B might reach A through V1 (position unknown)
+      allowed  A might reach B through V1 (position unknown)
+      Position unknown: V1
+
+    """
+  expect full_review_of(diagram, plan) == CommandResult { exit_code: 1, stdout }
+}

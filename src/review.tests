@@ -52,3 +52,50 @@ test "an outlet's problem comes before an inlet's, and that before a transfer's"
     """
   expect review_of(guarded_sources, plan) == CommandResult { exit_code: 1, stdout }
 }
+
+test "a step's problems are in one order, and the summary's as they first appear" with scenarios {
+  diagram = """
+    [A]->-[B]
+
+        V1  V2
+    [C]-X---X-[D]
+
+        V3 P1  V4
+    [E]-X--(>)-X-[F]
+    """
+  plan = """
+    initially open V1
+    initially closed *
+    initially running P1
+    initially transferring E -> F by P1
+    switch V1 to V2
+    """
+  stdout = """
+    DESK REVIEW of 1 step, on 6 tanks, 4 valves, 1 pump
+    Allowed: no connections
+    Transfer: E -> F by P1, never lined up
+
+    6 PROBLEMS FOUND
+      A can reach B: start, step 1
+      P1 is running with no open outlet: start, step 1
+      P1 is running with no open inlet: start, step 1
+      C can reach D: step 1
+      D can reach C: step 1
+      E -> F by P1 was never lined up: step 1
+
+    START
+      PROBLEM  A can reach B with no valve to close
+      PROBLEM  P1 is running with no open outlet: held in by V4 (closed)
+      PROBLEM  P1 is running with no open inlet: cut off by V3 (closed)
+
+    STEP 1: switch V1 to V2
+      PROBLEM  C can reach D through V1, V2 during the switch
+      PROBLEM  D can reach C through V2, V1 during the switch
+      PROBLEM  A can reach B with no valve to close
+      PROBLEM  P1 is running with no open outlet: held in by V4 (closed)
+      PROBLEM  P1 is running with no open inlet: cut off by V3 (closed)
+      PROBLEM  E -> F by P1 was never lined up
+
+    """
+  expect review_of(diagram, plan) == CommandResult { exit_code: 1, stdout }
+}

@@ -230,3 +230,43 @@ test "an overlap passes with an allow, or as separate steps inside a transfer" w
   expect problems_of(two_sources, "{states}\nbegin T1 <-> T2\nswitch V1 to V2\nend T1 <-> T2")
     == ["T1 <-> T2 was never lined up"]
 }
+
+test "a connection that's only there during a switch isn't drawn" with scenarios {
+  diagram = """
+          V1  V2
+    [A]---X---X---[B]
+    """
+  plan = """
+    allow B -> A
+    initially closed V2
+    switch V1 to V2
+    """
+  stdout = """
+    DESK REVIEW of 1 step, on 2 tanks, 2 valves, 0 pumps
+    Allowed: B -> A
+
+    1 PROBLEM FOUND
+      A might reach B: step 1
+
+    Pipes:  ### part of a problem   ═══ open to a tank   --- shut off
+    Valves: O open   X closed   ? position unknown
+
+    START
+
+              V1  V2
+        [A]═══?═══X═══[B]
+
+      No tanks are connected.
+      Position unknown: V1
+
+    STEP 1: switch V1 to V2
+
+              V1  V2
+        [A]═══X═══O═══[B]
+
+      PROBLEM  A might reach B through V1 (position unknown), V2 during the switch
+      No tanks are connected.
+
+    """
+  expect full_review_of(diagram, plan) == CommandResult { exit_code: 1, stdout }
+}
