@@ -1,14 +1,10 @@
-import ./helpers { mistakes_of }
+import ./helpers { refusal_of }
 
 fn symbols_of(text: Str) -> List<Text> {
   read_drawing(text).symbols.map(symbol => "{symbol.kind} {symbol.place} {symbol.outlet}")
 }
 
 fn labels_of(text: Str) -> List<Text> { read_drawing(text).labels.map(label => label.text) }
-
-fn refusal_of(text: Str) -> List<Text> {
-  mistakes_of(() => { _ = read_drawing(text) })
-}
 
 test "reads each symbol in a horizontal pipe" {
   expect symbols_of("[T1]-X->-<-(>)-(<)") == [
@@ -46,7 +42,7 @@ test "valves in neighboring pipes each follow their own" {
 }
 
 test "refuses what it can't read, on every line" {
-  expect refusal_of("\t--\n--─\n(>\n(P)\n[T1\n[T1 T2]\n[T1-]") == [
+  expect refusal_of(read_drawing, "\t--\n--─\n(>\n(P)\n[T1\n[T1 T2]\n[T1-]") == [
     "1:1 {Unreadable.tab.message}",
     "2:3 {Unreadable.character.message}",
     "3:1 {Unreadable.pump.message}",
@@ -58,9 +54,9 @@ test "refuses what it can't read, on every line" {
 }
 
 test "refuses a valve whose direction is unclear" {
-  expect refusal_of("+X+")
+  expect refusal_of(read_drawing, "+X+")
     == ["1:2 this valve needs a - or a | next to it, to show which way it lies"]
-  expect refusal_of("-X-\n |")
+  expect refusal_of(read_drawing, "-X-\n |")
     == ["1:2 a valve has to be in one straight pipe. Turn or branch at a +"]
 }
 

@@ -1,13 +1,25 @@
 import ./drawing { read_drawing }
-import ./helpers { mistakes_of }
+import ./helpers { refusal_of }
 
-// Leaves out the advice that follows a message's first sentence.
-fn refusal_of(text: Str) -> List<Text> {
-  mistakes_of(() => check_ends(read_drawing(text))).map(message => message.cut('.').0)
+fn checked_drawing(text: Str) -> Drawing {
+  drawing = read_drawing(text)
+  check_ends(drawing)
+  drawing
+}
+
+fn loose_end(place: Str, direction: Str) -> Text {
+  "{place} loose end {direction}. Join pipes with a +, or cap one with a *"
+}
+
+const keep_apart = "Put a pipe or a space between them"
+
+fn valves_or_tag(place: Str, tag: Str) -> Text {
+  "{place} {tag} may be valves or a tag. "
+    + "Write X for one valve or X-X for two, or give the tag another letter or a digit"
 }
 
 test "accepts pipework whose every end is joined or capped" {
-  expect refusal_of("""
+  expect refusal_of(checked_drawing, """
     [T1]-X-+-(>)->-[T2]
      |     |        |
      v   *-|--------+
@@ -19,79 +31,91 @@ test "accepts pipework whose every end is joined or capped" {
 }
 
 test "refuses a gap in a pipe" {
-  expect refusal_of("[T1]- -[T2]") == ["1:5 loose end on the right", "1:7 loose end on the left"]
-  expect refusal_of("[T1]\n |\n  |\n[T2]") == ["2:2 loose end below", "3:3 loose end above"]
+  expect refusal_of(checked_drawing, "[T1]- -[T2]")
+    == [loose_end("1:5", "on the right"), loose_end("1:7", "on the left")]
+  expect refusal_of(checked_drawing, "[T1]\n |\n  |\n[T2]")
+    == [loose_end("2:2", "below"), loose_end("3:3", "above")]
 }
 
 test "refuses a branch that has no +" {
-  expect refusal_of("*---*\n  |\n  *") == ["2:3 loose end above"]
+  expect refusal_of(checked_drawing, "*---*\n  |\n  *") == [loose_end("2:3", "above")]
 }
 
 test "refuses a tag that's typed in the line of a pipe" {
-  expect refusal_of("*-V1-*") == ["1:2 loose end on the right", "1:5 loose end on the left"]
+  expect refusal_of(checked_drawing, "*-V1-*")
+    == [loose_end("1:2", "on the right"), loose_end("1:5", "on the left")]
 }
 
 test "refuses a one-way valve or a pump that points across its pipe" {
-  expect not refusal_of(each("*-^-*", "*-(v)-*", " *\n |\n(>)\n |\n *")).is_empty()
+  expect not refusal_of(checked_drawing, each("*-^-*", "*-(v)-*", " *\n |\n(>)\n |\n *")).is_empty()
 }
 
 test "refuses a crossing with an arm missing" {
-  expect refusal_of("  *\n*-|-*") == ["2:3 loose end below"]
+  expect refusal_of(checked_drawing, "  *\n*-|-*") == [loose_end("2:3", "below")]
 }
 
 test "refuses a crossing that has no pipe on its far side" {
-  expect refusal_of("  *\n*-|+-*\n  *|\n   *") == ["2:2 loose end on the right"]
+  expect refusal_of(checked_drawing, "  *\n*-|+-*\n  *|\n   *")
+    == [loose_end("2:2", "on the right")]
 }
 
 test "refuses a + or a * that's misused" {
-  expect refusal_of("*-+") == ["1:3 a + has to join at least two pipes"]
-  expect refusal_of("*-*-*") == ["1:3 a * has to cap exactly one pipe"]
+  expect refusal_of(checked_drawing, "*-+") == ["1:3 a + has to join at least two pipes"]
+  expect refusal_of(checked_drawing, "*-*-*") == ["1:3 a * has to cap exactly one pipe"]
 }
 
 test "refuses a + that touches a tank" {
-  expect refusal_of("[T1]\n*-+-*") == ["2:3 a + can't touch a tank"]
+  expect refusal_of(checked_drawing, "[T1]\n*-+-*") == ["2:3 a + can't touch a tank. {keep_apart}"]
 }
 
 test "refuses a + that faces another + or a tank, with only passing pipes between them" {
-  expect refusal_of("    ***\n    |||\n[A]-+|+-[B]\n    |||\n    ***") == [
-    "3:5 this + may or may not cross the pipe on the right",
-    "3:7 this + may or may not cross the pipe on the left",
+  expect refusal_of(checked_drawing, "    ***\n    |||\n[A]-+|+-[B]\n    |||\n    ***") == [
+    "3:5 this + may or may not cross the pipe on the right. {keep_apart}",
+    "3:7 this + may or may not cross the pipe on the left. {keep_apart}",
   ]
-  expect refusal_of("*-+-*\n*---*\n*---*\n [A]")
-    == ["1:3 this + may or may not cross the pipe below"]
+  expect refusal_of(checked_drawing, "*-+-*\n*---*\n*---*\n [A]")
+    == ["1:3 this + may or may not cross the pipe below. {keep_apart}"]
 }
 
 test "accepts a + beside a passing pipe, if nothing on the far side could be joined to it" {
-  expect refusal_of("  ***\n  |||\n*-+||\n   |+-*\n   *").is_empty()
+  expect refusal_of(checked_drawing, "  ***\n  |||\n*-+||\n   |+-*\n   *").is_empty()
 }
 
 test "refuses a tag whose v stands where a one-way valve could" {
-  doubt = "this v may be a one-way valve or part of a tag"
-  expect refusal_of("[ A ]\n vv^\n[ B ]") == ["2:2 {doubt}", "2:3 {doubt}"]
-  expect refusal_of("*-+-*\n  vN1\n  vN2\n*-+-*") == ["2:3 {doubt}"]
-  expect refusal_of(each("[ A ]\n V1^\n[ B ]", "[ A ]\n v1", " v1\n[ B ]")).is_empty()
+  doubt = "this v may be a one-way valve or part of a tag. Space it out, or write V"
+  expect refusal_of(checked_drawing, "[ A ]\n vv^\n[ B ]") == ["2:2 {doubt}", "2:3 {doubt}"]
+  expect refusal_of(checked_drawing, "*-+-*\n  vN1\n  vN2\n*-+-*") == ["2:3 {doubt}"]
+  expect refusal_of(checked_drawing, each("[ A ]\n V1^\n[ B ]", "[ A ]\n v1", " v1\n[ B ]"))
+    .is_empty()
 }
 
 test "refuses a tag of nothing but V that stands where a one-way valve could" {
-  doubt = "this V may be a one-way valve or a tag"
-  expect refusal_of("[ A ]\n V ^\n[ B ]") == ["2:2 {doubt}"]
-  expect refusal_of("[ A ]\n VV^\n[ B ]") == ["2:2 {doubt}", "2:3 {doubt}"]
-  expect refusal_of(each("[ A ]\n V", " V\n[ B ]", "[ A ]\n MOV\n[ B ]")).is_empty()
+  doubt = "this V may be a one-way valve or a tag. Write v, or move the tag"
+  expect refusal_of(checked_drawing, "[ A ]\n V ^\n[ B ]") == ["2:2 {doubt}"]
+  expect refusal_of(checked_drawing, "[ A ]\n VV^\n[ B ]") == ["2:2 {doubt}", "2:3 {doubt}"]
+  expect refusal_of(checked_drawing, each("[ A ]\n V", " V\n[ B ]", "[ A ]\n MOV\n[ B ]"))
+    .is_empty()
 }
 
 test "refuses a tag of nothing but X and hyphens, wherever it stands" {
   tag = each("XX", "x", "xX", "XXX", "x-x", "x-X", "XX-X")
-  expect refusal_of("  {tag}\n{each("*-X-*", "*-(>)-*", " [  ]-*", "")}")
-    == ["1:3 {tag} may be valves or a tag"]
+  expect refusal_of(checked_drawing, "  {tag}\n{each("*-X-*", "*-(>)-*", " [  ]-*", "")}")
+    == [valves_or_tag("1:3", tag)]
 }
 
 test "valves side by side are named along with the loose ends that they leave" {
-  expect refusal_of("*-XX-*")
-    == ["1:2 loose end on the right", "1:3 XX may be valves or a tag", "1:5 loose end on the left"]
+  expect refusal_of(checked_drawing, "*-XX-*") == [
+    loose_end("1:2", "on the right"),
+    valves_or_tag("1:3", "XX"),
+    loose_end("1:5", "on the left"),
+  ]
 }
 
 test "accepts an X with more to its tag, in a tank's brackets, or apart from the next" {
-  expect refusal_of(each("XV1", "X-101", "XX-1", "X_X", "[XX]", "[ x-x ]", "*-X-X-*")).is_empty()
+  expect refusal_of(
+    checked_drawing,
+    each("XV1", "X-101", "XX-1", "X_X", "[XX]", "[ x-x ]", "*-X-X-*"),
+  ).is_empty()
 }
 
 test "pipes, caps and tanks that only lie side by side aren't joined" {

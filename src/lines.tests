@@ -1,5 +1,5 @@
 import server/scenarios { CommandResult }
-import ./helpers { mistakes_of }
+import ./helpers { refusal_of }
 import ./main { listing_of, review_of }
 import ./sites { two_sources }
 
@@ -10,7 +10,7 @@ test "a note may touch a tag if a space follows its #, and may touch anything el
 
 test "a note may not begin with a digit, whatever comes before its #" {
   typed = each("", "open V1", "open V1 ", "[T1]")
-  expect mistakes_of(() => { _ = read_lines("{typed}#{each(0..=9)} seals") }) == [
+  expect refusal_of(read_lines, "{typed}#{each(0..=9)} seals") == [
     "1:{typed.size + 1} a tag can't have a # in it. If this begins a note, put a space after it",
   ]
 }

@@ -1,5 +1,5 @@
 import random
-import ./helpers { mistakes_of }
+import ./helpers { refusal_of }
 import ./tracing { read_diagram }
 
 // The links are V1, V2, V3, P1 and NRV, from 0 to 4.
@@ -9,10 +9,6 @@ const site = """
   """
 
 fn plan_of(text: Str) -> Plan { read_plan(text, read_diagram(site).network) }
-
-fn refusal_of(text: Str) -> List<Text> {
-  mistakes_of(() => { _ = plan_of(text) })
-}
 
 fn positions_of(text: Str) -> List<Position> {
   plan = plan_of(text)
@@ -45,7 +41,7 @@ test "a pump is stopped unless it's said to be running" {
 }
 
 test "refuses a tag that's missing, or is of the wrong kind" {
-  expect refusal_of("allow T1 -> V1\nopen V9\nopen NRV\nstart V1\nclose T1") == [
+  expect refusal_of(plan_of, "allow T1 -> V1\nopen V9\nopen NRV\nstart V1\nclose T1") == [
     "1:13 V1 is a valve, and not a tank",
     "2:6 the diagram has no V9",
     "3:6 NRV is a one-way valve, and not a valve",
@@ -55,12 +51,12 @@ test "refuses a tag that's missing, or is of the wrong kind" {
 }
 
 test "refuses two starting states for one thing" {
-  expect refusal_of("initially open V1 *\ninitially closed v1\ninitially closed *")
+  expect refusal_of(plan_of, "initially open V1 *\ninitially closed v1\ninitially closed *")
     == ["2:18 v1 already has a starting state", "3:18 * already has a starting state"]
 }
 
 test "refuses a heading after the first step" {
-  expect refusal_of("open V1\nallow T1 -> T2\ninitially open V2") == [
+  expect refusal_of(plan_of, "open V1\nallow T1 -> T2\ninitially open V2") == [
     "2:1 allow has to come before the first step",
     "3:1 initially has to come before the first step",
   ]
@@ -87,17 +83,17 @@ test "refuses a line that's malformed" {
     "end",
     "begin T1 -> T2 by P1\nend T1 -> T2 by P1",
   )
-  expect refusal_of(line).size == 1
+  expect refusal_of(plan_of, line).size == 1
 }
 
 test "a * doesn't say how a pump stood" {
-  expect refusal_of("initially {each("open", "closed", "unknown")} *\n  STOP p1")[0]
+  expect refusal_of(plan_of, "initially {each("open", "closed", "unknown")} *\n  STOP p1")[0]
     .starts_with("2:3 this stops P1,")
 }
 
 test "a stop isn't blamed for a mistake in the line that names or starts its pump" {
   line = each("initially running P9 P1", "initially runing P1", "start P1 V1")
-  expect refusal_of("{line}\nstop P1").map(message => message[0]) == ['1']
+  expect refusal_of(plan_of, "{line}\nstop P1").map(message => message[0]) == ['1']
 }
 
 test "reads transfers in the order begun, and a repeat as a new one" {
@@ -118,24 +114,27 @@ test "a tank or a pump may have a keyword for its tag" {
 }
 
 test "refuses an end that matches no transfer under way" {
-  expect refusal_of("end T1 -> T2\nbegin T1 <-> T2\nend T2 <-> T1\nend T1 <-> T2\nend T1 <-> T2")
+  expect refusal_of(
+    plan_of,
+    "end T1 -> T2\nbegin T1 <-> T2\nend T2 <-> T1\nend T1 <-> T2\nend T1 <-> T2",
+  )
     == [
       "1:1 no transfer from T1 to T2 is under way",
       "3:1 no transfer from T2 to T1 is under way",
       "5:1 no transfer from T1 to T2 is under way",
     ]
-  expect refusal_of(each("begin T1 <-> T2\nend T1 -> T2", "begin T1 -> T2\nend T1 <-> T2"))
+  expect refusal_of(plan_of, each("begin T1 <-> T2\nend T1 -> T2", "begin T1 -> T2\nend T1 <-> T2"))
     == ["2:8 the transfer from T1 to T2 was begun with the other arrow"]
 }
 
 test "refuses a second transfer with the same source and destination" {
   first = "{each("begin", "initially transferring")} T1 {each("->", "<->")} T2"
-  expect refusal_of("{first}\nbegin T1 {each("->", "<->")} T2 {each("", "by P1")}")
+  expect refusal_of(plan_of, "{first}\nbegin T1 {each("->", "<->")} T2 {each("", "by P1")}")
     == ["2:1 a transfer from T1 to T2 is already under way"]
 }
 
 test "refuses a transfer from a tank to itself" {
-  expect refusal_of("begin T1 -> t1") == ["1:13 a transfer takes two different tanks"]
+  expect refusal_of(plan_of, "begin T1 -> t1") == ["1:13 a transfer takes two different tanks"]
 }
 
 test "refuses a by that names anything but one pump, and doesn't blame the end" {
@@ -146,21 +145,22 @@ test "refuses a by that names anything but one pump, and doesn't blame the end" 
     ("T1", "1:19 T1 is a tank, and not a pump"),
     ("*", "1:19 the diagram has no *"),
   )
-  expect refusal_of("begin T1 -> T2 by {tags}\nend T1 -> T2") == ["{mistake}"]
+  expect refusal_of(plan_of, "begin T1 -> T2 by {tags}\nend T1 -> T2") == ["{mistake}"]
 }
 
 test "a begin is a first step, and a transfer doesn't say how its pump stood" {
-  expect refusal_of("begin T1 -> T2\ninitially transferring T2 -> T1")
+  expect refusal_of(plan_of, "begin T1 -> T2\ninitially transferring T2 -> T1")
     == ["2:1 initially has to come before the first step"]
-  expect refusal_of("begin T1 -> T2 by P1\nstop P1")[0].starts_with("2:1 this stops P1,")
-  expect refusal_of("initially transferring T1 -> T2 by P1\nstop P1")
+  expect refusal_of(plan_of, "begin T1 -> T2 by P1\nstop P1")[0].starts_with("2:1 this stops P1,")
+  expect refusal_of(plan_of, "initially transferring T1 -> T2 by P1\nstop P1")
       .map(message => "{message.cut(',').0}")
     == ["1:1 this transfer is by P1", "2:1 this stops P1"]
 }
 
 test "a transfer isn't blamed for a mistake in the line that names its pump" {
   line = each("initially running P9 P1", "initially runing P1")
-  expect refusal_of("initially transferring T1 -> T2 by P1\n{line}").map(message => message[0])
+  expect refusal_of(plan_of, "initially transferring T1 -> T2 by P1\n{line}")
+      .map(message => message[0])
     == ['2']
 }
 
@@ -174,7 +174,7 @@ test "a switch closes its first valve and opens its second, however they stood" 
 
 test "refuses a switch that isn't from one valve to another" {
   usage = "write switch V1 to V2, which opens V2 and then closes V1"
-  expect refusal_of("switch {each("", "V1", "V1 V2", "V1 to", "to V2", "V1 to V2 V3")}")
+  expect refusal_of(plan_of, "switch {each("", "V1", "V1 V2", "V1 to", "to V2", "V1 to V2 V3")}")
     == ["1:1 {usage}"]
   plan = """
     switch V1 -> V2
@@ -185,7 +185,7 @@ test "refuses a switch that isn't from one valve to another" {
     switch V1 to NRV
     switch V2 to v2
     """
-  expect refusal_of(plan) == [
+  expect refusal_of(plan_of, plan) == [
     "1:11 {usage}",
     "2:8 the diagram has no V9",
     "3:14 the diagram has no *",
@@ -197,7 +197,7 @@ test "refuses a switch that isn't from one valve to another" {
 }
 
 test "a switch is a first step" {
-  expect refusal_of("switch V1 to V2\nallow T1 -> T2\ninitially open V3") == [
+  expect refusal_of(plan_of, "switch V1 to V2\nallow T1 -> T2\ninitially open V3") == [
     "2:1 allow has to come before the first step",
     "3:1 initially has to come before the first step",
   ]
@@ -209,7 +209,7 @@ test "a switch's valves may have its keywords for their tags" {
 }
 
 test "a line that begins with no keyword is told them all" {
-  expect refusal_of("swap V1 to V2")
+  expect refusal_of(plan_of, "swap V1 to V2")
     == ["1:1 a line begins with allow, initially, open, close, switch, start, stop, begin or end"]
 }
 
@@ -235,7 +235,7 @@ test "a plan is refused for just the pumps that it first stops, and gives no sta
   }
 
   network = read_diagram("    V1 P1  P2\n[A]-X-(>)-(>)-[B]").network
-  mistakes = mistakes_of(() => { _ = read_plan(lines.join("\n"), network) })
+  mistakes = refusal_of(text => read_plan(text, network), lines.join("\n"))
   expect mistakes.map(message => "{message.cut(',').0}") == expected
 }
 
@@ -264,6 +264,6 @@ test "a plan is refused for just the transfers that it starts with by a pump of 
   }
 
   network = read_diagram("    V1 P1  P2\n[A]-X-(>)-(>)-[B]-[C]").network
-  mistakes = mistakes_of(() => { _ = read_plan((lines + steps).join("\n"), network) })
+  mistakes = refusal_of(text => read_plan(text, network), (lines + steps).join("\n"))
   expect mistakes.map(message => "{message.cut(',').0}") == expected
 }

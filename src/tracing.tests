@@ -1,6 +1,6 @@
 import random
 import ./crowded { Author, crowded_draft }
-import ./helpers { mistakes_of }
+import ./helpers { refusal_of }
 import ./sheets { Arm, Cell, Sheet, Way }
 import ./terminals { random_site }
 
@@ -38,42 +38,47 @@ test "a pipe that bypasses a valve puts both its ends in one section" {
 }
 
 test "refuses a diagram that has no tanks" {
-  expect mistakes_of(() => { _ = read_diagram(each("", "# a note", "*--*")) })
-    == ["1:1 the diagram has no tanks"]
+  expect refusal_of(read_diagram, each("", "# a note", "*--*")) == ["1:1 the diagram has no tanks"]
 }
 
-// Each mistake's place and its first four words.
-fn refusal_of(text: Str) -> List<Text> {
-  mistakes_of(() => { _ = read_diagram(text) })
-    .map(message => message.words().list()[..5].join(" "))
+fn side_touched(place: Str, tank: Str, pipework: Str) -> Text {
+  "{place} {tank} touches the side of the pipework at {pipework}, which doesn't join them. "
+    + "Move them apart, and draw a pipe between them if they connect"
 }
 
 test "refuses a tank that touches the side of a pipe or a fitting" {
   pipe = each("*-----*", "*--X--*\n   V1", "*-->--*", "*-(>)-*\n   P1")
-  expect refusal_of("*-[A]\n{pipe}") == ["1:3 A touches the side"]
+  expect refusal_of(read_diagram, "*-[A]\n{pipe}") == [side_touched("1:3", "A", "2:3")]
 }
 
 test "refuses a tank that's beside an upright pipe or fitting" {
   upright = each("|", "v", "X V1")
-  expect refusal_of("     *\n     |\n*-[A]{upright}\n     |\n     *") == ["3:5 A touches the side"]
-  expect refusal_of("   *\n[A]|[B]\n   *") == ["2:3 A touches the side", "2:5 B touches the side"]
+  expect refusal_of(read_diagram, "     *\n     |\n*-[A]{upright}\n     |\n     *")
+    == [side_touched("3:5", "A", "3:6")]
+  expect refusal_of(read_diagram, "   *\n[A]|[B]\n   *")
+    == [side_touched("2:3", "A", "2:4"), side_touched("2:5", "B", "2:4")]
 }
 
 test "a tank may touch a pump's bracket only if it's at that pump's end" {
-  expect refusal_of("      *\n*-[A](v) P1\n      *") == ["2:5 A touches the side"]
-  expect refusal_of("    *\nP1 (^)[A]-*\n    *") == ["2:7 A touches the side"]
-  expect refusal_of("*-[A]*\n    (v) P1\n     *") == ["1:5 A touches the side"]
-  expect refusal_of("*-[A][B]\n    (v) P1\n     *") == ["1:5 A touches the side"]
-  expect refusal_of("{each("[A]", " [A]", "  [A]")}\n (v) P1\n [B]").is_empty()
+  expect refusal_of(read_diagram, "      *\n*-[A](v) P1\n      *")
+    == [side_touched("2:5", "A", "2:6")]
+  expect refusal_of(read_diagram, "    *\nP1 (^)[A]-*\n    *") == [side_touched("2:7", "A", "2:6")]
+  expect refusal_of(read_diagram, "*-[A]*\n    (v) P1\n     *") == [side_touched("1:5", "A", "2:5")]
+  expect refusal_of(read_diagram, "*-[A][B]\n    (v) P1\n     *")
+    == [side_touched("1:5", "A", "2:5")]
+  expect refusal_of(read_diagram, "{each("[A]", " [A]", "  [A]")}\n (v) P1\n [B]").is_empty()
 }
 
 test "a tank may touch a cap, a tag or a tank, and be corner to corner with a pipe" {
-  expect refusal_of(each("*-[A]*-[B]", " V1\n[A]-X-*", "*-[A][B]-*", "*-[A]*\n     |\n     *"))
-    .is_empty()
+  expect refusal_of(
+    read_diagram,
+    each("*-[A]*-[B]", " V1\n[A]-X-*", "*-[A][B]-*", "*-[A]*\n     |\n     *"),
+  ).is_empty()
 }
 
 test "a cap or a tank that touches a tank doesn't run into it" {
-  expect refusal_of(each("[A]*-[B]", "[A][B]-*", "[ ] A")) == ["1:1 nothing runs into A."]
+  expect refusal_of(read_diagram, each("[A]*-[B]", "[A][B]-*", "[ ] A"))
+    == ["1:1 nothing runs into A. Draw its pipe, or if it's a spare, a capped stub such as [A]-*"]
 }
 
 test "refuses a + that joins just two things on opposite sides, whatever they are" {
@@ -83,12 +88,15 @@ test "refuses a + that joins just two things on opposite sides, whatever they ar
     ("[A]-+++-[B]\n    | |\n    * *", "1:6"),
     ("[A]-+-[B]\n[C]---[D]", "1:5"),
   )
-  expect refusal_of(text) == ["{place} this + neither turns"]
+  expect refusal_of(read_diagram, text)
+    == ["{place} this + neither turns nor branches. Finish the branch, or type a plain pipe"]
 }
 
 test "a + isn't blamed for another mistake that cost it its branch" {
-  expect refusal_of("[A]-+-[B]\n    XV1\n[C]-+-[D]") == ["2:5 XV1 isn't near a"]
-  expect refusal_of("[A]-+-[B]\n\n    |\n   [C]") == ["3:5 loose end above. Join"]
+  expect refusal_of(read_diagram, "[A]-+-[B]\n    XV1\n[C]-+-[D]")
+    == ["2:5 XV1 isn't near a symbol that needs a tag"]
+  expect refusal_of(read_diagram, "[A]-+-[B]\n\n    |\n   [C]")
+    == ["3:5 loose end above. Join pipes with a +, or cap one with a *"]
 }
 
 test "a diagram with any one character of pipework rubbed out is refused" (seed: u64) {
@@ -102,7 +110,7 @@ test "a diagram with any one character of pipework rubbed out is refused" (seed:
     var lines = drawing.lines.map(line => "{line.typed}")
     line = drawing.lines[place.row].typed
     lines[place.row] = "{line[..place.column]} {line[place.column + 1..]}"
-    expect not mistakes_of(() => { _ = read_diagram(lines.join("\n")) }).is_empty()
+    expect not refusal_of(read_diagram, lines.join("\n")).is_empty()
   }
 }
 
@@ -159,7 +167,7 @@ test "a crowded diagram is read as it was meant, or refused if it's ambiguous" (
   for author in [Author.careful, :leaves_ambiguity] {
     draft = crowded_draft(edit rng, author)
     if draft.is_ambiguous() {
-      expect not mistakes_of(() => { _ = read_diagram(draft.sheet.text()) }).is_empty()
+      expect not refusal_of(read_diagram, draft.sheet.text()).is_empty()
     } else {
       expect_read_as_meant(read_diagram(draft.sheet.text()), draft.sheet)
     }
@@ -170,7 +178,7 @@ test "a crowded diagram is refused for just its stray tanks, each by name" (seed
   set_time_limit(120s)
   var rng = random.new(seed)
   sheet = crowded_draft(edit rng, :leaves_stray_tanks).sheet
-  mistakes = mistakes_of(() => { _ = read_diagram(sheet.text()) })
+  mistakes = refusal_of(read_diagram, sheet.text())
   strays = sheet.stray_tanks()
   expect mistakes.size == strays.size
   for at, tank in strays {
@@ -192,7 +200,7 @@ test "a crowded diagram with a + typed over any straight pipe is refused" (seed:
 
     var slip = copy sheet
     slip.write(cell, "+")
-    expect not mistakes_of(() => { _ = read_diagram(slip.text()) }).is_empty()
+    expect not refusal_of(read_diagram, slip.text()).is_empty()
   }
 }
 
