@@ -1,5 +1,6 @@
 // Checks each lineup that a plan passes through, for connected tanks, for pumps with no outlet or
 // no inlet, and for the transfers that it lines up.
+import ./connections { Connection, are_connections, find_connections, is_reach_of }
 import ./flow { Hop, Obstacle, Search, Spread, hop_from, obstacle, spread_from }
 import ./lineup { Changeover, Lineup, Step }
 import ./network { Link, Network }
@@ -8,10 +9,6 @@ import ./routes {
   has_route, is_passable, is_route, known_routes_are_possible, opening_keeps_routes,
   reversing_turns_routes,
 }
-
-// Liquid could go from one tank to another by `route`. If it isn't certain, every route between
-// them needs a valve of unknown position to be open.
-pub data Connection { from: Size, to: Size, is_allowed: Bool, is_certain: Bool, route: List<Hop> }
 
 // A running pump's open way to the nearest tank.
 pub data Outlet { pump: Size, tank: Size, route: List<Hop> }
@@ -41,32 +38,6 @@ pub fn Check.has_problem(self) -> Bool {
     or not @starved_pumps.is_empty()
     or not @never_lined_up.is_empty()
     or @transients is not none
-}
-
-// Whether every other tank that liquid from this one might get to is among the connections.
-spec fn misses_no_connection(
-  connections: [Connection],
-  network: Network,
-  lineup: Lineup,
-  from: Int,
-) -> Bool {
-  every to in 0..network.tanks.size, route: List<Hop> {
-    if to != from and is_route(network, lineup, :possible, from, to, route) {
-      any found in connections { found.from == from and found.to == to }
-    }
-  }
-}
-
-// Whether a connection is between two tanks, by a route that liquid could take, and is rightly
-// marked.
-spec fn Connection.is_real(self, network: Network, plan: Plan, lineup: Lineup) -> Bool {
-  @from < network.tanks.size
-    and @to < network.tanks.size
-    and @from != @to
-    and @is_allowed == plan.allows(lineup, @from, @to)
-    and is_route(network, lineup, if @is_certain { :known } else { :possible }, @from, @to, @route)
-    and (@is_certain
-      or every route: List<Hop> { not is_route(network, lineup, :known, @from, @to, route) })
 }
 
 spec fn is_outlet(network: Network, lineup: Lineup, pump: Size, tank: Size, route: [Hop]) -> Bool {
@@ -182,20 +153,9 @@ pub spec fn judge_transfers(checks: [Check], plan: Plan, transfer_count: Int) ->
   }
 }
 
-// Whether `reached` is just where liquid might get to from the first `tank_count` tanks.
-spec fn is_reach_of(reached: Set<Size>, network: Network, lineup: Lineup, tank_count: Int) -> Bool {
-  every node: Size {
-    reached.has(node)
-      == any tank in 0..tank_count { has_route(network, lineup, :possible, tank, node) }
-  }
-}
-
 // Whether a check lists all that's true of its lineup, and nothing that isn't.
 pub spec fn Check.is_right(self, network: Network, plan: Plan) -> Bool {
-  (every from in 0..network.tanks.size {
-    misses_no_connection(@connections, network, @lineup, from)
-  })
-    and (every found in @connections { found.is_real(network, plan, @lineup) })
+  are_connections(@connections, network, plan, @lineup)
     and (every found in @outlets {
       is_outlet(network, @lineup, found.pump, found.tank, found.route)
     })
@@ -402,13 +362,13 @@ fn unlisted_problems(
         and not lists(later, found))
   }
 
-  var listed = Set.of(earlier.map(found => found.finding()))
-  listed.extend(later.map(found => found.finding()))
-  partway.filter(found => not found.is_allowed and not listed.has(found.finding()))
+  var listed = Set.of(earlier.map(gist))
+  listed.extend(later.map(gist))
+  partway.filter(found => not found.is_allowed and not listed.has(gist(found)))
 }
 
 // What a connection tells the planner, whatever its route.
-fn Connection.finding(self) -> (Size, Size, Bool) { (@from, @to, @is_certain) }
+fn gist(found: Connection) -> (Size, Size, Bool) { (found.from, found.to, found.is_certain) }
 
 // A transfer that no check has lined up is a problem at its `end`, or else at the last check.
 fn note_never_lined_up(edit checks: [Check], plan: Plan) {
@@ -441,16 +401,7 @@ fn check_lineup(network: Network, upstream: Network, plan: Plan, lineup: Lineup)
   claim result.is_right(network, plan) and result.never_lined_up.is_empty()
   claim result.transients is none
 
-  transferring = plan.transferring(lineup)
-  var connections = List<Connection>(), reached = Set<Size>()
-  for tank in 0..network.tanks.size {
-    invariant is_reach_of(reached, network, lineup, tank)
-
-    possible = spread_from(network, lineup, :possible, tank)
-    reached.extend(possible.nodes)
-    connections.append(connections_in(network, plan, lineup, transferring, possible))
-  }
-
+  (connections, reached) = find_connections(network, plan, lineup)
   var outlets = List<Outlet>(), blocked_pumps = List<BlockedPump>()
   for pump, link in network.links {
     if not lineup.running.has(pump) { continue }
@@ -503,45 +454,6 @@ fn check_inlet(network: Network, upstream: Network, lineup: Lineup, pump: Size) 
   var starved = explain_block(upstream, lineup, :inlet, pump, suction)
   starved.held_by.sort_by(held => held.0)  // Fittings are numbered in reading order.
   starved
-}
-
-// `possible` is everywhere that liquid from one tank might get to.
-fn connections_in(
-  network: Network,
-  plan: Plan,
-  lineup: Lineup,
-  transferring: Set<(Size, Size)>,
-  possible: Spread,
-) -> List<Connection> {
-  proved require every one: Size, other: Size {
-    transferring.has((one, other)) == plan.is_transferring(lineup, one, other)
-  }
-
-  proved require possible.source < network.tanks.size
-  proved require possible.is_sound(network, lineup, :possible)
-  proved require possible.is_complete(network, lineup, :possible)
-  claim misses_no_connection(result, network, lineup, possible.source)
-  claim every found in result { found.is_real(network, plan, lineup) }
-
-  from = possible.source
-  known = spread_from(network, lineup, :known, from)
-  var connections = List<Connection>()
-  tanks = possible.nodes.filter(node => node != from and network.is_tank(node)).sorted()
-  for done, to in tanks {
-    invariant connections.size == done
-    invariant every at, found in connections { found.from == from and found.to == tanks[at] }
-
-    // `known` is complete, so a tank that it lacks has no route that's known to be open.
-    invariant every found in connections { found.is_real(network, plan, lineup) }
-
-    // A shorter route through a doubtful valve mustn't draw the eye from one that's surely open.
-    is_certain = known.reaches(to)
-    route = if is_certain { known.route_to(to) } else { possible.route_to(to) }
-    is_allowed = plan.allowed.has((from, to)) or transferring.has((from, to))
-    connections.push(Connection { from, to, is_allowed, is_certain, route })
-  }
-
-  connections
 }
 
 // Finds the links that keep a pump's discharge from going any farther. In a reversed network, those

@@ -1,6 +1,7 @@
 // Redraws the diagram for one check. The highlights are characters, so that they survive printing.
 import printf
-import ./checks { BlockedPump, Check, Connection }
+import ./checks { BlockedPump, Check }
+import ./connections { Connection }
 import ./drawing { Side }
 import ./lineup { Position }
 import ./mistakes { Place }

@@ -1,6 +1,40 @@
 import server/scenarios
 import server/scenarios { CommandResult }
+import ./checks { outline_of }
 import ./main { problems_of, review_of }
+
+const pumped = """
+      V1 P1  V2
+  [A]-X--(>)-X-[B]
+  """
+
+test "a running pump needs an outlet that's known to be open" {
+  expect outline_of(pumped, "initially closed V1\nstart P1\nopen V2\nclose V2\nstop P1")
+    == ["", "P1[V2 unknown]", "", "P1[V2 closed]", ""]
+}
+
+test "a pump's own inlet isn't an outlet" {
+  expect outline_of(pumped, "initially open V1\ninitially closed V2\ninitially running P1")
+    == ["P1[V2 closed]"]
+}
+
+test "two pumps side by side aren't outlets for each other" {
+  diagram = "       P1   V1\n[A]-+-(>)-+-X-[B]\n    +-(>)-+\n       P2"
+  expect outline_of(diagram, "initially closed V1\nstart P1\nstart P2")[1..]
+    == ["P1[V1 closed, P2 backward]", "P1[V1 closed, P2 backward] P2[P1 backward, V1 closed]"]
+}
+
+test "a pump further on is an outlet only while it runs" {
+  diagram = "    V1 P1  P2\n[A]-X-(>)-(>)-[B]"
+  expect outline_of(diagram, "initially closed V1\nstart P1\nstart P2")
+    == ["", "P1[P2 stopped]", ""]
+}
+
+test "a return line is an outlet if it leads back to a tank" {
+  diagram = "    V1   P1\n[A]-X-+-(>)-+\n      +--X--+\n         V2"
+  expect outline_of(diagram, "initially open *\ninitially running P1\nclose V1")
+    == ["", "P1[V1 closed]"]
+}
 
 test "names what cuts off a pump's inlet in reading order, and not nearest first" with scenarios {
   diagram = """

@@ -1,5 +1,6 @@
 // Writes the desk review: a summary of the problems, and then what was found at each step.
-import ./checks { BlockedPump, Check, Connection }
+import ./checks { BlockedPump, Check }
+import ./connections { Connection }
 import ./flow { Hop }
 import ./lineup { Lineup }
 import ./network { Network }

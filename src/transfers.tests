@@ -1,4 +1,5 @@
 import server/scenarios { CommandResult }
+import ./checks { outline_of }
 import ./main { problems_of, review_of }
 import ./plan { read_plan }
 import ./sites { gravity_line, guarded_sources, loading_line, pumps_in_series, two_sources }
@@ -9,6 +10,23 @@ fn starts_lined_up(diagram: Str, transfer: Str, states: Str) -> Bool {
   network = read_diagram(diagram).network
   plan = read_plan("initially transferring {transfer}\n{states}", network)
   plan.transfers[0].is_lined_up(network, plan.start)
+}
+
+test "a transfer allows its connection at its begin, and no longer at its end" {
+  expect outline_of("[A]-[B]", "begin A -> B\nend A -> B") == ["A>B! B>A!", "A>B B>A!", "A>B! B>A!"]
+  expect outline_of("[A]-[B]", "initially transferring A <-> B\nend A <-> B")
+    == ["A>B B>A", "A>B! B>A!"]
+}
+
+test "an end doesn't take away what an allow or another transfer covers" {
+  other = each("allow B -> A", "initially transferring B -> A")
+  expect outline_of("[A]-[B]", "{other}\nbegin A <-> B\nend A <-> B")
+    == ["A>B! B>A", "A>B B>A", "A>B! B>A"]
+}
+
+test "a transfer allows any path, and not only the one through its pump" {
+  diagram = "       P1\n[A]-+-(>)-+->-[B]\n    +-----+"
+  expect outline_of(diagram, "begin A -> B by P1") == ["A>B!", "A>B"]
 }
 
 test "a transfer only counts on a valve that's known to be open" {
