@@ -44,7 +44,7 @@ spec fn is_outlet(network: Network, lineup: Lineup, pump: Size, tank: Size, rout
   lineup.running.has(pump)
     and pump < network.links.size
     and tank < network.tanks.size
-    and is_route(network, lineup, :outlet, network.links[pump].outlet, tank, route)
+    and is_route(network, lineup, :delivery, network.links[pump].outlet, tank, route)
 }
 
 spec fn is_blocked(network: Network, lineup: Lineup, pump: Size) -> Bool {
@@ -87,7 +87,7 @@ spec fn holds_in(
 spec fn is_starved(network: Network, lineup: Lineup, pump: Size) -> Bool {
   link = network.links.get(pump) else return false
   lineup.running.has(pump) and every tank in 0..network.tanks.size {
-    not has_route(network, lineup, :inlet, tank, link.inlet)
+    not has_route(network, lineup, :supply, tank, link.inlet)
   }
 }
 
@@ -96,7 +96,7 @@ spec fn is_starved(network: Network, lineup: Lineup, pump: Size) -> Bool {
 spec fn BlockedPump.is_cut_off(self, network: Network, lineup: Lineup) -> Bool {
   pump = network.links.get(@pump) else return false
   (every node: Size {
-    @sections.has(node) == has_route(network, lineup, :inlet, node, pump.inlet)
+    @sections.has(node) == has_route(network, lineup, :supply, node, pump.inlet)
   })
     and (every held in @held_by { keeps_out(network, lineup, @sections, held.0, held.1) })
     and every id, link in network.links {
@@ -160,7 +160,7 @@ pub spec fn Check.is_right(self, network: Network, plan: Plan) -> Bool {
       is_outlet(network, @lineup, found.pump, found.tank, found.route)
     })
     and (every found in @blocked_pumps { is_blocked(network, @lineup, found.pump) })
-    and (every found in @blocked_pumps { found.is_explained(network, @lineup, :outlet) })
+    and (every found in @blocked_pumps { found.is_explained(network, @lineup, :delivery) })
     and are_starved(@starved_pumps, network, @lineup)
     and (every id: Size { @lined_up.has(id) == lines_up(network, plan, @lineup, id) })
     and is_reach_of(@reached, network, @lineup, network.tanks.size)
@@ -405,11 +405,11 @@ fn check_lineup(network: Network, upstream: Network, plan: Plan, lineup: Lineup)
   var outlets = List<Outlet>(), blocked_pumps = List<BlockedPump>()
   for pump, link in network.links {
     if not lineup.running.has(pump) { continue }
-    discharge = spread_from(network, lineup, :outlet, link.outlet)
+    discharge = spread_from(network, lineup, :delivery, link.outlet)
     if discharge.nodes.first_where(node => network.is_tank(node)) is some(tank) {
       outlets.push(Outlet { pump, tank, route: discharge.route_to(tank) })
     } else {
-      blocked_pumps.push(explain_block(network, lineup, :outlet, pump, discharge))
+      blocked_pumps.push(explain_block(network, lineup, :delivery, pump, discharge))
     }
   }
 
@@ -448,10 +448,10 @@ fn check_inlet(network: Network, upstream: Network, lineup: Lineup, pump: Size) 
   claim (result is not none) == is_starved(network, lineup, pump)
   claim if result is some(found) { found.pump == pump and found.is_cut_off(network, lineup) }
 
-  proof reversing_turns_routes(network, upstream, lineup, :inlet)
-  suction = spread_from(upstream, lineup, :inlet, network.links[pump].inlet)
+  proof reversing_turns_routes(network, upstream, lineup, :supply)
+  suction = spread_from(upstream, lineup, :supply, network.links[pump].inlet)
   if suction.nodes.any(node => network.is_tank(node)) { return none }
-  var starved = explain_block(upstream, lineup, :inlet, pump, suction)
+  var starved = explain_block(upstream, lineup, :supply, pump, suction)
   starved.held_by.sort_by(held => held.0)  // Fittings are numbered in reading order.
   starved
 }
@@ -470,7 +470,7 @@ fn explain_block(
   proved require discharge.is_closed(network, lineup, search)
   proved require every node in discharge.nodes { node >= network.tanks.size }
   claim result.pump == pump and result.is_explained(network, lineup, search)
-  claim every held in result.held_by { held.1 is not :stopped or search is :outlet }
+  claim every held in result.held_by { held.1 is not :stopped or search is :delivery }
 
   sections = discharge.nodes
   var held_by = List<(Size, Obstacle)>()

@@ -7,8 +7,8 @@ import ./routes { has_route, is_passable, is_route }
 pub type Search =
   | possible  // Everywhere that liquid might get to. A valve of unknown position is open.
   | known     // The same, but only through valves that are known to be open.
-  | outlet    // What can be counted on: like known, and only forward through running pumps.
-  | inlet     // What a pump can draw on: like outlet, but through stopped pumps too.
+  | delivery  // What an outlet or a transfer counts on: known, and forward through running pumps.
+  | supply    // What an inlet counts on: like delivery, but through stopped pumps too.
 
 // One move through a link, between the nodes at its ends.
 pub data Hop { link: Size, from: Size, to: Size }
@@ -35,7 +35,7 @@ pub fn obstacle(network: Network, lineup: Lineup, search: Search, hop: Hop) -> O
     :pump => {
       if search is :possible | :known { return none }
       if not hop.is_forward(network) { return :backward }
-      if search is :inlet or lineup.running.has(hop.link) { none } else { :stopped }
+      if search is :supply or lineup.running.has(hop.link) { none } else { :stopped }
     }
   }
 }

@@ -17,7 +17,7 @@ test "liquid passes an open valve, and never a closed one" (search: Search) {
 
 test "a valve of unknown position is possibly open, but can't be counted on" {
   expect reached(valved, "", :possible) == "B"
-  expect reached(valved, "", each(Search.known, Search.outlet, Search.inlet)) == ""
+  expect reached(valved, "", each(Search.known, Search.delivery, Search.supply)) == ""
 }
 
 test "liquid only goes forward through a one-way valve" (search: Search) {
@@ -34,14 +34,14 @@ test "a pump is no barrier, but is only an outlet if it's running and faces away
   state = each("running", "stopped")
   diagram = "     P1\n[A]-({arrow})-[B]"
   expect reached(diagram, "initially {state} P1", each(Search.possible, Search.known)) == "B"
-  expect (reached(diagram, "initially {state} P1", :outlet) == "B")
+  expect (reached(diagram, "initially {state} P1", :delivery) == "B")
     == (arrow == ">" and state == "running")
 }
 
 test "a pump can draw forward through another, running or not" {
   arrow = each(">", "<")
   plan = "initially {each("running", "stopped")} P1"
-  expect (reached("     P1\n[A]-({arrow})-[B]", plan, :inlet) == "B") == (arrow == ">")
+  expect (reached("     P1\n[A]-({arrow})-[B]", plan, :supply) == "B") == (arrow == ">")
 }
 
 test "a path ends at the first tank that it comes to" (search: Search) {

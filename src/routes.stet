@@ -18,8 +18,8 @@ pub spec fn is_passable(network: Network, lineup: Lineup, search: Search, hop: H
     :valve => if search is :possible { not is_closed } else { is_open }
     :pump => match search {
       :possible | :known => true
-      :outlet => is_forward and lineup.running.has(hop.link)
-      :inlet => is_forward
+      :delivery => is_forward and lineup.running.has(hop.link)
+      :supply => is_forward
     }
   }
 }

@@ -136,7 +136,7 @@ pub proof fn a_passed_step_starves_no_pump(
     has_route(network, actual, :known, tank, network.links[pump].inlet)
   }
 
-  sure_ways_are_open(network, check.lineup, actual, :inlet)
+  sure_ways_are_open(network, check.lineup, actual, :supply)
 }
 
 // Whether liquid can get from a transfer's source to its destination, by any pump that it names.

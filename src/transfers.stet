@@ -32,11 +32,11 @@ pub fn Transfer.name(self, network: Network) -> Text {
 // Whether a way that can be counted on leads from the source to the destination, by any pump that
 // the transfer names.
 pub spec fn Transfer.has_sure_way(self, network: Network, lineup: Lineup) -> Bool {
-  pump = @pump else return has_route(network, lineup, :outlet, @course.from, @course.to)
+  pump = @pump else return has_route(network, lineup, :delivery, @course.from, @course.to)
   link = network.links.get(pump) else return false
   lineup.running.has(pump)
-    and has_route(network, lineup, :outlet, @course.from, link.inlet)
-    and has_route(network, lineup, :outlet, link.outlet, @course.to)
+    and has_route(network, lineup, :delivery, @course.from, link.inlet)
+    and has_route(network, lineup, :delivery, link.outlet, @course.to)
 }
 
 pub fn Transfer.is_lined_up(self, network: Network, lineup: Lineup) -> Bool {
@@ -49,5 +49,5 @@ pub fn Transfer.is_lined_up(self, network: Network, lineup: Lineup) -> Bool {
 }
 
 fn can_count_on(network: Network, lineup: Lineup, from: Size, to: Size) -> Bool {
-  spread_from(network, lineup, :outlet, from).reaches(to)
+  spread_from(network, lineup, :delivery, from).reaches(to)
 }
