@@ -5,16 +5,11 @@ import ./flow { Hop, Obstacle, Search, Spread, hop_from, obstacle, spread_from }
 import ./lineup { Changeover, Lineup, Step }
 import ./network { Link, Network }
 import ./plan { Plan }
+import ./pumps { BlockedPump, Outlet, PumpChecker, are_blocked_pumps, are_outlets }
 import ./routes {
   has_route, is_passable, is_route, known_routes_are_possible, opening_keeps_routes,
   reversing_turns_routes,
 }
-
-// A running pump's open way to the nearest tank.
-pub data Outlet { pump: Size, tank: Size, route: List<Hop> }
-
-// A running pump that's shut in on one side. `sections` is all that it pushes into, or draws from.
-pub data BlockedPump { pump: Size, sections: List<Size>, held_by: List<(Size, Obstacle)> }
 
 // The unintended connections that arise only partway through a switch, and how things stand then.
 pub data Transients { lineup: Lineup, connections: List<Connection> }
@@ -24,114 +19,18 @@ pub data Check {
   lineup: Lineup,
   connections: List<Connection>,
   outlets: List<Outlet>,
-  blocked_pumps: List<BlockedPump>,  // Those with no open outlet.
-  starved_pumps: List<BlockedPump>,  // Those with no open inlet.
-  reached: Set<Size>,                // The nodes that liquid from any tank could get to.
-  lined_up: Set<Size>,               // The transfers that are under way and lined up.
-  never_lined_up: List<Size> = [],   // The transfers that finish here, and never were.
+  blocked_pumps: List<BlockedPump>,
+  reached: Set<Size>,               // The nodes that liquid from any tank could get to.
+  lined_up: Set<Size>,              // The transfers that are under way and lined up.
+  never_lined_up: List<Size> = [],  // The transfers that finish here, and never were.
   transients: Transients? = none,
 }
 
 pub fn Check.has_problem(self) -> Bool {
   @connections.any(connection => not connection.is_allowed)
     or not @blocked_pumps.is_empty()
-    or not @starved_pumps.is_empty()
     or not @never_lined_up.is_empty()
     or @transients is not none
-}
-
-spec fn is_outlet(network: Network, lineup: Lineup, pump: Size, tank: Size, route: [Hop]) -> Bool {
-  lineup.running.has(pump)
-    and pump < network.links.size
-    and tank < network.tanks.size
-    and is_route(network, lineup, :delivery, network.links[pump].outlet, tank, route)
-}
-
-spec fn is_blocked(network: Network, lineup: Lineup, pump: Size) -> Bool {
-  lineup.running.has(pump)
-    and every tank: Size, route: List<Hop> { not is_outlet(network, lineup, pump, tank, route) }
-}
-
-// Whether a blocked pump has just the sections that it pushes into, and just the links that lead
-// out of them, each with the true reason why it holds.
-spec fn BlockedPump.is_explained(self, network: Network, lineup: Lineup, search: Search) -> Bool {
-  pump = network.links.get(@pump) else return false
-  (every node: Size {
-    @sections.has(node) == has_route(network, lineup, search, pump.outlet, node)
-  })
-    and (every held in @held_by { holds_in(network, lineup, @sections, held.0, held.1) })
-    and every id, link in network.links {
-      if id != @pump and @sections.has(link.inlet) != @sections.has(link.outlet) {
-        any held in @held_by { held.0 == id }
-      }
-    }
-}
-
-spec fn holds_in(
-  network: Network,
-  lineup: Lineup,
-  sections: [Size],
-  id: Size,
-  reason: Obstacle,
-) -> Bool {
-  link = network.links.get(id) else return false
-  position = lineup.positions.get(id)
-  sections.has(link.inlet) != sections.has(link.outlet) and match reason {
-    :closed => link.kind is :valve and position == :closed
-    :unknown => link.kind is :valve and position != :closed and position != :open
-    :backward => link.kind is :one_way | :pump and sections.has(link.outlet)
-    :stopped => link.kind is :pump and sections.has(link.inlet) and not lineup.running.has(id)
-  }
-}
-
-spec fn is_starved(network: Network, lineup: Lineup, pump: Size) -> Bool {
-  link = network.links.get(pump) else return false
-  lineup.running.has(pump) and every tank in 0..network.tanks.size {
-    not has_route(network, lineup, :supply, tank, link.inlet)
-  }
-}
-
-// Whether a starved pump has just the sections that it can draw from, and just the other links
-// that bound them, each with the true reason why it lets nothing in.
-spec fn BlockedPump.is_cut_off(self, network: Network, lineup: Lineup) -> Bool {
-  pump = network.links.get(@pump) else return false
-  (every node: Size {
-    @sections.has(node) == has_route(network, lineup, :supply, node, pump.inlet)
-  })
-    and (every held in @held_by { keeps_out(network, lineup, @sections, held.0, held.1) })
-    and every id, link in network.links {
-      if id != @pump and @sections.has(link.inlet) != @sections.has(link.outlet) {
-        any held in @held_by { held.0 == id }
-      }
-    }
-}
-
-spec fn keeps_out(
-  network: Network,
-  lineup: Lineup,
-  sections: [Size],
-  id: Size,
-  reason: Obstacle,
-) -> Bool {
-  link = network.links.get(id) else return false
-  match reason {
-    :closed | :unknown => holds_in(network, lineup, sections, id, reason)
-    :backward =>
-      link.kind is :one_way | :pump and sections.has(link.inlet) and not sections.has(link.outlet)
-    :stopped => false
-  }
-}
-
-// Whether these are just the running pumps that have no open inlet, each rightly explained.
-spec fn are_starved(pumps: [BlockedPump], network: Network, lineup: Lineup) -> Bool {
-  (every found in pumps {
-    is_starved(network, lineup, found.pump) and found.is_cut_off(network, lineup)
-  })
-    and every pump: Size {
-      if is_starved(network, lineup, pump) {
-        any found in pumps { found.pump == pump }
-      }
-    }
 }
 
 // Whether a transfer is under way and lined up.
@@ -156,21 +55,10 @@ pub spec fn judge_transfers(checks: [Check], plan: Plan, transfer_count: Int) ->
 // Whether a check lists all that's true of its lineup, and nothing that isn't.
 pub spec fn Check.is_right(self, network: Network, plan: Plan) -> Bool {
   are_connections(@connections, network, plan, @lineup)
-    and (every found in @outlets {
-      is_outlet(network, @lineup, found.pump, found.tank, found.route)
-    })
-    and (every found in @blocked_pumps { is_blocked(network, @lineup, found.pump) })
-    and (every found in @blocked_pumps { found.is_explained(network, @lineup, :delivery) })
-    and are_starved(@starved_pumps, network, @lineup)
-    and (every id: Size { @lined_up.has(id) == lines_up(network, plan, @lineup, id) })
     and is_reach_of(@reached, network, @lineup, network.tanks.size)
-    and every pump in 0..network.links.size {
-      if @lineup.running.has(pump) { is_among(pump, @outlets, @blocked_pumps) }
-    }
-}
-
-spec fn is_among(pump: Int, outlets: [Outlet], blocked_pumps: [BlockedPump]) -> Bool {
-  (any found in outlets { found.pump == pump }) or any found in blocked_pumps { found.pump == pump }
+    and are_outlets(@outlets, network, @lineup)
+    and are_blocked_pumps(@blocked_pumps, network, @lineup)
+    and every id: Size { @lined_up.has(id) == lines_up(network, plan, @lineup, id) }
 }
 
 // Whether a step has just the transients that it should. Only a switch has any.
@@ -250,17 +138,17 @@ pub fn check_plan(network: Network, plan: Plan) -> List<Check> {
     )
   }
 
-  upstream = network.reversed()
+  pumps = PumpChecker(network)
   var lineup = plan.start
-  var checks: List<Check> = [check_lineup(network, upstream, plan, lineup)]
+  var checks: List<Check> = [check_lineup(network, pumps, plan, lineup)]
   for done, step in plan.steps {
     invariant checks.size == done + 1
     invariant identical(checks[0].lineup, plan.start) and identical(checks[done].lineup, lineup)
 
     lineup = lineup.after(step)
-    var check = check_lineup(network, upstream, plan, lineup)
+    var check = check_lineup(network, pumps, plan, lineup)
     if step is :switch(valves) {
-      check.transients = find_transients(network, upstream, plan, checks[done], valves, check)
+      check.transients = find_transients(network, pumps, plan, checks[done], valves, check)
     }
 
     checks.push(check)
@@ -274,18 +162,18 @@ pub fn check_plan(network: Network, plan: Plan) -> List<Check> {
 // before and after it. It can't shut in a pump that's free afterward, so only connections matter.
 fn find_transients(
   network: Network,
-  upstream: Network,
+  pumps: PumpChecker,
   plan: Plan,
   earlier: Check,
   valves: Changeover,
   later: Check,
 ) -> Transients? {
-  proved require upstream.is_reverse_of(network)
+  proved require identical(pumps.network, network)
   proved require earlier.is_right(network, plan) and later.is_right(network, plan)
   proved require later.lineup.follows(earlier.lineup, :switch(valves))
   claim judge_transients(result, network, plan, earlier.lineup, :switch(valves), later.lineup)
 
-  partway = check_lineup(network, upstream, plan, earlier.lineup.after(:move(:open, valves.to)))
+  partway = check_lineup(network, pumps, plan, earlier.lineup.after(:move(:open, valves.to)))
   connections = unlisted_problems(partway.connections, earlier.connections, later.connections)
 
   spec stages = Stages { earlier: earlier.lineup, partway: partway.lineup, later: later.lineup }
@@ -395,27 +283,16 @@ fn note_never_lined_up(edit checks: [Check], plan: Plan) {
   }
 }
 
-fn check_lineup(network: Network, upstream: Network, plan: Plan, lineup: Lineup) -> Check {
-  proved require upstream.is_reverse_of(network)
+fn check_lineup(network: Network, pumps: PumpChecker, plan: Plan, lineup: Lineup) -> Check {
+  proved require identical(pumps.network, network)
   claim identical(result.lineup, lineup)
   claim result.is_right(network, plan) and result.never_lined_up.is_empty()
   claim result.transients is none
 
   (connections, reached) = find_connections(network, plan, lineup)
-  var outlets = List<Outlet>(), blocked_pumps = List<BlockedPump>()
-  for pump, link in network.links {
-    if not lineup.running.has(pump) { continue }
-    discharge = spread_from(network, lineup, :delivery, link.outlet)
-    if discharge.nodes.first_where(node => network.is_tank(node)) is some(tank) {
-      outlets.push(Outlet { pump, tank, route: discharge.route_to(tank) })
-    } else {
-      blocked_pumps.push(explain_block(network, lineup, :delivery, pump, discharge))
-    }
-  }
-
-  starved_pumps = find_starved_pumps(network, upstream, lineup)
+  (outlets, blocked_pumps) = pumps.check(lineup)
   lined_up = find_lined_up(network, plan, lineup)
-  Check { lineup, connections, outlets, blocked_pumps, starved_pumps, reached, lined_up }
+  Check { lineup, connections, outlets, blocked_pumps, reached, lined_up }
 }
 
 fn find_lined_up(network: Network, plan: Plan, lineup: Lineup) -> Set<Size> {
@@ -431,83 +308,4 @@ fn find_lined_up(network: Network, plan: Plan, lineup: Lineup) -> Set<Size> {
   }
 
   lined_up
-}
-
-fn find_starved_pumps(network: Network, upstream: Network, lineup: Lineup) -> List<BlockedPump> {
-  proved require upstream.is_reverse_of(network)
-  claim are_starved(result, network, lineup)
-
-  pumps = lineup.running.keys().sorted()
-  prove every pump: Size { lineup.running.has(pump) == pumps.has(pump) }
-  pumps.filter_map(pump => check_inlet(network, upstream, lineup, pump))
-}
-
-// Returns none if the pump has an open inlet.
-fn check_inlet(network: Network, upstream: Network, lineup: Lineup, pump: Size) -> BlockedPump? {
-  proved require upstream.is_reverse_of(network) and lineup.running.has(pump)
-  claim (result is not none) == is_starved(network, lineup, pump)
-  claim if result is some(found) { found.pump == pump and found.is_cut_off(network, lineup) }
-
-  proof reversing_turns_routes(network, upstream, lineup, :supply)
-  suction = spread_from(upstream, lineup, :supply, network.links[pump].inlet)
-  if suction.nodes.any(node => network.is_tank(node)) { return none }
-  var starved = explain_block(upstream, lineup, :supply, pump, suction)
-  starved.held_by.sort_by(held => held.0)  // Fittings are numbered in reading order.
-  starved
-}
-
-// Finds the links that keep a pump's discharge from going any farther. In a reversed network, those
-// are the ones that cut off its suction.
-fn explain_block(
-  network: Network,
-  lineup: Lineup,
-  search: Search,
-  pump: Size,
-  discharge: Spread,
-) -> BlockedPump {
-  proved require pump < network.links.size and discharge.source == network.links[pump].outlet
-  proved require discharge.is_exact(network, lineup, search)
-  proved require discharge.is_closed(network, lineup, search)
-  proved require every node in discharge.nodes { node >= network.tanks.size }
-  claim result.pump == pump and result.is_explained(network, lineup, search)
-  claim every held in result.held_by { held.1 is not :stopped or search is :delivery }
-
-  sections = discharge.nodes
-  var held_by = List<(Size, Obstacle)>()
-  for done, section in sections {
-    invariant every held in held_by { holds_in(network, lineup, sections, held.0, held.1) }
-    invariant every at in 0..done, id in 0..network.links.size {
-      if id != pump and leads_out(network.links[id], sections[at], sections) {
-        any held in held_by { held.0 == id }
-      }
-    }
-
-    for tried, link in network.links_at[section] {
-      invariant every held in held_by { holds_in(network, lineup, sections, held.0, held.1) }
-      invariant every at in 0..done, id in 0..network.links.size {
-        if id != pump and leads_out(network.links[id], sections[at], sections) {
-          any held in held_by { held.0 == id }
-        }
-      }
-
-      invariant every at in 0..tried {
-        id = network.links_at[section][at]
-        if id != pump and leads_out(network.links[id], section, sections) {
-          any held in held_by { held.0 == id }
-        }
-      }
-
-      hop = hop_from(network, section, link)
-      if link == pump or discharge.reaches(hop.to) { continue }
-      prove not is_passable(network, lineup, search, hop)
-      if obstacle(network, lineup, search, hop) is some(reason) { held_by.push((link, reason)) }
-    }
-  }
-
-  BlockedPump { pump, sections, held_by }
-}
-
-spec fn leads_out(link: Link, section: Size, sections: [Size]) -> Bool {
-  (link.inlet == section and not sections.has(link.outlet))
-    or (link.outlet == section and not sections.has(link.inlet))
 }

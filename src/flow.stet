@@ -60,6 +60,10 @@ pub fn Spread.reaches(self, node: Size) -> Bool {
   node == @source or @arrivals.has(node)
 }
 
+pub fn Spread.nearest_tank(self, network: Network) -> Size? {
+  @nodes.first_where(node => network.is_tank(node))
+}
+
 // Whether liquid really can make each recorded hop, from a node that it has reached and may leave.
 pub spec fn Spread.is_sound(self, network: Network, lineup: Lineup, search: Search) -> Bool {
   are_sound(network, lineup, search, @source, @arrivals)

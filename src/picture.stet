@@ -1,11 +1,12 @@
 // Redraws the diagram for one check. The highlights are characters, so that they survive printing.
 import printf
-import ./checks { BlockedPump, Check }
+import ./checks { Check }
 import ./connections { Connection }
 import ./drawing { Side }
 import ./lineup { Position }
 import ./mistakes { Place }
 import ./pipework { border_at, tile_at }
+import ./pumps { BlockedPump }
 import ./tracing { Diagram }
 
 pub const key = """
@@ -51,15 +52,13 @@ spec fn highlight_of(
   reached: Set<Size>,
   connections: [Connection],
   blocked_pumps: [BlockedPump],
-  starved_pumps: [BlockedPump],
 ) -> Highlight {
   is_on_path = any found in connections {
     not found.is_allowed and any hop in found.route { hop.to == node }
   }
 
-  is_pushed_into = any blocked in blocked_pumps { blocked.sections.has(node) }
-  is_drawn_from = any starved in starved_pumps { starved.sections.has(node) }
-  if is_on_path or is_pushed_into or is_drawn_from {
+  is_blocked_off = any blocked in blocked_pumps { blocked.sections.has(node) }
+  if is_on_path or is_blocked_off {
     :problem
   } else if reached.has(node) {
     :reached
@@ -70,9 +69,7 @@ spec fn highlight_of(
 
 spec fn are_highlights_of(check: Check, highlights: [Highlight]) -> Bool {
   every node, highlight in highlights {
-    highlight == highlight_of(
-      node, check.reached, check.connections, check.blocked_pumps, check.starved_pumps,
-    )
+    highlight == highlight_of(node, check.reached, check.connections, check.blocked_pumps)
   }
 }
 
@@ -83,7 +80,7 @@ fn highlights_by_node(diagram: Diagram, check: Check) -> List<Highlight> {
   for node in check.reached {
     invariant every each, highlight in highlights {
       highlight
-        == if _rest.has(each) { :shut_off } else { highlight_of(each, check.reached, [], [], []) }
+        == if _rest.has(each) { :shut_off } else { highlight_of(each, check.reached, [], []) }
     }
 
     highlights[node] = :reached
@@ -91,7 +88,7 @@ fn highlights_by_node(diagram: Diagram, check: Check) -> List<Highlight> {
 
   for done, connection in check.connections {
     invariant every node, highlight in highlights {
-      highlight == highlight_of(node, check.reached, check.connections[..done], [], [])
+      highlight == highlight_of(node, check.reached, check.connections[..done], [])
     }
 
     if not connection.is_allowed {
@@ -101,25 +98,10 @@ fn highlights_by_node(diagram: Diagram, check: Check) -> List<Highlight> {
 
   for done, blocked in check.blocked_pumps {
     invariant every node, highlight in highlights {
-      highlight
-        == highlight_of(node, check.reached, check.connections, check.blocked_pumps[..done], [])
+      highlight == highlight_of(node, check.reached, check.connections, check.blocked_pumps[..done])
     }
 
     mark_problem(edit highlights, blocked.sections)
-  }
-
-  for done, starved in check.starved_pumps {
-    invariant every node, highlight in highlights {
-      highlight == highlight_of(
-        node,
-        check.reached,
-        check.connections,
-        check.blocked_pumps,
-        check.starved_pumps[..done],
-      )
-    }
-
-    mark_problem(edit highlights, starved.sections)
   }
 
   highlights

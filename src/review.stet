@@ -1,10 +1,11 @@
 // Writes the desk review: a summary of the problems, and then what was found at each step.
-import ./checks { BlockedPump, Check }
+import ./checks { Check }
 import ./connections { Connection }
 import ./flow { Hop }
 import ./lineup { Lineup }
 import ./network { Network }
 import ./plan { Plan }
+import ./pumps { BlockedPump }
 import ./transfers { Transfer }
 
 pub fn summary(network: Network, plan: Plan, checks: [Check]) -> Text {
@@ -93,8 +94,7 @@ fn problem_headlines(network: Network, plan: Plan, check: Check) -> List<Text> {
 
   partway
     + connections
-    + check.blocked_pumps.map(blocked => outlet_headline(network, blocked))
-    + check.starved_pumps.map(starved => inlet_headline(network, starved))
+    + check.blocked_pumps.map(blocked => pump_headline(network, blocked))
     + check.never_lined_up.map(id => transfer_headline(network, plan.transfers[id]))
 }
 
@@ -150,13 +150,7 @@ pub fn findings(network: Network, plan: Plan, check: Check) -> Text {
   }
 
   for blocked in check.blocked_pumps {
-    cause = describe_hold(network, blocked, "held in by") else "its pipes lead to no tank"
-    problems += "  PROBLEM  {outlet_headline(network, blocked)}: {cause}\n"
-  }
-
-  for starved in check.starved_pumps {
-    cause = describe_hold(network, starved, "cut off by") else "its pipes come from no tank"
-    problems += "  PROBLEM  {inlet_headline(network, starved)}: {cause}\n"
+    problems += "  PROBLEM  {pump_headline(network, blocked)}: {describe_block(network, blocked)}\n"
   }
 
   for id in check.never_lined_up {
@@ -185,12 +179,8 @@ fn connection_headline(network: Network, connection: Connection) -> Text {
   "{network.tanks[connection.from]} {verb} reach {network.tanks[connection.to]}"
 }
 
-fn outlet_headline(network: Network, blocked: BlockedPump) -> Text {
-  "{network.links[blocked.pump].name()} is running with no open outlet"
-}
-
-fn inlet_headline(network: Network, starved: BlockedPump) -> Text {
-  "{network.links[starved.pump].name()} is running with no open inlet"
+fn pump_headline(network: Network, blocked: BlockedPump) -> Text {
+  "{network.links[blocked.pump].name()} is running with no open {blocked.end}"
 }
 
 fn transfer_headline(network: Network, transfer: Transfer) -> Text {
@@ -213,10 +203,14 @@ fn describe_route(network: Network, lineup: Lineup, route: [Hop]) -> Text {
   if names.is_empty() { "with no valve to close" } else { "through {names.join(", ")}" }
 }
 
-// Returns none if no fitting is in the pump's way.
-fn describe_hold(network: Network, blocked: BlockedPump, opening: Str) -> Text? {
+fn describe_block(network: Network, blocked: BlockedPump) -> Text {
   holders = blocked.held_by.map(((link, reason)) => "{network.links[link].name()} ({reason.text})")
-  if holders.is_empty() { none } else { "{opening} {holders.join(", ")}" }
+  match blocked.end {
+    :outlet if holders.is_empty() => "its pipes lead to no tank"
+    :outlet => "held in by {holders.join(", ")}"
+    :inlet if holders.is_empty() => "its pipes come from no tank"
+    :inlet => "cut off by {holders.join(", ")}"
+  }
 }
 
 expect describe_steps([0, 1, 2, 3, 7, 9, 10]) == "start, steps 1-3, step 7, steps 9-10"
