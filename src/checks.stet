@@ -10,10 +10,7 @@ import ./routes {
   has_route, is_passable, is_route, known_routes_are_possible, opening_keeps_routes,
   reversing_turns_routes,
 }
-
-// The unintended connections that arise only partway through a switch, and how things stand then.
-pub data Transients { lineup: Lineup, connections: List<Connection> }
-  where not connections.is_empty()
+import ./switches { Stage, Transients, find_transients, judge_transients }
 
 pub data Check {
   lineup: Lineup,
@@ -61,65 +58,6 @@ pub spec fn Check.is_right(self, network: Network, plan: Plan) -> Bool {
     and every id: Size { @lined_up.has(id) == lines_up(network, plan, @lineup, id) }
 }
 
-// Whether a step has just the transients that it should. Only a switch has any.
-pub spec fn judge_transients(
-  transients: Transients?,
-  network: Network,
-  plan: Plan,
-  earlier: Lineup,
-  step: Step,
-  later: Lineup,
-) -> Bool {
-  :switch(valves) = step else return transients is none
-  any partway: Lineup {
-    partway.follows(earlier, :move(:open, valves.to))
-      and are_transients(transients, network, plan, Stages { earlier, partway, later })
-  }
-}
-
-// How things stand before a switch, between its two moves, and after it.
-data Stages { earlier: Lineup, partway: Lineup, later: Lineup }
-
-spec fn are_transients(
-  transients: Transients?,
-  network: Network,
-  plan: Plan,
-  stages: Stages,
-) -> Bool {
-  (if transients is some(listed) {
-    identical(listed.lineup, stages.partway) and every found in listed.connections {
-      found.is_real(network, plan, stages.partway)
-        and is_transient(network, plan, stages, found.from, found.to)
-    }
-  })
-    and every from in 0..network.tanks.size, to in 0..network.tanks.size {
-      if is_transient(network, plan, stages, from, to) {
-        transients is some(listed)
-          and any found in listed.connections { found.from == from and found.to == to }
-      }
-    }
-}
-
-// Whether an unintended connection is possible only partway, or is certain only then.
-spec fn is_transient(network: Network, plan: Plan, stages: Stages, from: Size, to: Size) -> Bool {
-  from != to
-    and not plan.allows(stages.partway, from, to)
-    and (is_only_partway(network, stages, :possible, from, to)
-      or is_only_partway(network, stages, :known, from, to))
-}
-
-spec fn is_only_partway(
-  network: Network,
-  stages: Stages,
-  search: Search,
-  from: Size,
-  to: Size,
-) -> Bool {
-  has_route(network, stages.partway, search, from, to)
-    and not has_route(network, stages.earlier, search, from, to)
-    and not has_route(network, stages.later, search, from, to)
-}
-
 // Returns a check of the starting positions, and then one for each step.
 pub fn check_plan(network: Network, plan: Plan) -> List<Check> {
   claim result.size == plan.steps.size + 1
@@ -148,7 +86,7 @@ pub fn check_plan(network: Network, plan: Plan) -> List<Check> {
     lineup = lineup.after(step)
     var check = check_lineup(network, pumps, plan, lineup)
     if step is :switch(valves) {
-      check.transients = find_transients(network, pumps, plan, checks[done], valves, check)
+      check.transients = find_transients(network, plan, checks[done].stage(), valves, check.stage())
     }
 
     checks.push(check)
@@ -158,105 +96,7 @@ pub fn check_plan(network: Network, plan: Plan) -> List<Check> {
   checks
 }
 
-// A switch opens one valve before it closes the other, which may connect tanks that are apart both
-// before and after it. It can't shut in a pump that's free afterward, so only connections matter.
-fn find_transients(
-  network: Network,
-  pumps: PumpChecker,
-  plan: Plan,
-  earlier: Check,
-  valves: Changeover,
-  later: Check,
-) -> Transients? {
-  proved require identical(pumps.network, network)
-  proved require earlier.is_right(network, plan) and later.is_right(network, plan)
-  proved require later.lineup.follows(earlier.lineup, :switch(valves))
-  claim judge_transients(result, network, plan, earlier.lineup, :switch(valves), later.lineup)
-
-  partway = check_lineup(network, pumps, plan, earlier.lineup.after(:move(:open, valves.to)))
-  connections = unlisted_problems(partway.connections, earlier.connections, later.connections)
-
-  spec stages = Stages { earlier: earlier.lineup, partway: partway.lineup, later: later.lineup }
-  prove every found in partway.connections {
-    is_transient(network, plan, stages, found.from, found.to)
-      == (not found.is_allowed
-        and not lists(earlier.connections, found)
-        and not lists(later.connections, found))
-  } by {
-    listed_if_as_open(network, plan, earlier, partway.lineup, found)
-    listed_if_as_open(network, plan, later, partway.lineup, found)
-  }
-
-  proof known_routes_are_possible(network, partway.lineup)
-  prove every from in 0..network.tanks.size, to in 0..network.tanks.size {
-    if is_transient(network, plan, stages, from, to) {
-      any found in partway.connections { found.from == from and found.to == to }
-    }
-  }
-
-  transients: Transients? = if connections.is_empty() {
-    none
-  } else {
-    Transients { lineup: partway.lineup, connections }
-  }
-
-  prove are_transients(transients, network, plan, stages)
-  transients
-}
-
-// Whether one of these says what `found` does, whatever its route.
-spec fn lists(connections: [Connection], found: Connection) -> Bool {
-  any other in connections {
-    other.from == found.from and other.to == found.to and other.is_certain == found.is_certain
-  }
-}
-
-// A connection that's found with more valves open is listed by a check just when that has a route
-// that's as sure.
-proof fn listed_if_as_open(
-  network: Network,
-  plan: Plan,
-  check: Check,
-  opened: Lineup,
-  found: Connection,
-) {
-  require check.is_right(network, plan), opened.is_as_open_as(check.lineup)
-  require found.is_real(network, plan, opened)
-  claim lists(check.connections, found) == has_route(
-    network,
-    check.lineup,
-    if found.is_certain { :known } else { :possible },
-    found.from,
-    found.to,
-  )
-
-  opening_keeps_routes(network, check.lineup, opened)
-  known_routes_are_possible(network, check.lineup)
-  prove if has_route(network, check.lineup, :possible, found.from, found.to) {
-    any other in check.connections { other.from == found.from and other.to == found.to }
-  }
-}
-
-fn unlisted_problems(
-  partway: [Connection],
-  earlier: [Connection],
-  later: [Connection],
-) -> List<Connection> {
-  claim every found: Connection {
-    result.has(found)
-      == (partway.has(found)
-        and not found.is_allowed
-        and not lists(earlier, found)
-        and not lists(later, found))
-  }
-
-  var listed = Set.of(earlier.map(gist))
-  listed.extend(later.map(gist))
-  partway.filter(found => not found.is_allowed and not listed.has(gist(found)))
-}
-
-// What a connection tells the planner, whatever its route.
-fn gist(found: Connection) -> (Size, Size, Bool) { (found.from, found.to, found.is_certain) }
+fn Check.stage(self) -> Stage { Stage { lineup: @lineup, connections: @connections } }
 
 // A transfer that no check has lined up is a problem at its `end`, or else at the last check.
 fn note_never_lined_up(edit checks: [Check], plan: Plan) {

@@ -1,10 +1,11 @@
 // The harm that must never come to a planner, as claims about the checks that a review is made of.
-import ./checks { Check, judge_transfers, judge_transients }
+import ./checks { Check, judge_transfers }
 import ./flow { Hop, Search }
 import ./lineup { Changeover, Lineup }
 import ./network { Network }
 import ./plan { Plan }
 import ./routes { has_route, is_route }
+import ./switches { judge_transients }
 import ./transfers { Transfer }
 
 // Whether the plant could really be in the state `actual`, when the plan says `planned`. The valves
