@@ -1,5 +1,5 @@
-// Checks each lineup that a plan passes through, for connected tanks, for pumps with no outlet or
-// no inlet, and for the transfers that it lines up.
+// Steps through a plan, and gathers what the checks of connections, pumps, switches and transfers
+// find at each step.
 import ./connections { Connection, are_connections, find_connections, is_reach_of }
 import ./flow { Hop, Obstacle, Search, Spread, hop_from, obstacle, spread_from }
 import ./lineup { Changeover, Lineup, Step }
@@ -11,6 +11,7 @@ import ./routes {
   reversing_turns_routes,
 }
 import ./switches { Stage, Transients, find_transients, judge_transients }
+import ./transfers { find_lined_up, lines_up }
 
 pub data Check {
   lineup: Lineup,
@@ -28,12 +29,6 @@ pub fn Check.has_problem(self) -> Bool {
     or not @blocked_pumps.is_empty()
     or not @never_lined_up.is_empty()
     or @transients is not none
-}
-
-// Whether a transfer is under way and lined up.
-spec fn lines_up(network: Network, plan: Plan, lineup: Lineup, id: Size) -> Bool {
-  transfer = plan.transfers.get(id) else return false
-  lineup.under_way.has(id) and transfer.has_sure_way(network, lineup)
 }
 
 // Whether, of the first `transfer_count` transfers, each that no check has lined up is a problem
@@ -133,19 +128,4 @@ fn check_lineup(network: Network, pumps: PumpChecker, plan: Plan, lineup: Lineup
   (outlets, blocked_pumps) = pumps.check(lineup)
   lined_up = find_lined_up(network, plan, lineup)
   Check { lineup, connections, outlets, blocked_pumps, reached, lined_up }
-}
-
-fn find_lined_up(network: Network, plan: Plan, lineup: Lineup) -> Set<Size> {
-  claim every id: Size { result.has(id) == lines_up(network, plan, lineup, id) }
-
-  var lined_up = Set<Size>()
-  for id in lineup.under_way {
-    invariant every each: Size {
-      lined_up.has(each) == (not _rest.has(each) and lines_up(network, plan, lineup, each))
-    }
-
-    if plan.transfers[id].is_lined_up(network, lineup) { lined_up.add(id) }
-  }
-
-  lined_up
 }

@@ -4,7 +4,6 @@ import ./lineup { Action, Changeover, Lineup, Position, Step }
 import ./mistakes { Mistake, Mistakes, Place }
 import ./network { LinkKind, Network }
 import ./tags { tag_key }
-import ./transfers { Course, Transfer }
 
 pub data Plan {
   allowed: Set<(Size, Size)> = Set(),  // Liquid may go from the first tank to the second.
@@ -12,6 +11,32 @@ pub data Plan {
   named: Set<Size> = Set(),        // The links that are given a starting state by name.
   transfers: List<Transfer> = [],  // In the order begun. One that's repeated is here each time.
   steps: List<Step> = [],
+}
+
+// `from` and `to` are tanks. If it's two-way, liquid may also run back.
+pub data Course { from: Size, to: Size, is_two_way: Bool }
+
+pub spec fn Course.covers(self, from: Size, to: Size) -> Bool {
+  (from == @from and to == @to) or (@is_two_way and from == @to and to == @from)
+}
+
+// Each pair of tanks that liquid may go between, from the first to the second.
+pub fn Course.pairs(self) -> List<(Size, Size)> {
+  claim every from: Size, to: Size { result.has((from, to)) == @covers(from, to) }
+
+  if @is_two_way { [(@from, @to), (@to, @from)] } else { [(@from, @to)] }
+}
+
+pub fn Course.name(self, network: Network) -> Text {
+  "{network.tanks[@from]} {if @is_two_way { "<->" } else { "->" }} {network.tanks[@to]}"
+}
+
+// Says when liquid is meant to move from one tank to another.
+pub data Transfer { course: Course, pump: Size? }
+
+pub fn Transfer.name(self, network: Network) -> Text {
+  course = @course.name(network)
+  if @pump is some(pump) { "{course} by {network.links[pump].name()}" } else { course }
 }
 
 // Whether an `allow`, or a transfer that's under way, covers liquid going from one tank to another.

@@ -4,9 +4,8 @@ import ./connections { Connection }
 import ./flow { Hop }
 import ./lineup { Lineup }
 import ./network { Network }
-import ./plan { Plan }
+import ./plan { Plan, Transfer }
 import ./pumps { BlockedPump }
-import ./transfers { Transfer }
 
 pub fn summary(network: Network, plan: Plan, checks: [Check]) -> Text {
   valves = network.links.count(link => link.kind is :valve)

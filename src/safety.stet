@@ -3,10 +3,10 @@ import ./checks { Check, judge_transfers }
 import ./flow { Hop, Search }
 import ./lineup { Changeover, Lineup }
 import ./network { Network }
-import ./plan { Plan }
+import ./plan { Plan, Transfer }
 import ./routes { has_route, is_route }
 import ./switches { judge_transients }
-import ./transfers { Transfer }
+import ./transfers { has_sure_way }
 
 // Whether the plant could really be in the state `actual`, when the plan says `planned`. The valves
 // of unknown position may stand any way at all, and any pump may be running.
@@ -170,7 +170,7 @@ pub proof fn a_passed_plan_carries_out_its_transfers(
   prove checks[plan.end_of(id)].never_lined_up.has(id)
     or any check in checks { check.lined_up.has(id) }
   prove every planned: Lineup, actual: Lineup {
-    if could_be(actual, planned) and plan.transfers[id].has_sure_way(network, planned) {
+    if could_be(actual, planned) and has_sure_way(plan.transfers[id], network, planned) {
       is_open(plan.transfers[id], network, actual)
     }
   }

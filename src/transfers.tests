@@ -9,7 +9,7 @@ import ./tracing { read_diagram }
 fn starts_lined_up(diagram: Str, transfer: Str, states: Str) -> Bool {
   network = read_diagram(diagram).network
   plan = read_plan("initially transferring {transfer}\n{states}", network)
-  plan.transfers[0].is_lined_up(network, plan.start)
+  is_lined_up(plan.transfers[0], network, plan.start)
 }
 
 test "a transfer allows its connection at its begin, and no longer at its end" {
