@@ -31,6 +31,30 @@ pub fn Check.has_problem(self) -> Bool {
     or @transients is not none
 }
 
+pub type Problem =
+  | transient(read Connection, partway: read Lineup)
+  | connection(read Connection)
+  | blocked_pump(read BlockedPump)
+  | never_lined_up(transfer: Size)
+
+// In the order in which a review lists them.
+pub fn Check.problems(self) -> List<Problem> {
+  claim result.is_empty() == not @has_problem()
+
+  var problems = List<Problem>()
+  if @transients is some(transients) {
+    for found in transients.connections { problems.push(:transient(found, transients.lineup)) }
+  }
+
+  for found in @connections {
+    if not found.is_allowed { problems.push(:connection(found)) }
+  }
+
+  for blocked in @blocked_pumps { problems.push(:blocked_pump(blocked)) }
+  for transfer in @never_lined_up { problems.push(:never_lined_up(transfer)) }
+  problems
+}
+
 // Whether, of the first `transfer_count` transfers, each that no check has lined up is a problem
 // where it ends, and no other is.
 pub spec fn judge_transfers(checks: [Check], plan: Plan, transfer_count: Int) -> Bool {

@@ -1,10 +1,10 @@
 // Writes the desk review: a summary of the problems, and then what was found at each step.
-import ./checks { Check }
+import ./checks { Check, Problem }
 import ./connections { Connection }
 import ./flow { Hop }
 import ./lineup { Lineup }
 import ./network { Network }
-import ./plan { Plan, Transfer }
+import ./plan { Plan }
 import ./pumps { BlockedPump }
 
 pub fn summary(network: Network, plan: Plan, checks: [Check]) -> Text {
@@ -51,13 +51,13 @@ fn steps_by_problem(network: Network, plan: Plan, checks: [Check]) -> Map<Text, 
 
   var problems = Map<Text, List<Int>>()
   for step, check in checks {
-    for done, headline in problem_headlines(network, plan, check) {
+    for done, problem in check.problems() {
       invariant every each: Int {
         lists_step(problems, each)
           == ((0 <= each < step and checks[each].has_problem()) or (each == step and done > 0))
       }
 
-      add_step(edit problems, headline, step)
+      add_step(edit problems, problem_headline(network, plan, problem), step)
     }
   }
 
@@ -74,27 +74,6 @@ fn add_step(edit problems: Map<Text, List<Int>>, headline: Text, step: Int) {
   }
 
   problems.get_or_insert(headline, []).push(step)
-}
-
-fn problem_headlines(network: Network, plan: Plan, check: Check) -> List<Text> {
-  claim result.is_empty() == not check.has_problem()
-
-  connections = check.connections.filter_map(found => if found.is_allowed {
-    none
-  } else {
-    connection_headline(network, found)
-  })
-
-  partway: List<Text> = if check.transients is some(transients) {
-    transients.connections.map(found => connection_headline(network, found))
-  } else {
-    []
-  }
-
-  partway
-    + connections
-    + check.blocked_pumps.map(blocked => pump_headline(network, blocked))
-    + check.never_lined_up.map(id => transfer_headline(network, plan.transfers[id]))
 }
 
 // Puts rising step numbers as in "start, steps 1-3, step 7".
@@ -130,38 +109,24 @@ pub fn heading(network: Network, plan: Plan, number: Size) -> Text {
 
 // One line for each finding, with the problems first.
 pub fn findings(network: Network, plan: Plan, check: Check) -> Text {
-  var problems = "", notes = ""
-  if check.transients is some(transients) {
-    for found in transients.connections {
-      route = describe_route(network, transients.lineup, found.route)
-      problems += "  PROBLEM  {connection_headline(network, found)} {route} during the switch\n"
-    }
+  var text = ""
+  for problem in check.problems() {
+    details = problem_details(network, check.lineup, problem)
+    text += "  PROBLEM  {problem_headline(network, plan, problem)}{details}\n"
   }
 
   for connection in check.connections {
+    if not connection.is_allowed { continue }
     route = describe_route(network, check.lineup, connection.route)
-    line = "{connection_headline(network, connection)} {route}\n"
-    if connection.is_allowed {
-      notes += "  allowed  {line}"
-    } else {
-      problems += "  PROBLEM  {line}"
-    }
+    text += "  allowed  {connection_headline(network, connection)} {route}\n"
   }
 
-  for blocked in check.blocked_pumps {
-    problems += "  PROBLEM  {pump_headline(network, blocked)}: {describe_block(network, blocked)}\n"
-  }
-
-  for id in check.never_lined_up {
-    problems += "  PROBLEM  {transfer_headline(network, plan.transfers[id])}\n"
-  }
-
-  if check.connections.is_empty() { notes += "  No tanks are connected.\n" }
+  if check.connections.is_empty() { text += "  No tanks are connected.\n" }
 
   for outlet in check.outlets {
     route = describe_route(network, check.lineup, outlet.route)
     pump = network.links[outlet.pump].name()
-    notes += "  running  {pump} has an outlet to {network.tanks[outlet.tank]} {route}\n"
+    text += "  running  {pump} has an outlet to {network.tanks[outlet.tank]} {route}\n"
   }
 
   var unknown = List<Text>()
@@ -169,21 +134,34 @@ pub fn findings(network: Network, plan: Plan, check: Check) -> Text {
     if link.kind is :valve and check.lineup.position(id) is :unknown { unknown.push(link.name()) }
   }
 
-  if not unknown.is_empty() { notes += "  Position unknown: {unknown.join(", ")}\n" }
-  problems + notes
+  if not unknown.is_empty() { text += "  Position unknown: {unknown.join(", ")}\n" }
+  text
+}
+
+// What the summary calls a problem.
+fn problem_headline(network: Network, plan: Plan, problem: Problem) -> Text {
+  match problem {
+    :transient(found, _) | :connection(found) => connection_headline(network, found)
+    :blocked_pump(blocked) =>
+      "{network.links[blocked.pump].name()} is running with no open {blocked.end}"
+    :never_lined_up(transfer) => "{plan.transfers[transfer].name(network)} was never lined up"
+  }
+}
+
+// What follows the headline, under the problem's own step.
+fn problem_details(network: Network, lineup: Lineup, problem: Problem) -> Text {
+  match problem {
+    :transient(found, partway) =>
+      " {describe_route(network, partway, found.route)} during the switch"
+    :connection(found) => " {describe_route(network, lineup, found.route)}"
+    :blocked_pump(blocked) => ": {describe_block(network, blocked)}"
+    :never_lined_up(_) => ""
+  }
 }
 
 fn connection_headline(network: Network, connection: Connection) -> Text {
   verb = if connection.is_certain { "can" } else { "might" }
   "{network.tanks[connection.from]} {verb} reach {network.tanks[connection.to]}"
-}
-
-fn pump_headline(network: Network, blocked: BlockedPump) -> Text {
-  "{network.links[blocked.pump].name()} is running with no open {blocked.end}"
-}
-
-fn transfer_headline(network: Network, transfer: Transfer) -> Text {
-  "{transfer.name(network)} was never lined up"
 }
 
 // Names the fittings that have tags. The drawing shows the rest.
