@@ -1,4 +1,5 @@
 // Reads the characters of a diagram as tiles, symbols and labels.
+import ./equipment { Kind }
 import ./lines { Line, read_lines }
 import ./mistakes { Mistakes, Place }
 import ./pipework { is_short_of, passes_under, tile_along, tile_at }
@@ -36,13 +37,6 @@ pub type Tile =
   | fitting(Axis)  // A valve, a one-way valve or the arrow of a pump.
   | casing         // A bracket of a pump that's in a horizontal pipe.
   | flank(Side)    // A bracket of a pump that's in a vertical pipe, with the arrow on that side.
-
-pub table Kind | noun: Str {
-  tank         | "tank"
-  valve        | "valve"
-  one_way      | "one-way valve"
-  pump         | "pump"
-}
 
 pub data Symbol {
   kind: Kind,
@@ -148,13 +142,13 @@ fn Drawing.read_item(edit self, place: Place, rest: [u8]) -> Int {
     '|' => @lay(place, :pipe(:down))
     '+' => @lay(place, :joint)
     '*' => @lay(place, :cap)
-    'X' => @add_fitting(Symbol { kind: :valve, place })
+    'X' => @add_fitting(Symbol { kind: :fitting(:valve), place })
     '(' => return @read_pump(place, rest)
     '[' => return @read_tank(place, rest)
     '\t' => fail Unreadable.tab
     else => {
       outlet = arrow(rest[0]) else fail Unreadable.character
-      @add_fitting(Symbol { kind: :one_way, place, outlet })
+      @add_fitting(Symbol { kind: :fitting(:one_way), place, outlet })
     }
   }
 
@@ -164,7 +158,7 @@ fn Drawing.read_item(edit self, place: Place, rest: [u8]) -> Int {
 fn Drawing.read_pump(edit self, place: Place, rest: [u8]) -> Int {
   ['(', middle, ')', ..] = rest else fail Unreadable.pump
   outlet = arrow(middle) else fail Unreadable.pump
-  pump = Symbol { kind: :pump, place, width: 3, outlet }
+  pump = Symbol { kind: :fitting(:pump), place, width: 3, outlet }
   for side in [Side.west, Side.east] {
     bracket: Tile = if outlet.axis is :across { :casing } else { :flank(opposite(side)) }
     @lay(beside(pump.middle(), side), bracket)
@@ -225,7 +219,7 @@ fn tag_width(text: [u8]) -> Size {
 // An X looks the same either way round, so it takes its direction from the pipe that it's in.
 fn Drawing.turn_valves(edit self, edit mistakes: Mistakes) {
   for id in 0..@symbols.size {
-    if @symbols[id].kind is not :valve { continue }
+    if @symbols[id].kind is not :fitting(:valve) { continue }
     place = @symbols[id].place
     piped = Side.all.filter(side => @tile(beside(place, side)) == :pipe(side.axis))
     is_down = piped.any(side => side.axis is :down)

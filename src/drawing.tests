@@ -1,21 +1,29 @@
 import ./helpers { refusal_of }
 
 fn symbols_of(text: Str) -> List<Text> {
-  read_drawing(text).symbols.map(symbol => "{symbol.kind} {symbol.place} {symbol.outlet}")
+  read_drawing(text).symbols.map(symbol => "{symbol.kind.noun()} {symbol.place} {symbol.outlet}")
 }
 
 fn labels_of(text: Str) -> List<Text> { read_drawing(text).labels.map(label => label.text) }
 
 test "reads each symbol in a horizontal pipe" {
   expect symbols_of("[T1]-X->-<-(>)-(<)") == [
-    "tank 1:1 east", "valve 1:6 east", "one_way 1:8 east", "one_way 1:10 west",
-    "pump 1:12 east", "pump 1:16 west",
+    "tank 1:1 east",
+    "valve 1:6 east",
+    "one-way valve 1:8 east",
+    "one-way valve 1:10 west",
+    "pump 1:12 east",
+    "pump 1:16 west",
   ]
 }
 
 test "reads each symbol in a vertical pipe" {
   expect symbols_of(" |\n X\n v\n ^\n(v)\n(^)") == [
-    "valve 2:2 south", "one_way 3:2 south", "one_way 4:2 north", "pump 5:1 south", "pump 6:1 north",
+    "valve 2:2 south",
+    "one-way valve 3:2 south",
+    "one-way valve 4:2 north",
+    "pump 5:1 south",
+    "pump 6:1 north",
   ]
 }
 

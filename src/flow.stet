@@ -26,13 +26,13 @@ pub fn Hop.is_forward(self, network: Network) -> Bool { @from == network.links[@
 pub fn obstacle(network: Network, lineup: Lineup, search: Search, hop: Hop) -> Obstacle? {
   match network.links[hop.link].kind {
     :nozzle => none
-    :one_way => if hop.is_forward(network) { none } else { :backward }
-    :valve => match lineup.position(hop.link) {
+    :fitting(:one_way) => if hop.is_forward(network) { none } else { :backward }
+    :fitting(:valve) => match lineup.position(hop.link) {
       :open => none
       :closed => :closed
       :unknown => if search is :possible { none } else { :unknown }
     }
-    :pump => {
+    :fitting(:pump) => {
       if search is :possible | :known { return none }
       if not hop.is_forward(network) { return :backward }
       if search is :supply or lineup.running.has(hop.link) { none } else { :stopped }

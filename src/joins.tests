@@ -132,7 +132,8 @@ test "a run of pipework keeps all its valves, in either case, or is refused" {
       drawing = read_drawing("*-+{run}+-*\n*-+{" ".repeat(run.size)}+-*") catch _ { continue }
       check_ends(drawing) catch _ { continue }
       accepted += 1
-      expect drawing.symbols.count(symbol => symbol.kind is :valve) == run.upper_ascii().count("X")
+      expect drawing.symbols.count(symbol => symbol.kind is :fitting(:valve))
+        == run.upper_ascii().count("X")
     }
   }
 

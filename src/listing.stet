@@ -6,8 +6,8 @@ pub fn list_equipment(network: Network) -> Text {
   var rows: List<List<Text>> = [["Tag", "Kind", "At"]]
   for tank in network.tanks { rows.push([tank, "tank"]) }
   for link in network.links {
-    if link.kind is not :nozzle {
-      rows.push([link.tag else "", link.kind.noun, link.place.text()])
+    if link.kind is :fitting(fitting) {
+      rows.push([link.tag else "", fitting.noun, link.place.text()])
     }
   }
 
@@ -23,8 +23,9 @@ pub fn list_equipment(network: Network) -> Text {
 fn end_name(network: Network, link: Link, section: Size) -> Text {
   match link.kind {
     :nozzle => network.tanks[link.inlet]
-    :valve => link.name()
-    :one_way | :pump if link.inlet == link.outlet => "{link.name()} (bypassed)"
-    :one_way | :pump => "{link.name()} ({if link.inlet == section { "inlet" } else { "outlet" }})"
+    :fitting(:valve) => link.name()
+    :fitting(:one_way | :pump) if link.inlet == link.outlet => "{link.name()} (bypassed)"
+    :fitting(:one_way | :pump) =>
+      "{link.name()} ({if link.inlet == section { "inlet" } else { "outlet" }})"
   }
 }

@@ -1,19 +1,21 @@
 // The pipework with its geometry left out. Liquid stands in nodes, and moves through links.
 //
 // A node is a tank or a section: all the pipe that's joined with no fitting in between.
+import ./equipment { Fitting }
 import ./mistakes { Place }
 
-pub table LinkKind | noun: Str {
-  nozzle           | "nozzle"  // Where a pipe meets a tank. It's always open.
-  valve            | "valve"
-  one_way          | "one-way valve"
-  pump             | "pump"
-}
+// A nozzle is where a pipe meets a tank. It's always open.
+pub type LinkKind = nozzle | fitting(Fitting)
 
 // `inlet` and `outlet` are nodes. Which is which only matters to a one-way valve or a pump.
 pub data Link { kind: LinkKind, tag: Text?, place: Place, inlet: Size, outlet: Size }
 
-pub fn Link.name(self) -> Text { @tag else "{@kind.noun} at {@place}" }
+pub fn Link.name(self) -> Text {
+  @tag else match @kind {
+    :nozzle => "nozzle at {@place}"
+    :fitting(fitting) => "{fitting.noun} at {@place}"
+  }
+}
 
 pub type Network {
   pub readonly tanks: List<Text>,  // Their tags. Tank n is node n, and the sections come after.

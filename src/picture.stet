@@ -21,7 +21,7 @@ pub fn draw(diagram: Diagram, check: Check) -> Text {
   highlights = highlights_by_node(diagram, check)
   var valves = Map<Place, Position>()
   for id, link in diagram.network.links {
-    if link.kind is :valve { valves[link.place] = check.lineup.position(id) }
+    if link.kind is :fitting(:valve) { valves[link.place] = check.lineup.position(id) }
   }
 
   var picture = ""

@@ -215,7 +215,8 @@ pub spec fn covers(symbol: Symbol, place: Place) -> Bool {
 // Whether a link has a fitting's kind and tag, and leads from the section behind it to the one
 // ahead.
 pub spec fn is_link_of(fitting: Symbol, sections: Map<Border, Size>, link: Link) -> Bool {
-  (fitting.kind, link.kind) is (:valve, :valve) | (:one_way, :one_way) | (:pump, :pump)
+  fitting.kind is :fitting(kind)
+    and link.kind == :fitting(kind)
     and link.tag == fitting.tag
     and is_middle_of(fitting, link.place)
     and sections.get(border_at(link.place, opposite(fitting.outlet))) == link.inlet

@@ -1,8 +1,9 @@
 // Reads a plan: the connections that are intended, the starting positions, and then the steps.
+import ./equipment { Fitting, Kind }
 import ./lines { read_lines }
 import ./lineup { Action, Changeover, Lineup, Position, Step }
 import ./mistakes { Mistake, Mistakes, Place }
-import ./network { LinkKind, Network }
+import ./network { Network }
 import ./tags { tag_key }
 
 pub data Plan {
@@ -194,21 +195,19 @@ fn split_words(line: Str, row: Int) -> List<Word> {
 }
 
 // `id` is a tank's node, or a fitting's link.
-data Equipment { kind: LinkKind?, id: Size }
+data Equipment { kind: Kind, id: Size }
 
 fn equipment_by_tag(network: Network) -> Map<Text, Equipment> {
   var by_tag = Map<Text, Equipment>()
-  for id, tank in network.tanks { by_tag[tag_key(tank)] = Equipment { kind: none, id } }
+  for id, tank in network.tanks { by_tag[tag_key(tank)] = Equipment { kind: :tank, id } }
   for id, link in network.links {
-    if link.tag is some(tag) { by_tag[tag_key(tag)] = Equipment { kind: link.kind, id } }
+    if link.kind is :fitting(fitting) and link.tag is some(tag) {
+      by_tag[tag_key(tag)] = Equipment { kind: :fitting(fitting), id }
+    }
   }
 
   by_tag
 }
-
-const a_tank: LinkKind? = none
-
-fn noun(kind: LinkKind?) -> Str { kind?.noun else "tank" }
 
 type Reader {
   equipment: Map<Text, Equipment>,
@@ -242,14 +241,14 @@ fn Reader.read_line(edit self, verb: Word, rest: [Word]) {
 }
 
 fn Reader.read_move(edit self, action: Action, verb: Word, rest: [Word]) {
-  kind: LinkKind = match action {
+  fitting: Fitting = match action {
     :open | :close => :valve
     :start | :stop => :pump
   }
 
   // Two valves never move at quite the same moment, and their order can matter.
-  [tag] = rest else fail verb.mistake("{action} takes one {kind.noun}. Give each its own step")
-  @add_step(verb, :move(action, @find(tag, kind)))
+  [tag] = rest else fail verb.mistake("{action} takes one {fitting.noun}. Give each its own step")
+  @add_step(verb, :move(action, @find(tag, :fitting(fitting))))
 }
 
 fn Reader.read_switch(self, verb: Word, rest: [Word]) -> Changeover {
@@ -257,8 +256,8 @@ fn Reader.read_switch(self, verb: Word, rest: [Word]) -> Changeover {
   [first, word, second] = rest else fail verb.mistake(usage)
   if word.text.lower_ascii() != "to" { fail word.mistake(usage) }
 
-  from = @find(first, :valve)
-  to = @find(second, :valve)
+  from = @find(first, :fitting(:valve))
+  to = @find(second, :fitting(:valve))
   if from == to { fail second.mistake("switch takes two different valves") }
   Changeover { from, to }
 }
@@ -290,7 +289,7 @@ fn Reader.read_begin(edit self, verb: Word, rest: [Word], opening: Str) -> Size 
   word = rest.get(3) else return id
   if word.text.lower_ascii() != "by" { fail word.mistake(usage) }
   [tag] = rest[4..] else fail word.mistake("by takes one pump")
-  @plan.transfers[id].pump = @find(tag, :pump)
+  @plan.transfers[id].pump = @find(tag, :fitting(:pump))
   id
 }
 
@@ -312,8 +311,8 @@ fn Reader.read_course(self, verb: Word, words: [Word], subject: Str, usage: Str)
   [first, arrow, second] = words else fail verb.mistake(usage)
   if arrow.text != "->" and arrow.text != "<->" { fail arrow.mistake(usage) }
 
-  from = @find(first, a_tank)
-  to = @find(second, a_tank)
+  from = @find(first, :tank)
+  to = @find(second, :tank)
   if from == to { fail second.mistake("{subject} takes two different tanks") }
   Course { from, to, is_two_way: arrow.text == "<->" }
 }
@@ -351,18 +350,18 @@ fn Reader.set_position(edit self, tag: Word, position: Position) {
   }
 }
 
-fn Reader.find(self, tag: Word, kind: LinkKind?) -> Size {
+fn Reader.find(self, tag: Word, kind: Kind) -> Size {
   found = @equipment.get(tag_key(tag.text)) else fail tag.mistake("the diagram has no {tag.text}")
   if found.kind != kind {
-    fail tag.mistake("{tag.text} is a {noun(found.kind)}, and not a {noun(kind)}")
+    fail tag.mistake("{tag.text} is a {found.kind.noun()}, and not a {kind.noun()}")
   }
 
   found.id
 }
 
 // Finds a valve or a pump that's being given its starting state, which may only happen once.
-fn Reader.find_unnamed(edit self, tag: Word, kind: LinkKind) -> Size {
-  link = @find(tag, kind)
+fn Reader.find_unnamed(edit self, tag: Word, fitting: Fitting) -> Size {
+  link = @find(tag, :fitting(fitting))
   if @plan.named.has(link) { fail tag.mistake("{tag.text} already has a starting state") }
   @plan.named.add(link)
   link
@@ -371,7 +370,9 @@ fn Reader.find_unnamed(edit self, tag: Word, kind: LinkKind) -> Size {
 fn Reader.finish(take self, network: Network) -> Plan {
   if @others is some(position) {
     for id, link in network.links {
-      if link.kind is :valve and not @plan.named.has(id) { @plan.start.positions[id] = position }
+      if link.kind is :fitting(:valve) and not @plan.named.has(id) {
+        @plan.start.positions[id] = position
+      }
     }
   }
 

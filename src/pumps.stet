@@ -62,12 +62,12 @@ spec fn holds(
   link = network.links.get(id) else return false
   position = lineup.positions.get(id)
   sections.has(link.inlet) != sections.has(link.outlet) and match reason {
-    :closed => link.kind is :valve and position == :closed
-    :unknown => link.kind is :valve and position != :closed and position != :open
-    :backward => link.kind is :one_way | :pump
+    :closed => link.kind is :fitting(:valve) and position == :closed
+    :unknown => link.kind is :fitting(:valve) and position != :closed and position != :open
+    :backward => link.kind is :fitting(:one_way | :pump)
       and sections.has(if end is :outlet { link.outlet } else { link.inlet })
     :stopped => end is :outlet
-      and link.kind is :pump
+      and link.kind is :fitting(:pump)
       and sections.has(link.inlet)
       and not lineup.running.has(id)
   }

@@ -8,8 +8,8 @@ import ./plan { Plan }
 import ./pumps { BlockedPump }
 
 pub fn summary(network: Network, plan: Plan, checks: [Check]) -> Text {
-  valves = network.links.count(link => link.kind is :valve)
-  pumps = network.links.count(link => link.kind is :pump)
+  valves = network.links.count(link => link.kind is :fitting(:valve))
+  pumps = network.links.count(link => link.kind is :fitting(:pump))
   counts = [
     network.tanks.size.with_noun("tank", "tanks"),
     valves.with_noun("valve", "valves"),
@@ -131,7 +131,9 @@ pub fn findings(network: Network, plan: Plan, check: Check) -> Text {
 
   var unknown = List<Text>()
   for id, link in network.links {
-    if link.kind is :valve and check.lineup.position(id) is :unknown { unknown.push(link.name()) }
+    if link.kind is :fitting(:valve) and check.lineup.position(id) is :unknown {
+      unknown.push(link.name())
+    }
   }
 
   if not unknown.is_empty() { text += "  Position unknown: {unknown.join(", ")}\n" }
@@ -171,8 +173,8 @@ fn describe_route(network: Network, lineup: Lineup, route: [Hop]) -> Text {
     link = network.links[hop.link]
     tag = link.tag else continue
     names.push(match link.kind {
-      :valve if lineup.position(hop.link) is :unknown => "{tag} (position unknown)"
-      :pump if not hop.is_forward(network) => "{tag} (backward)"
+      :fitting(:valve) if lineup.position(hop.link) is :unknown => "{tag} (position unknown)"
+      :fitting(:pump) if not hop.is_forward(network) => "{tag} (backward)"
       else => tag
     })
   }

@@ -14,9 +14,9 @@ pub spec fn is_passable(network: Network, lineup: Lineup, search: Search, hop: H
 
   (is_forward or is_backward) and match link.kind {
     :nozzle => true
-    :one_way => is_forward
-    :valve => if search is :possible { not is_closed } else { is_open }
-    :pump => match search {
+    :fitting(:one_way) => is_forward
+    :fitting(:valve) => if search is :possible { not is_closed } else { is_open }
+    :fitting(:pump) => match search {
       :possible | :known => true
       :delivery => is_forward and lineup.running.has(hop.link)
       :supply => is_forward

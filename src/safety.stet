@@ -101,7 +101,7 @@ pub proof fn a_doubt_needs_an_unknown_valve(network: Network, plan: Plan, check:
 
   spec found = check.connections[at]
   claim found.is_certain == not any hop in found.route {
-    network.links[hop.link].kind is :valve and check.lineup.position(hop.link) is :unknown
+    network.links[hop.link].kind is :fitting(:valve) and check.lineup.position(hop.link) is :unknown
   }
 }
 
@@ -198,7 +198,7 @@ pub proof fn no_route_is_impossible(
   require is_route(network, lineup, search, from, to, route)
   claim every hop in route {
     link = network.links[hop.link]
-    not (link.kind is :valve and lineup.position(hop.link) is :closed)
-      and not (link.kind is :one_way and hop.from != link.inlet)
+    not (link.kind is :fitting(:valve) and lineup.position(hop.link) is :closed)
+      and not (link.kind is :fitting(:one_way) and hop.from != link.inlet)
   }
 }

@@ -35,7 +35,7 @@ pub fn attach_tags(edit drawing: Drawing) {
   mistakes.refuse_if_any()
 }
 
-fn locate(symbol: Symbol) -> Text { "the {symbol.kind.noun} at {symbol.place}" }
+fn locate(symbol: Symbol) -> Text { "the {symbol.kind.noun()} at {symbol.place}" }
 
 // Maps each character of a symbol that has no tag yet to that symbol's index.
 fn untagged_by_place(symbols: [Symbol]) -> Map<Place, Int> {
@@ -146,8 +146,8 @@ fn check_tags(symbols: [Symbol], edit mistakes: Mistakes) {
       if owner != id {
         mistakes.add(symbol.place, "{tag} is already the tag of {locate(symbols[owner])}")
       }
-    } else if symbol.kind is not :one_way {
-      mistakes.add(symbol.place, "this {symbol.kind.noun} has no tag")
+    } else if symbol.kind is not :fitting(:one_way) {
+      mistakes.add(symbol.place, "this {symbol.kind.noun()} has no tag")
     }
   }
 }

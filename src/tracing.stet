@@ -2,7 +2,7 @@
 import ./drawing { Drawing, Side, Symbol, Tile, beside, opposite, read_drawing }
 import ./joins { check_ends, check_joints, check_tanks, is_joined }
 import ./mistakes { Mistakes, Place }
-import ./network { Link, LinkKind, Network }
+import ./network { Link, Network }
 import ./pipework {
   Move, are_nozzles, are_sections, border_at, covers, is_link_of, is_network_of, meets, is_join,
   is_piped, are_connected, leads_on, pipe_leads_both_ways, has_arm, has_no_loose_end, keeps_apart,
@@ -200,17 +200,11 @@ fn fitting_link(symbol: Symbol, sections: Map<Border, Size>) -> Link {
   proved require are_on_paper(sections)
   claim is_link_of(symbol, sections, result)
 
-  kind: LinkKind = match symbol.kind {
-    :tank => panic("a tank isn't a fitting")
-    :valve => :valve
-    :one_way => :one_way
-    :pump => :pump
-  }
-
+  :fitting(fitting) = symbol.kind else panic("a tank isn't a fitting")
   place = symbol.middle()
   inlet = sections.get(border(place, opposite(symbol.outlet))) else panic("no end is loose")
   outlet = sections.get(border(place, symbol.outlet)) else panic("no end is loose")
-  Link { kind, tag: symbol.tag, place, inlet, outlet }
+  Link { kind: :fitting(fitting), tag: symbol.tag, place, inlet, outlet }
 }
 
 fn all_nozzles(tanks: [Symbol], sections: Map<Border, Size>) -> List<Link> {

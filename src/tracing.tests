@@ -4,12 +4,16 @@ import ./helpers { refusal_of }
 import ./sheets { Arm, Cell, Sheet, Way }
 import ./terminals { random_site }
 
+fn kind_of(link: Link) -> Str {
+  if link.kind is :fitting(fitting) { fitting.name } else { "nozzle" }
+}
+
 // Shows each link as "inlet kind outlet", with a tank's tag or a section's node for each end.
 fn links_of(text: Str) -> List<Text> {
   network = read_diagram(text).network
   network.links.map(link => {
     ends = [link.inlet, link.outlet].map(node => network.tanks.get(node) else "{node}")
-    "{ends[0]} {link.tag else link.kind.name} {ends[1]}"
+    "{ends[0]} {link.tag else kind_of(link)} {ends[1]}"
   })
 }
 
@@ -144,14 +148,14 @@ fn expect_read_as_meant(diagram: Diagram, sheet: Sheet) {
   expect links.size == fittings.size
   for at, fitting in fittings {
     link = links[at]
-    expect link.kind.name == fitting.part.name and link.place == place_of(fitting.middle())
+    expect kind_of(link) == fitting.part.name and link.place == place_of(fitting.middle())
     expect link.tag == fitting.tag
 
     ends = [fitting.way.back(), fitting.way].map(
       way => nodes[sections[Arm { cell: fitting.middle(), way }]]
     )
     expect ends == [link.inlet, link.outlet]
-      or (link.kind is :valve and ends == [link.outlet, link.inlet])
+      or (link.kind is :fitting(:valve) and ends == [link.outlet, link.inlet])
   }
 }
 

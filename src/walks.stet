@@ -31,13 +31,13 @@ spec fn gets_through(
   other: Border,
 ) -> Bool {
   fitting = fittings_of(drawing).get(id) else return false
-  if fitting.kind is :valve and lineup.positions.get(id) == :closed { return false }
+  if fitting.kind is :fitting(:valve) and lineup.positions.get(id) == :closed { return false }
   any middle: Place {
     behind = border_at(middle, opposite(fitting.outlet))
     ahead = border_at(middle, fitting.outlet)
     is_middle_of(fitting, middle)
       and ((one == behind and other == ahead)
-        or (one == ahead and other == behind and fitting.kind is not :one_way))
+        or (one == ahead and other == behind and fitting.kind is not :fitting(:one_way)))
   }
 }
 
