@@ -2,7 +2,7 @@
 import ./equipment { Kind }
 import ./lines { Line, read_lines }
 import ./mistakes { Mistakes, Place }
-import ./pipework { is_short_of, passes_under, tile_along, tile_at }
+import ./pipework { covers, is_short_of, passes_under, tile_along, tile_at }
 
 pub type Axis = across | down
 
@@ -50,6 +50,39 @@ pub fn Symbol.middle(self) -> Place { Place { ..@place, column: @place.column + 
 
 pub fn Symbol.has(self, place: Place) -> Bool {
   place.row == @place.row and @place.column <= place.column < @place.column + @width
+}
+
+// The place of each of its characters, from left to right.
+pub fn Symbol.places(self) -> List<Place> {
+  claim every place: Place { result.has(place) == covers(self, place) }
+
+  var places = List<Place>()
+  for offset in 0..@width {
+    invariant every place: Place {
+      places.has(place) == (covers(self, place) and place.column < @place.column + offset)
+    }
+
+    places.push(Place { ..@place, column: @place.column + offset })
+  }
+
+  places
+}
+
+pub data Edge { place: Place, side: Side }
+
+// All four sides of each of its characters.
+pub fn Symbol.edges(self) -> List<Edge> {
+  claim every place: Place, side: Side { result.has(Edge { place, side }) == covers(self, place) }
+
+  var edges = List<Edge>()
+  places = @places()
+  for done, place in places {
+    invariant every edge: Edge { edges.has(edge) == places[..done].has(edge.place) }
+
+    for side in Side.all { edges.push(Edge { place, side }) }
+  }
+
+  edges
 }
 
 // A tag that stands outside any tank, and has yet to be attached to its symbol.
@@ -174,11 +207,9 @@ fn Drawing.read_tank(edit self, place: Place, rest: [u8]) -> Int {
   if word_width(inside) != inside.size { fail Unreadable.tank }
 
   tag: Text? = if inside.is_empty() { none } else { inside.utf8_lossy() }
-  @symbols.push(Symbol { kind: :tank, place, width: end + 1, tag })
-  for offset in 0..=end {
-    @lay(Place { ..place, column: place.column + offset }, :tank)
-  }
-
+  tank = Symbol { kind: :tank, place, width: end + 1, tag }
+  for each in tank.places() { @lay(each, :tank) }
+  @symbols.push(tank)
   end + 1
 }
 

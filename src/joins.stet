@@ -1,6 +1,6 @@
 // Decides which neighboring tiles are joined, and refuses a loose end, a lost branch or a stray
 // tank. A gap that was let through would look like a closed valve, and could hide a path.
-import ./drawing { Axis, Drawing, Side, Symbol, Tile, beside, opposite }
+import ./drawing { Axis, Drawing, Edge, Side, Symbol, Tile, beside, opposite }
 import ./mistakes { Mistake, Mistakes, Place }
 import ./pipework {
   covers, has_arm, has_no_idle_joint, has_no_loose_end, is_properly_joined, joins_what_it_touches,
@@ -177,7 +177,7 @@ fn tank_mistake(drawing: Drawing, tank: Symbol) -> Mistake? {
   claim (result is none) == is_properly_joined(drawing, tank)
 
   name = tank.tag else panic("attach_tags refuses a tank that has no tag")
-  edges = edges_of(tank)
+  edges = tank.edges()
   if edges.first_where(edge => touches_a_side(drawing, tank, edge)) is some(touch) {
     return Mistake {
       place: touch.place,
@@ -192,26 +192,6 @@ fn tank_mistake(drawing: Drawing, tank: Symbol) -> Mistake? {
     message: "nothing runs into {name}. "
       + "Draw its pipe, or if it's a spare, a capped stub such as [{name}]-*",
   }
-}
-
-data Edge { place: Place, side: Side }
-
-// All four sides of each of a symbol's characters.
-fn edges_of(symbol: Symbol) -> List<Edge> {
-  claim every place: Place, side: Side { result.has(Edge { place, side }) == covers(symbol, place) }
-
-  var edges = List<Edge>()
-  for offset in 0..symbol.width {
-    invariant every edge: Edge {
-      edges.has(edge)
-        == (covers(symbol, edge.place) and edge.place.column < symbol.place.column + offset)
-    }
-
-    place = Place { ..symbol.place, column: symbol.place.column + offset }
-    for side in Side.all { edges.push(Edge { place, side }) }
-  }
-
-  edges
 }
 
 fn touches_a_side(drawing: Drawing, tank: Symbol, edge: Edge) -> Bool {

@@ -42,9 +42,7 @@ fn untagged_by_place(symbols: [Symbol]) -> Map<Place, Int> {
   var by_place = Map<Place, Int>()
   for id, symbol in symbols {
     if symbol.tag is not none { continue }
-    for offset in 0..symbol.width {
-      by_place[Place { ..symbol.place, column: symbol.place.column + offset }] = id
-    }
+    for place in symbol.places() { by_place[place] = id }
   }
 
   by_place

@@ -230,20 +230,16 @@ fn nozzles(tank: Symbol, node: Size, sections: Map<Border, Size>) -> List<Link> 
   }
 
   var links = List<Link>()
-  for offset in 0..tank.width {
-    invariant every passed: Place, side: Side {
-      if covers(tank, passed)
-          and passed.column < tank.place.column + offset
-          and sections.get(border_at(passed, side)) is some(section) {
+  edges = tank.edges()
+  for done, edge in edges {
+    invariant every at in 0..done {
+      if sections.get(border_at(edges[at].place, edges[at].side)) is some(section) {
         any link in links { link.outlet == section }
       }
     }
 
-    place = Place { ..tank.place, column: tank.place.column + offset }
-    for side in Side.all {
-      section = sections.get(border(place, side)) else continue
-      links.push(Link { kind: :nozzle, tag: none, place, inlet: node, outlet: section })
-    }
+    section = sections.get(border(edge.place, edge.side)) else continue
+    links.push(Link { kind: :nozzle, tag: none, place: edge.place, inlet: node, outlet: section })
   }
 
   links
