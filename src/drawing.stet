@@ -1,6 +1,6 @@
 // Reads the characters of a diagram as tiles, symbols and labels.
 import ./equipment { Kind }
-import ./lines { Line, read_lines }
+import ./lines { Line, is_word_character, read_lines }
 import ./mistakes { Mistakes, Place }
 import ./pipework { covers, is_short_of, passes_under, tile_along, tile_at }
 
@@ -218,10 +218,6 @@ fn Drawing.lay(edit self, place: Place, tile: Tile) { @tiles[place.row][place.co
 fn Drawing.add_fitting(edit self, symbol: Symbol) {
   @lay(symbol.middle(), :fitting(symbol.outlet.axis))
   @symbols.push(symbol)
-}
-
-pub fn is_word_character(text: [u8], at: Int) -> Bool {
-  text.get(at) is some(byte) and (byte.is_letter() or byte.is_digit() or byte == '_')
 }
 
 // A word is made of letters, digits and underscores, with single hyphens between them.

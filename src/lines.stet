@@ -1,6 +1,5 @@
 // Splits a diagram or a plan into lines, and takes off their notes. What's in a note is never
 // checked, so a file is refused if a note might have swallowed something else.
-import ./drawing { is_word_character }
 import ./mistakes { Mistakes, Place }
 
 // `note` is what comes after the #.
@@ -42,4 +41,9 @@ fn missing_space(typed: Str, note: Str) -> Str? {
   first = try note.get(0)
   if first.is_digit() { return "after" }
   if is_word_character(typed, typed.size - 1) and not first.is_space() { "before" } else { none }
+}
+
+// Whether there's a letter, a digit or an underscore at this position, as in a tag or a keyword.
+pub fn is_word_character(text: [u8], at: Int) -> Bool {
+  text.get(at) is some(byte) and (byte.is_letter() or byte.is_digit() or byte == '_')
 }
