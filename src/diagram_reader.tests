@@ -60,13 +60,6 @@ test "a branch that's lost to a note, a tag or a valve's side is refused at its 
   expect listing_of(diagram) == CommandResult { exit_code: 2, stderr }
 }
 
-test "two valves side by side aren't taken for a one-way valve's tag" with scenarios {
-  stderr = "site:1:7: XX may be valves or a tag. "
-    + "Write X for one valve or X-X for two, or give the tag another letter or a digit\n"
-  expect review_of("[A]--+XX+--[B]\n     v  |\n     *  *\n", "")
-    == CommandResult { exit_code: 2, stderr }
-}
-
 test "a tag that's midway between two valves is refused" with scenarios {
   stderr = """
     site:1:7: this valve has no tag
@@ -75,16 +68,5 @@ test "a tag that's midway between two valves is refused" with scenarios {
 
     """
   expect listing_of("[A]---X---[B]\n      V1\n[C]---X---[D]\n")
-    == CommandResult { exit_code: 2, stderr }
-}
-
-test "two + signs with a pipe between them are each refused" with scenarios {
-  advice = "Put a pipe or a space between them"
-  stderr = """
-    site:3:5: this + may or may not cross the pipe on the right. {advice}
-    site:3:7: this + may or may not cross the pipe on the left. {advice}
-
-    """
-  expect listing_of("    ***\n    |||\n[A]-+|+-[B]\n    |||\n    ***\n")
     == CommandResult { exit_code: 2, stderr }
 }

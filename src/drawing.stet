@@ -6,11 +6,11 @@ import ./pipework { covers, is_short_of, passes_under, tile_along, tile_at }
 
 pub type Axis = across | down
 
-pub table Side | axis: Axis | rows: Int | columns: Int {
-  north        | :down      | -1        | 0
-  east         | :across    | 0         | 1
-  south        | :down      | 1         | 0
-  west         | :across    | 0         | -1
+pub table Side | axis: Axis | rows: Int | columns: Int | direction: Str {
+  north        | :down      | -1        | 0            | "above"
+  east         | :across    | 0         | 1            | "on the right"
+  south        | :down      | 1         | 0            | "below"
+  west         | :across    | 0         | -1           | "on the left"
 }
 
 pub table opposite(side: Side) -> Side {
@@ -116,6 +116,18 @@ pub fn Drawing.places(self) -> List<Place> {
       }
 
       if tile is not :blank { places.push(Place { row, column }) }
+    }
+  }
+
+  places
+}
+
+// The places that have one kind of tile, in reading order.
+pub fn Drawing.places_of(self, wanted: Tile) -> List<Place> {
+  var places = List<Place>()
+  for row, tiles in @tiles {
+    for column, tile in tiles {
+      if tile == wanted { places.push(Place { row, column }) }
     }
   }
 

@@ -39,12 +39,11 @@ pub fn is_joined(drawing: Drawing, place: Place, side: Side) -> Bool {
   meet(end_of(drawing.tile(place), side), end_of(neighbor, opposite(side)))
 }
 
-pub fn check_ends(drawing: Drawing) {
-  claim if succeeds {
+pub fn note_loose_ends(drawing: Drawing, edit mistakes: Mistakes) {
+  claim if mistakes.found.is_empty() {
     every place: Place { has_no_loose_end(drawing, place) }
   }
 
-  var mistakes = Mistakes()
   places = drawing.places()
   for done, place in places {
     invariant if mistakes.found.is_empty() {
@@ -52,89 +51,38 @@ pub fn check_ends(drawing: Drawing) {
     }
 
     tile = drawing.tile(place)
-    join_count = Side.all.count(side => is_joined(drawing, place, side))
-    if tile is :joint and Side.all.any(side => drawing.tile(beside(place, side)) is :tank) {
-      // It may be a nozzle, or a corner that happens to pass by, and a wrong guess hides a problem.
-      mistakes.add(place, "a + can't touch a tank. Put a pipe or a space between them")
-    } else if tile is :joint and join_count < 2 {
-      mistakes.add(place, "a + has to join at least two pipes")
-    } else if tile is :cap and join_count != 1 {
-      mistakes.add(place, "a * has to cap exactly one pipe")
-    }
-
     for side in Side.all {
       if end_of(tile, side) is :pipe and not is_joined(drawing, place, side) {
-        mistakes.add(place, "loose end {direction(side)}. Join pipes with a +, or cap one with a *")
-      } else if tile is :joint and might_cross(drawing, place, side) {
-        mistakes.add(
-          place,
-          "this + may or may not cross the pipe {direction(side)}. Put a pipe or a space between them",
-        )
+        mistakes.add(place, "loose end {side.direction}. Join pipes with a +, or cap one with a *")
       }
     }
   }
-
-  for label in drawing.labels {
-    if might_be_valves(label.text) {
-      mistakes.add(
-        label.place,
-        "{label.text} may be valves or a tag. "
-          + "Write X for one valve or X-X for two, or give the tag another letter or a digit",
-      )
-    }
-  }
-
-  for (place, letter) in arrows_in_tags(drawing) {
-    mistakes.add(
-      place,
-      if letter == 'v' {
-        "this v may be a one-way valve or part of a tag. Space it out, or write V"
-      } else {
-        "this V may be a one-way valve or a tag. Write v, or move the tag"
-      },
-    )
-  }
-
-  mistakes.refuse_if_any()
 }
 
-// Whether nothing but passing pipes lies between a + and another + or a tank, as in -+|+-. That may
-// be a crossing or pipes side by side, and neither reading leaves a loose end.
-fn might_cross(drawing: Drawing, joint: Place, side: Side) -> Bool {
-  first = beside(joint, side)
-  var place = first
-  while drawing.tile(place) is :pipe(axis) and axis != side.axis { place = beside(place, side) }
-  place != first and drawing.tile(place) is :joint | :tank
+pub fn note_misplaced_caps(drawing: Drawing, edit mistakes: Mistakes) {
+  for cap in drawing.places_of(:cap) {
+    if join_count(drawing, cap) != 1 { mistakes.add(cap, "a * has to cap exactly one pipe") }
+  }
 }
 
-// Valves that touch each other are read as a tag, and so is an x that was meant for an X.
-fn might_be_valves(tag: Str) -> Bool { tag.bytes.all(byte => byte is 'X' | 'x' | '-') }
-
-// A v that touches a letter is read as part of a tag, even in vv, and so is a V that was meant for
-// a v. These are the ones that stand where a one-way valve could, and where losing it would leave
-// no loose end.
-fn arrows_in_tags(drawing: Drawing) -> List<(Place, u8)> {
-  var letters = Map<Place, u8>()
-  for label in drawing.labels {
-    is_all_arrows = label.text.bytes.all(byte => byte is 'v' | 'V')
-    for offset, byte in label.text.bytes {
-      if byte == 'v' or is_all_arrows {
-        letters[Place { ..label.place, column: label.place.column + offset }] = byte
-      }
+pub fn note_misplaced_joints(drawing: Drawing, edit mistakes: Mistakes) {
+  for joint in drawing.places_of(:joint) {
+    if Side.all.any(side => drawing.tile(beside(joint, side)) is :tank) {
+      // It may be a nozzle, or a corner that happens to pass by, and a wrong guess hides a problem.
+      mistakes.add(joint, "a + can't touch a tank. Put a pipe or a space between them")
+    } else if join_count(drawing, joint) < 2 {
+      mistakes.add(joint, "a + has to join at least two pipes")
     }
   }
+}
 
-  letters.filter_map((place, letter) => {
-    if drawing.tile(beside(place, :north)) is not :joint | :tank { return none }
-    var below = place
-    while letters.has(below) { below = beside(below, :south) }
-    if drawing.tile(below) is :joint | :tank { (place, letter) } else { none }
-  })
+fn join_count(drawing: Drawing, place: Place) -> Size {
+  Side.all.count(side => is_joined(drawing, place, side))
 }
 
 // Refuses a + in a straight pipe. It may be all that's left of a branch that was read as part of a
 // note or a tag, or that meets the side of something.
-pub fn check_joints(drawing: Drawing) {
+pub fn check_idle_joints(drawing: Drawing) {
   claim succeeds == every place: Place { has_no_idle_joint(drawing, place) }
 
   var mistakes = Mistakes()
@@ -208,11 +156,4 @@ fn touches_a_side(drawing: Drawing, tank: Symbol, edge: Edge) -> Bool {
     }
     else => not is_joined(drawing, place, side)
   }
-}
-
-table direction(side: Side) -> Str {
-  :north => "above"
-  :east  => "on the right"
-  :south => "below"
-  :west  => "on the left"
 }

@@ -1,6 +1,7 @@
 // Follows the pipes of a drawing, to turn it into a network.
+import ./diagram_reader { check_pipework }
 import ./drawing { Drawing, Side, Symbol, Tile, beside, opposite, read_drawing }
-import ./joins { check_ends, check_joints, check_tanks, is_joined }
+import ./joins { check_idle_joints, check_tanks, is_joined }
 import ./mistakes { Mistakes, Place }
 import ./network { Link, Network }
 import ./pipework {
@@ -42,7 +43,7 @@ pub fn Diagram.section_at(self, place: Place, side: Side) -> Size? {
 
 pub fn read_diagram(text: Str) -> Diagram {
   var drawing = read_drawing(text)
-  check_ends(drawing)
+  check_pipework(drawing)
   attach_tags(edit drawing)
 
   tanks = drawing.symbols.filter(symbol => symbol.kind is :tank)
@@ -55,7 +56,7 @@ pub fn read_diagram(text: Str) -> Diagram {
   check_tanks(drawing, tanks)
 
   // This comes last, since one of those mistakes may be why a + has lost its branch.
-  check_joints(drawing)
+  check_idle_joints(drawing)
 
   (sections, section_count) = trace_sections(drawing, tanks.size)
   fittings = drawing.symbols.filter(symbol => symbol.kind is not :tank)
