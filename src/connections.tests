@@ -1,6 +1,6 @@
 import ./checks { check_plan, outline_of }
+import ./diagram_reader { read_diagram }
 import ./plan { read_plan }
-import ./tracing { read_diagram }
 
 const changeover = """
       V1

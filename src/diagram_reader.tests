@@ -1,5 +1,21 @@
 import server/scenarios { CommandResult }
+import ./helpers { refusal_of }
 import ./main { listing_of, review_of }
+
+test "each round's mistakes wait for those of the rounds before it" {
+  // There's a row for each round but the sixth, since a diagram with a stray tank has tanks.
+  rows: List<Text> = ["#2", "?", "+X+", "*-", "V1", "[A]", "*-+-*"]
+  first = each(0..rows.size)
+  remaining = rows[first..].reversed()
+  mistakes = refusal_of(read_diagram, "[B]-*\n\n" + remaining.join("\n\n"))
+  expect not mistakes.is_empty()
+  expect mistakes.all(mistake => mistake.starts_with("{2 * remaining.size + 1}:"))
+}
+
+test "a diagram with no tanks waits for its tags, and comes before a straight +" {
+  expect refusal_of(read_diagram, "*-X-*") == ["1:3 this valve has no tag"]
+  expect refusal_of(read_diagram, "*-+-*") == ["1:1 the diagram has no tanks"]
+}
 
 test "a tank that sits on a pipe is refused, even if it has another" with scenarios {
   advice = "which doesn't join them. Move them apart, and draw a pipe between them if they connect"

@@ -1,6 +1,6 @@
 // Reads the characters of a diagram as tiles, symbols and labels.
 import ./equipment { Kind }
-import ./lines { Line, is_word_character, read_lines }
+import ./lines { Line, is_word_character }
 import ./mistakes { Mistakes, Place }
 import ./pipework { covers, is_short_of, passes_under, tile_along, tile_at }
 
@@ -101,6 +101,8 @@ pub fn Drawing.tile(self, place: Place) -> Tile {
   row.get(place.column) else :blank
 }
 
+pub fn Drawing.tanks(self) -> List<Symbol> { @symbols.filter(symbol => symbol.kind is :tank) }
+
 // The places that aren't blank, in reading order.
 pub fn Drawing.places(self) -> List<Place> {
   claim every place: Place {
@@ -134,9 +136,10 @@ pub fn Drawing.places_of(self, wanted: Tile) -> List<Place> {
   places
 }
 
-pub fn read_drawing(text: Str) -> Drawing {
+// Every valve lies across until `turn_valves`, and there are no crossings until `mark_crossings`.
+pub fn read_characters(lines: [Line]) -> Drawing {
   var drawing = Drawing { lines: [], tiles: [] }, mistakes = Mistakes()
-  for row, line in read_lines(text) {
+  for row, line in lines {
     drawing.lines.push(line)
     drawing.tiles.push(List.filled(line.typed.size, Tile.blank))
 
@@ -152,9 +155,6 @@ pub fn read_drawing(text: Str) -> Drawing {
   }
 
   mistakes.refuse_if_any()
-  drawing.turn_valves(edit mistakes)
-  mistakes.refuse_if_any()
-  for place in drawing.find_crossings() { drawing.lay(place, :crossing) }
   drawing
 }
 
@@ -256,7 +256,8 @@ fn tag_width(text: [u8]) -> Size {
 }
 
 // An X looks the same either way round, so it takes its direction from the pipe that it's in.
-fn Drawing.turn_valves(edit self, edit mistakes: Mistakes) {
+pub fn Drawing.turn_valves(edit self) {
+  var mistakes = Mistakes()
   for id in 0..@symbols.size {
     if @symbols[id].kind is not :fitting(:valve) { continue }
     place = @symbols[id].place
@@ -271,6 +272,12 @@ fn Drawing.turn_valves(edit self, edit mistakes: Mistakes) {
       @lay(place, :fitting(:down))
     }
   }
+
+  mistakes.refuse_if_any()
+}
+
+pub fn Drawing.mark_crossings(edit self) {
+  for place in @find_crossings() { @lay(place, :crossing) }
 }
 
 // A pipe passes under any others that lie square in its way, if it goes on at their far side.

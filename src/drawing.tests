@@ -1,3 +1,4 @@
+import ./diagram_reader { read_drawing }
 import ./helpers { refusal_of }
 
 fn symbols_of(text: Str) -> List<Text> {
@@ -69,8 +70,7 @@ test "refuses a valve whose direction is unclear" {
 }
 
 fn crossings_of(text: Str) -> List<Text> {
-  drawing = read_drawing(text)
-  drawing.places().filter(place => drawing.tile(place) is :crossing).map(place => place.text())
+  read_drawing(text).places_of(:crossing).map(place => place.text())
 }
 
 test "either pipe may be drawn on top at a crossing" {

@@ -1,5 +1,4 @@
-import ./diagram_reader { check_pipework }
-import ./drawing { read_drawing }
+import ./diagram_reader { check_pipework, read_drawing }
 import ./helpers { refusal_of }
 
 // The drawing, once it has been through check_pipework and the rounds before that.

@@ -5,12 +5,12 @@ import cli
 import io
 import system
 import ./checks { check_plan }
+import ./diagram_reader { read_diagram }
 import ./listing { list_equipment }
 import ./mistakes { Refusal }
 import ./picture
 import ./plan { read_plan }
 import ./review
-import ./tracing { read_diagram }
 
 // Checks a plan of valve changes for unintended paths between tanks.
 data Options {

@@ -1,9 +1,9 @@
 import server/scenarios { CommandResult }
 import ./checks { check_plan }
+import ./diagram_reader { read_diagram }
 import ./main { full_review_of }
 import ./plan { read_plan }
 import ./sites { two_sources }
-import ./tracing { read_diagram }
 
 // The picture of a plan's starting positions, without its margin.
 fn picture_of(text: Str, plan: Str) -> Text {

@@ -1,6 +1,6 @@
 import random
+import ./diagram_reader { read_diagram }
 import ./helpers { refusal_of }
-import ./tracing { read_diagram }
 
 // The links are V1, V2, V3, P1 and NRV, from 0 to 4.
 const site = """

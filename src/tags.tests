@@ -1,4 +1,4 @@
-import ./drawing { read_drawing }
+import ./diagram_reader { read_drawing }
 import ./helpers { refusal_of }
 
 // The symbols' tags in reading order, with a dash for a symbol that has none.

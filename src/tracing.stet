@@ -1,15 +1,13 @@
 // Follows the pipes of a drawing, to turn it into a network.
-import ./diagram_reader { check_pipework }
-import ./drawing { Drawing, Side, Symbol, Tile, beside, opposite, read_drawing }
-import ./joins { check_idle_joints, check_tanks, is_joined }
-import ./mistakes { Mistakes, Place }
+import ./drawing { Drawing, Side, Symbol, Tile, beside, opposite }
+import ./joins { is_joined }
+import ./mistakes { Place }
 import ./network { Link, Network }
 import ./pipework {
   Move, are_nozzles, are_sections, border_at, covers, is_link_of, is_network_of, meets, is_join,
   is_piped, are_connected, leads_on, pipe_leads_both_ways, has_arm, has_no_loose_end, keeps_apart,
   keeps_together, is_properly_joined, tanks_of, has_no_idle_joint,
 }
-import ./tags { attach_tags }
 
 // The line between a tile and its neighbor to the east or the south. Sections are made of borders
 // and not of tiles, since a crossing's tile is in two sections, and two fittings that touch have a
@@ -41,23 +39,12 @@ pub fn Diagram.section_at(self, place: Place, side: Side) -> Size? {
   try @sections.get(border(place, side))
 }
 
-pub fn read_diagram(text: Str) -> Diagram {
-  var drawing = read_drawing(text)
-  check_pipework(drawing)
-  attach_tags(edit drawing)
+pub fn trace_diagram(take drawing: Drawing) -> Diagram {
+  proved require every place: Place { has_no_loose_end(drawing, place) }
+  proved require every place: Place { has_no_idle_joint(drawing, place) }
+  proved require every tank in tanks_of(drawing) { is_properly_joined(drawing, tank) }
 
-  tanks = drawing.symbols.filter(symbol => symbol.kind is :tank)
-  var mistakes = Mistakes()
-  if tanks.is_empty() {
-    mistakes.add(Place { row: 0, column: 0 }, "the diagram has no tanks")
-  }
-
-  mistakes.refuse_if_any()
-  check_tanks(drawing, tanks)
-
-  // This comes last, since one of those mistakes may be why a + has lost its branch.
-  check_idle_joints(drawing)
-
+  tanks = drawing.tanks()
   (sections, section_count) = trace_sections(drawing, tanks.size)
   fittings = drawing.symbols.filter(symbol => symbol.kind is not :tank)
   links = fittings.map(fitting => fitting_link(fitting, sections)) + all_nozzles(tanks, sections)

@@ -1,5 +1,6 @@
 import random
 import ./crowded { Author, crowded_draft }
+import ./diagram_reader { read_diagram }
 import ./helpers { refusal_of }
 import ./sheets { Arm, Cell, Sheet, Way }
 import ./terminals { random_site }
