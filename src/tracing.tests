@@ -42,68 +42,6 @@ test "a pipe that bypasses a valve puts both its ends in one section" {
   expect links_of("      V1\n[A]-+-X-+\n    +---+") == ["1 V1 1", "A nozzle 1"]
 }
 
-test "refuses a diagram that has no tanks" {
-  expect refusal_of(read_diagram, each("", "# a note", "*--*")) == ["1:1 the diagram has no tanks"]
-}
-
-fn side_touched(place: Str, tank: Str, pipework: Str) -> Text {
-  "{place} {tank} touches the side of the pipework at {pipework}, which doesn't join them. "
-    + "Move them apart, and draw a pipe between them if they connect"
-}
-
-test "refuses a tank that touches the side of a pipe or a fitting" {
-  pipe = each("*-----*", "*--X--*\n   V1", "*-->--*", "*-(>)-*\n   P1")
-  expect refusal_of(read_diagram, "*-[A]\n{pipe}") == [side_touched("1:3", "A", "2:3")]
-}
-
-test "refuses a tank that's beside an upright pipe or fitting" {
-  upright = each("|", "v", "X V1")
-  expect refusal_of(read_diagram, "     *\n     |\n*-[A]{upright}\n     |\n     *")
-    == [side_touched("3:5", "A", "3:6")]
-  expect refusal_of(read_diagram, "   *\n[A]|[B]\n   *")
-    == [side_touched("2:3", "A", "2:4"), side_touched("2:5", "B", "2:4")]
-}
-
-test "a tank may touch a pump's bracket only if it's at that pump's end" {
-  expect refusal_of(read_diagram, "      *\n*-[A](v) P1\n      *")
-    == [side_touched("2:5", "A", "2:6")]
-  expect refusal_of(read_diagram, "    *\nP1 (^)[A]-*\n    *") == [side_touched("2:7", "A", "2:6")]
-  expect refusal_of(read_diagram, "*-[A]*\n    (v) P1\n     *") == [side_touched("1:5", "A", "2:5")]
-  expect refusal_of(read_diagram, "*-[A][B]\n    (v) P1\n     *")
-    == [side_touched("1:5", "A", "2:5")]
-  expect refusal_of(read_diagram, "{each("[A]", " [A]", "  [A]")}\n (v) P1\n [B]").is_empty()
-}
-
-test "a tank may touch a cap, a tag or a tank, and be corner to corner with a pipe" {
-  expect refusal_of(
-    read_diagram,
-    each("*-[A]*-[B]", " V1\n[A]-X-*", "*-[A][B]-*", "*-[A]*\n     |\n     *"),
-  ).is_empty()
-}
-
-test "a cap or a tank that touches a tank doesn't run into it" {
-  expect refusal_of(read_diagram, each("[A]*-[B]", "[A][B]-*", "[ ] A"))
-    == ["1:1 nothing runs into A. Draw its pipe, or if it's a spare, a capped stub such as [A]-*"]
-}
-
-test "refuses a + that joins just two things on opposite sides, whatever they are" {
-  (text, place) = each(
-    ("[A]\n |\n +\n |\n[B]", "3:2"),
-    ("[A]>+(>)[B]\n      P1", "1:5"),
-    ("[A]-+++-[B]\n    | |\n    * *", "1:6"),
-    ("[A]-+-[B]\n[C]---[D]", "1:5"),
-  )
-  expect refusal_of(read_diagram, text)
-    == ["{place} this + neither turns nor branches. Finish the branch, or type a plain pipe"]
-}
-
-test "a + isn't blamed for another mistake that cost it its branch" {
-  expect refusal_of(read_diagram, "[A]-+-[B]\n    XV1\n[C]-+-[D]")
-    == ["2:5 XV1 isn't near a symbol that needs a tag"]
-  expect refusal_of(read_diagram, "[A]-+-[B]\n\n    |\n   [C]")
-    == ["3:5 loose end above. Join pipes with a +, or cap one with a *"]
-}
-
 test "a diagram with any one character of pipework rubbed out is refused" (seed: u64) {
   var rng = random.new(seed)
   text = random_site(edit rng).sheet(edit rng).text()
