@@ -1,5 +1,5 @@
 import ./diagram_reader { read_diagram }
-import ./plan { read_plan }
+import ./plan_reader { read_plan }
 
 // One line for each check. A connection is "A>B", with ? if it isn't certain and ! if it isn't
 // allowed, and a pump with no open outlet is followed by what holds it in.

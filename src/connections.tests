@@ -1,6 +1,6 @@
 import ./checks { check_plan, outline_of }
 import ./diagram_reader { read_diagram }
-import ./plan { read_plan }
+import ./plan_reader { read_plan }
 
 const changeover = """
       V1

@@ -1,5 +1,5 @@
 import ./diagram_reader { read_diagram }
-import ./plan { read_plan }
+import ./plan_reader { read_plan }
 
 // The tags of the tanks that liquid from the first one gets to.
 fn reached(diagram: Str, plan: Str, search: Search) -> Text {

@@ -9,7 +9,7 @@ import ./diagram_reader { read_diagram }
 import ./listing { list_equipment }
 import ./mistakes { Refusal }
 import ./picture
-import ./plan { read_plan }
+import ./plan_reader { read_plan }
 import ./review
 
 // Checks a plan of valve changes for unintended paths between tanks.

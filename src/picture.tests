@@ -2,7 +2,7 @@ import server/scenarios { CommandResult }
 import ./checks { check_plan }
 import ./diagram_reader { read_diagram }
 import ./main { full_review_of }
-import ./plan { read_plan }
+import ./plan_reader { read_plan }
 import ./sites { two_sources }
 
 // The picture of a plan's starting positions, without its margin.

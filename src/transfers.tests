@@ -2,7 +2,7 @@ import server/scenarios { CommandResult }
 import ./checks { outline_of }
 import ./diagram_reader { read_diagram }
 import ./main { problems_of, review_of }
-import ./plan { read_plan }
+import ./plan_reader { read_plan }
 import ./sites { gravity_line, guarded_sources, loading_line, pumps_in_series, two_sources }
 
 // Whether a transfer is lined up in a plan's starting positions.

@@ -1,6 +1,7 @@
 import random
 import ./diagram_reader { read_diagram }
 import ./helpers { refusal_of }
+import ./lineup { Lineup }
 
 // The links are V1, V2, V3, P1 and NRV, from 0 to 4.
 const site = """

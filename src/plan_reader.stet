@@ -1,0 +1,280 @@
+// Reads a plan: the connections that are intended, the starting positions, and then the steps.
+import ./equipment { Fitting, Kind }
+import ./lines { read_lines }
+import ./lineup { Action, Changeover, Position, Step }
+import ./mistakes { Mistake, Mistakes, Place }
+import ./network { Network }
+import ./plan { Course, Plan, Transfer }
+import ./tags { tag_key }
+
+pub fn read_plan(text: Str, network: Network) -> Plan {
+  claim if succeeds { result.explains_stops_before(result.steps.size) }
+  claim if succeeds { result.explains_transfers() }
+
+  var reader = Reader { equipment: equipment_by_tag(network) }, mistakes = Mistakes()
+  for row, line in read_lines(text) {
+    words = split_words(line.typed, row)
+    if words.is_empty() { continue }
+    reader.read_line(words[0], words[1..]) catch mistake {
+      mistakes.add(mistake.place, mistake.message)
+    }
+  }
+
+  // This comes first, since a line that was refused may be the one that starts or names a pump.
+  mistakes.refuse_if_any()
+  (transfer_places, step_places) = (reader.transfer_places, reader.step_places)
+  plan = reader.finish(network)
+  check_starting_transfers(plan, transfer_places, network, edit mistakes)
+  check_stops(plan, step_places, network, edit mistakes)
+  mistakes.refuse_if_any()
+  plan
+}
+
+// A pump that's transferring at the start is probably running, and would be checked as though it
+// weren't.
+fn check_starting_transfers(
+  plan: Plan,
+  places: [Place],
+  network: Network,
+  edit mistakes: Mistakes,
+) {
+  claim mistakes.found.is_empty() == ((old mistakes).found.is_empty() and plan.explains_transfers())
+
+  for id, transfer in plan.transfers {
+    if plan.start.under_way.has(id) and transfer.pump is some(link) and not plan.named.has(link) {
+      pump = network.links[link].name()
+      mistakes.add(places[id], "this transfer is by {pump}, but {ask_for_state(pump)}")
+    }
+  }
+}
+
+// A pump whose first step is `stop` was probably running, and the steps before that would be
+// checked as though it weren't.
+fn check_stops(plan: Plan, places: [Place], network: Network, edit mistakes: Mistakes) {
+  claim mistakes.found.is_empty()
+    == ((old mistakes).found.is_empty() and plan.explains_stops_before(plan.steps.size))
+
+  var switched = Set<Size>()
+  for at, step in plan.steps {
+    invariant mistakes.found.is_empty()
+      == ((old mistakes).found.is_empty() and plan.explains_stops_before(at))
+    invariant every link: Size {
+      if mistakes.found.is_empty() and not plan.named.has(link) {
+        switched.has(link) == plan.starts_before(link, at)
+      }
+    }
+
+    if step is :move(:stop, link) and not switched.has(link) and not plan.named.has(link) {
+      pump = network.links[link].name()
+      mistakes.add(places[at], "this stops {pump}, but {ask_for_state(pump)}")
+    }
+
+    if step is :move(:start | :stop, link) { switched.add(link) }
+  }
+}
+
+fn ask_for_state(pump: Str) -> Text {
+  "nothing says how it stood at the start. "
+    + "Write initially running {pump} or initially stopped {pump} before the first step"
+}
+
+data Word { text: Text, place: Place }
+
+fn Word.mistake(self, message: Str) -> Mistake { Mistake { place: @place, message } }
+
+const separators = ascii_set(" \t,")
+
+fn split_words(line: Str, row: Int) -> List<Word> {
+  var words = List<Word>(), column = 0
+  for text in line.split_in(separators) {
+    if not text.is_empty() { words.push(Word { text, place: Place { row, column } }) }
+    column += text.char_count() + 1
+  }
+
+  words
+}
+
+// `id` is a tank's node, or a fitting's link.
+data Equipment { kind: Kind, id: Size }
+
+fn equipment_by_tag(network: Network) -> Map<Text, Equipment> {
+  var by_tag = Map<Text, Equipment>()
+  for id, tank in network.tanks { by_tag[tag_key(tank)] = Equipment { kind: :tank, id } }
+  for id, link in network.links {
+    if link.kind is :fitting(fitting) and link.tag is some(tag) {
+      by_tag[tag_key(tag)] = Equipment { kind: :fitting(fitting), id }
+    }
+  }
+
+  by_tag
+}
+
+type Reader {
+  equipment: Map<Text, Equipment>,
+  plan: Plan = Plan {},
+  step_places: List<Place> = [],               // Where each of the plan's steps begins.
+  transfer_places: List<Place> = [],           // Where the line that begins each transfer is.
+  others: Position? = none,                    // The starting position that was given for *.
+  under_way: Map<(Size, Size), Size> = Map(),  // Transfers, by their source and destination.
+}
+
+fn Reader.read_line(edit self, verb: Word, rest: [Word]) {
+  keyword = verb.text.lower_ascii()
+  if Action.from_name(keyword) is some(action) { return @read_move(action, verb, rest) }
+  if keyword == "switch" { return @add_step(verb, :switch(@read_switch(verb, rest))) }
+  if keyword == "begin" {
+    return @add_step(verb, :begin(@read_begin(verb, rest, "begin")))
+  }
+
+  if keyword == "end" { return @add_step(verb, :end(@read_end(verb, rest))) }
+  if keyword != "allow" and keyword != "initially" {
+    fail verb.mistake(
+      "a line begins with allow, initially, open, close, switch, start, stop, begin or end"
+    )
+  }
+
+  if not @plan.steps.is_empty() {
+    fail verb.mistake("{keyword} has to come before the first step")
+  }
+
+  if keyword == "allow" { @read_allow(verb, rest) } else { @read_initially(verb, rest) }
+}
+
+fn Reader.read_move(edit self, action: Action, verb: Word, rest: [Word]) {
+  fitting: Fitting = match action {
+    :open | :close => :valve
+    :start | :stop => :pump
+  }
+
+  // Two valves never move at quite the same moment, and their order can matter.
+  [tag] = rest else fail verb.mistake("{action} takes one {fitting.noun}. Give each its own step")
+  @add_step(verb, :move(action, @find(tag, :fitting(fitting))))
+}
+
+fn Reader.read_switch(self, verb: Word, rest: [Word]) -> Changeover {
+  usage = "write switch V1 to V2, which opens V2 and then closes V1"
+  [first, word, second] = rest else fail verb.mistake(usage)
+  if word.text.lower_ascii() != "to" { fail word.mistake(usage) }
+
+  from = @find(first, :fitting(:valve))
+  to = @find(second, :fitting(:valve))
+  if from == to { fail second.mistake("switch takes two different valves") }
+  Changeover { from, to }
+}
+
+fn Reader.add_step(edit self, verb: Word, step: Step) {
+  @plan.steps.push(step)
+  @step_places.push(verb.place)
+}
+
+fn Reader.read_allow(edit self, verb: Word, rest: [Word]) {
+  usage = "write allow T1 -> T2, or allow T1 <-> T2 for both ways"
+  @plan.allowed.extend(@read_course(verb, rest, "allow", usage).pairs())
+}
+
+// Returns the transfer that's begun. `opening` is the keywords that come before `rest`.
+fn Reader.read_begin(edit self, verb: Word, rest: [Word], opening: Str) -> Size {
+  usage = "write {opening} T1 -> T2 or {opening} T1 <-> T2, and then by P1 if it's pumped"
+  course = @read_course(verb, rest.first_items(3), "a transfer", usage)
+  if @under_way.has((course.from, course.to)) {
+    fail verb.mistake("a transfer from {rest[0].text} to {rest[2].text} is already under way")
+  }
+
+  // It's begun before its pump is read, so that its `end` isn't blamed for a mistake there.
+  id = @plan.transfers.size
+  @plan.transfers.push(Transfer { course, pump: none })
+  @transfer_places.push(verb.place)
+  @under_way[(course.from, course.to)] = id
+
+  word = rest.get(3) else return id
+  if word.text.lower_ascii() != "by" { fail word.mistake(usage) }
+  [tag] = rest[4..] else fail word.mistake("by takes one pump")
+  @plan.transfers[id].pump = @find(tag, :fitting(:pump))
+  id
+}
+
+// Returns the transfer that's ended.
+fn Reader.read_end(edit self, verb: Word, rest: [Word]) -> Size {
+  usage = "write end T1 -> T2 or end T1 <-> T2, with just the transfer's tanks and arrow"
+  course = @read_course(verb, rest, "a transfer", usage)
+  (from, to) = (rest[0].text, rest[2].text)
+  id = @under_way.swap_remove((course.from, course.to))
+    else fail verb.mistake("no transfer from {from} to {to} is under way")
+  if @plan.transfers[id].course != course {
+    fail rest[1].mistake("the transfer from {from} to {to} was begun with the other arrow")
+  }
+
+  id
+}
+
+fn Reader.read_course(self, verb: Word, words: [Word], subject: Str, usage: Str) -> Course {
+  [first, arrow, second] = words else fail verb.mistake(usage)
+  if arrow.text != "->" and arrow.text != "<->" { fail arrow.mistake(usage) }
+
+  from = @find(first, :tank)
+  to = @find(second, :tank)
+  if from == to { fail second.mistake("{subject} takes two different tanks") }
+  Course { from, to, is_two_way: arrow.text == "<->" }
+}
+
+fn Reader.read_initially(edit self, verb: Word, rest: [Word]) {
+  if rest.first() is some(word) and word.text.lower_ascii() == "transferring" {
+    transfer = @read_begin(verb, rest[1..], "initially transferring")
+    return @plan.start.under_way.add(transfer)
+  }
+
+  usage = "write initially open, closed, unknown, running or stopped, and then the tags, "
+    + "or initially transferring T1 -> T2"
+  if rest.size < 2 { fail verb.mistake(usage) }
+  state = rest[0].text.lower_ascii()
+  for tag in rest[1..] {
+    if Position.from_name(state) is some(position) {
+      @set_position(tag, position)
+    } else if state == "running" or state == "stopped" {
+      pump = @find_unnamed(tag, :pump)
+      if state == "running" { @plan.start.running.add(pump) }
+    } else {
+      fail rest[0].mistake(usage)
+    }
+  }
+}
+
+fn Reader.set_position(edit self, tag: Word, position: Position) {
+  if tag.text != "*" {
+    valve = @find_unnamed(tag, :valve)
+    @plan.start.positions[valve] = position
+  } else if @others is none {
+    @others = position
+  } else {
+    fail tag.mistake("* already has a starting state")
+  }
+}
+
+fn Reader.find(self, tag: Word, kind: Kind) -> Size {
+  found = @equipment.get(tag_key(tag.text)) else fail tag.mistake("the diagram has no {tag.text}")
+  if found.kind != kind {
+    fail tag.mistake("{tag.text} is a {found.kind.noun()}, and not a {kind.noun()}")
+  }
+
+  found.id
+}
+
+// Finds a valve or a pump that's being given its starting state, which may only happen once.
+fn Reader.find_unnamed(edit self, tag: Word, fitting: Fitting) -> Size {
+  link = @find(tag, :fitting(fitting))
+  if @plan.named.has(link) { fail tag.mistake("{tag.text} already has a starting state") }
+  @plan.named.add(link)
+  link
+}
+
+fn Reader.finish(take self, network: Network) -> Plan {
+  if @others is some(position) {
+    for id, link in network.links {
+      if link.kind is :fitting(:valve) and not @plan.named.has(id) {
+        @plan.start.positions[id] = position
+      }
+    }
+  }
+
+  @plan
+}
