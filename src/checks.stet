@@ -2,7 +2,7 @@
 // find at each step.
 import ./connections { Connection, are_connections, find_connections, is_reach_of }
 import ./flow { Hop, Obstacle, Search, Spread, hop_from, obstacle, spread_from }
-import ./lineup { Changeover, Lineup, Step }
+import ./lineup { Lineup }
 import ./network { Link, Network }
 import ./plan { Plan }
 import ./pumps { BlockedPump, Outlet, PumpChecker, are_blocked_pumps, are_outlets }
@@ -81,7 +81,10 @@ pub spec fn Check.is_right(self, network: Network, plan: Plan) -> Bool {
 pub fn check_plan(network: Network, plan: Plan) -> List<Check> {
   claim result.size == plan.steps.size + 1
   claim identical(result[0].lineup, plan.start)
-  claim every at, step in plan.steps { result[at + 1].lineup.follows(result[at].lineup, step) }
+  claim every at, step in plan.steps {
+    result[at + 1].lineup.follows(result[at].lineup, step.change)
+  }
+
   claim every check in result { check.is_right(network, plan) }
   claim judge_transfers(result, plan, plan.transfers.size)
   claim every at, step in plan.steps {
@@ -90,7 +93,7 @@ pub fn check_plan(network: Network, plan: Plan) -> List<Check> {
       network,
       plan,
       result[at].lineup,
-      step,
+      step.change,
       result[at + 1].lineup,
     )
   }
@@ -102,9 +105,9 @@ pub fn check_plan(network: Network, plan: Plan) -> List<Check> {
     invariant checks.size == done + 1
     invariant identical(checks[0].lineup, plan.start) and identical(checks[done].lineup, lineup)
 
-    lineup = lineup.after(step)
+    lineup = lineup.after(step.change)
     var check = check_lineup(network, pumps, plan, lineup)
-    if step is :switch(valves) {
+    if step.change is :switch(valves) {
       check.transients = find_transients(network, plan, checks[done].stage(), valves, check.stage())
     }
 

@@ -16,20 +16,21 @@ pub type Action = open | close | start | stop
 // Opens the valve `to`, and then closes the valve `from`.
 pub data Changeover { from: Size, to: Size } where from != to
 
-pub type Step =
+// What one step of a plan does.
+pub type Change =
   | move(action: Action, link: Size)
   | switch(valves: Changeover)
   | begin(transfer: Size)
   | end(transfer: Size)
 
-// Whether all that the step names has done as it was told, and nothing else has changed.
-pub spec fn Lineup.follows(self, earlier: Lineup, step: Step) -> Bool {
+// Whether all that the change names has done as it was told, and nothing else has changed.
+pub spec fn Lineup.follows(self, earlier: Lineup, change: Change) -> Bool {
   (every link: Size {
     position = @positions.get(link)
     is_running = @running.has(link)
     position_is_kept = position == earlier.positions.get(link)
     running_is_kept = is_running == earlier.running.has(link)
-    match step {
+    match change {
       :move(action, moved) if moved == link => match action {
         :open => position == :open and running_is_kept
         :close => position == :closed and running_is_kept
@@ -42,7 +43,8 @@ pub spec fn Lineup.follows(self, earlier: Lineup, step: Step) -> Bool {
     }
   })
     and every id: Size {
-      @under_way.has(id) == (step == :begin(id) or (earlier.under_way.has(id) and step != :end(id)))
+      @under_way.has(id)
+        == (change == :begin(id) or (earlier.under_way.has(id) and change != :end(id)))
     }
 }
 
@@ -56,11 +58,11 @@ pub spec fn Lineup.is_as_open_as(self, other: Lineup) -> Bool {
   }
 }
 
-pub fn Lineup.after(take self, step: Step) -> Lineup {
-  claim result.follows(old self, step)
+pub fn Lineup.after(take self, change: Change) -> Lineup {
+  claim result.follows(old self, change)
 
   var next = self
-  match step {
+  match change {
     :move(:open, valve) => next.positions[valve] = :open
     :move(:close, valve) => next.positions[valve] = :closed
     :move(:start, pump) => next.running.add(pump)

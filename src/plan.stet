@@ -1,5 +1,6 @@
 // What a plan means: the connections that it intends, how things stand at the start, and its steps.
-import ./lineup { Lineup, Step }
+import ./lineup { Change, Lineup }
+import ./mistakes { Place }
 import ./network { Network }
 
 pub data Plan {
@@ -9,6 +10,9 @@ pub data Plan {
   transfers: List<Transfer> = [],  // In the order begun. One that's repeated is here each time.
   steps: List<Step> = [],
 }
+
+// `place` is where its line starts.
+pub data Step { change: Change, place: Place }
 
 // `from` and `to` are tanks. If it's two-way, liquid may also run back.
 pub data Course { from: Size, to: Size, is_two_way: Bool }
@@ -28,8 +32,9 @@ pub fn Course.name(self, network: Network) -> Text {
   "{network.tanks[@from]} {if @is_two_way { "<->" } else { "->" }} {network.tanks[@to]}"
 }
 
-// Says when liquid is meant to move from one tank to another.
-pub data Transfer { course: Course, pump: Size? }
+// Says when liquid is meant to move from one tank to another. `place` is where the line that
+// begins it starts.
+pub data Transfer { course: Course, pump: Size?, place: Place }
 
 pub fn Transfer.name(self, network: Network) -> Text {
   course = @course.name(network)
@@ -67,7 +72,7 @@ pub fn Plan.transferring(self, lineup: Lineup) -> Set<(Size, Size)> {
 
 // The number of the step that ends a transfer, or else of the last. Step 0 is the start.
 pub spec fn Plan.end_of(self, transfer: Size) -> Int {
-  if @steps.find_last_where(step => step == :end(transfer)) is some(at) {
+  if @steps.find_last_where(step => step.change == :end(transfer)) is some(at) {
     at + 1
   } else {
     @steps.size
@@ -79,26 +84,8 @@ pub fn Plan.transfer_ends(self) -> List<Size> {
 
   var ends: List<Size> = List.filled(@transfers.size, @steps.size)
   for at, step in @steps {
-    if step is :end(transfer) { ends[transfer] = at + 1 }
+    if step.change is :end(transfer) { ends[transfer] = at + 1 }
   }
 
   ends
-}
-
-pub spec fn Plan.starts_before(self, link: Size, end: Int) -> Bool {
-  any at, step in @steps { at < end and step == :move(:start, link) }
-}
-
-// Whether each pump that's stopped before step `end` was started earlier, or has a starting state.
-pub spec fn Plan.explains_stops_before(self, end: Int) -> Bool {
-  every at, step in @steps {
-    if at < end and step is :move(:stop, link) { @named.has(link) or @starts_before(link, at) }
-  }
-}
-
-// Whether each pump that's transferring at the start has a starting state.
-pub spec fn Plan.explains_transfers(self) -> Bool {
-  every id, transfer in @transfers {
-    if @start.under_way.has(id) and transfer.pump is some(pump) { @named.has(pump) }
-  }
 }

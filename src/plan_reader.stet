@@ -1,15 +1,15 @@
 // Reads a plan: the connections that are intended, the starting positions, and then the steps.
 import ./equipment { Fitting, Kind }
 import ./lines { read_lines }
-import ./lineup { Action, Changeover, Position, Step }
+import ./lineup { Action, Change, Changeover, Position }
 import ./mistakes { Mistake, Mistakes, Place }
 import ./network { Network }
-import ./plan { Course, Plan, Transfer }
+import ./plan { Course, Plan, Step, Transfer }
+import ./starting_states { check_starting_states, gives_needed_states }
 import ./tags { tag_key }
 
 pub fn read_plan(text: Str, network: Network) -> Plan {
-  claim if succeeds { result.explains_stops_before(result.steps.size) }
-  claim if succeeds { result.explains_transfers() }
+  claim if succeeds { gives_needed_states(result) }
 
   var reader = Reader { equipment: equipment_by_tag(network) }, mistakes = Mistakes()
   for row, line in read_lines(text) {
@@ -22,60 +22,9 @@ pub fn read_plan(text: Str, network: Network) -> Plan {
 
   // This comes first, since a line that was refused may be the one that starts or names a pump.
   mistakes.refuse_if_any()
-  (transfer_places, step_places) = (reader.transfer_places, reader.step_places)
   plan = reader.finish(network)
-  check_starting_transfers(plan, transfer_places, network, edit mistakes)
-  check_stops(plan, step_places, network, edit mistakes)
-  mistakes.refuse_if_any()
+  check_starting_states(plan, network)
   plan
-}
-
-// A pump that's transferring at the start is probably running, and would be checked as though it
-// weren't.
-fn check_starting_transfers(
-  plan: Plan,
-  places: [Place],
-  network: Network,
-  edit mistakes: Mistakes,
-) {
-  claim mistakes.found.is_empty() == ((old mistakes).found.is_empty() and plan.explains_transfers())
-
-  for id, transfer in plan.transfers {
-    if plan.start.under_way.has(id) and transfer.pump is some(link) and not plan.named.has(link) {
-      pump = network.links[link].name()
-      mistakes.add(places[id], "this transfer is by {pump}, but {ask_for_state(pump)}")
-    }
-  }
-}
-
-// A pump whose first step is `stop` was probably running, and the steps before that would be
-// checked as though it weren't.
-fn check_stops(plan: Plan, places: [Place], network: Network, edit mistakes: Mistakes) {
-  claim mistakes.found.is_empty()
-    == ((old mistakes).found.is_empty() and plan.explains_stops_before(plan.steps.size))
-
-  var switched = Set<Size>()
-  for at, step in plan.steps {
-    invariant mistakes.found.is_empty()
-      == ((old mistakes).found.is_empty() and plan.explains_stops_before(at))
-    invariant every link: Size {
-      if mistakes.found.is_empty() and not plan.named.has(link) {
-        switched.has(link) == plan.starts_before(link, at)
-      }
-    }
-
-    if step is :move(:stop, link) and not switched.has(link) and not plan.named.has(link) {
-      pump = network.links[link].name()
-      mistakes.add(places[at], "this stops {pump}, but {ask_for_state(pump)}")
-    }
-
-    if step is :move(:start | :stop, link) { switched.add(link) }
-  }
-}
-
-fn ask_for_state(pump: Str) -> Text {
-  "nothing says how it stood at the start. "
-    + "Write initially running {pump} or initially stopped {pump} before the first step"
 }
 
 data Word { text: Text, place: Place }
@@ -112,8 +61,6 @@ fn equipment_by_tag(network: Network) -> Map<Text, Equipment> {
 type Reader {
   equipment: Map<Text, Equipment>,
   plan: Plan = Plan {},
-  step_places: List<Place> = [],               // Where each of the plan's steps begins.
-  transfer_places: List<Place> = [],           // Where the line that begins each transfer is.
   others: Position? = none,                    // The starting position that was given for *.
   under_way: Map<(Size, Size), Size> = Map(),  // Transfers, by their source and destination.
 }
@@ -162,9 +109,8 @@ fn Reader.read_switch(self, verb: Word, rest: [Word]) -> Changeover {
   Changeover { from, to }
 }
 
-fn Reader.add_step(edit self, verb: Word, step: Step) {
-  @plan.steps.push(step)
-  @step_places.push(verb.place)
+fn Reader.add_step(edit self, verb: Word, change: Change) {
+  @plan.steps.push(Step { change, place: verb.place })
 }
 
 fn Reader.read_allow(edit self, verb: Word, rest: [Word]) {
@@ -182,8 +128,7 @@ fn Reader.read_begin(edit self, verb: Word, rest: [Word], opening: Str) -> Size 
 
   // It's begun before its pump is read, so that its `end` isn't blamed for a mistake there.
   id = @plan.transfers.size
-  @plan.transfers.push(Transfer { course, pump: none })
-  @transfer_places.push(verb.place)
+  @plan.transfers.push(Transfer { course, pump: none, place: verb.place })
   @under_way[(course.from, course.to)] = id
 
   word = rest.get(3) else return id

@@ -11,13 +11,15 @@ const site = """
 
 fn plan_of(text: Str) -> Plan { read_plan(text, read_diagram(site).network) }
 
+fn changes_of(plan: Plan) -> List<Change> { plan.steps.map(step => step.change) }
+
 fn positions_of(text: Str) -> List<Position> {
   plan = plan_of(text)
   List.filled_by(3, valve => plan.start.position(valve))
 }
 
 test "reads the steps in order, in either case, and skips notes" {
-  expect plan_of("# A transfer\nOPEN v2\n\n\tstart P1  # slowly\r\nstop P1\nclose V1").steps
+  expect changes_of(plan_of("# A transfer\nOPEN v2\n\n\tstart P1  # slowly\r\nstop P1\nclose V1"))
     == [:move(:open, 1), :move(:start, 3), :move(:stop, 3), :move(:close, 0)]
 }
 
@@ -104,7 +106,7 @@ test "reads transfers in the order begun, and a repeat as a new one" {
   )
   expect plan.transfers.map(transfer => transfer.name(read_diagram(site).network))
     == ["T1 <-> T2 by P1", "T2 <-> T1", "T1 -> T2"]
-  expect plan.steps == [:begin(1), :end(0), :begin(2), :end(2)]
+  expect changes_of(plan) == [:begin(1), :end(0), :begin(2), :end(2)]
   expect plan.start == Lineup { under_way: Set.of([0]) } and plan.allowed.is_empty()
 }
 
@@ -168,8 +170,8 @@ test "a transfer isn't blamed for a mistake in the line that names its pump" {
 test "a switch closes its first valve and opens its second, however they stood" {
   plan =
     plan_of("initially {each(Position.all)} V1\ninitially {each(Position.all)} V3\nSwitch v1 TO v3")
-  expect plan.steps == [:switch(Changeover { from: 0, to: 2 })]
-  expect plan.start.after(plan.steps[0])
+  expect changes_of(plan) == [:switch(Changeover { from: 0, to: 2 })]
+  expect plan.start.after(plan.steps[0].change)
     == Lineup { positions: Map.of_pairs([(0, :closed), (2, :open)]) }
 }
 
@@ -206,7 +208,8 @@ test "a switch is a first step" {
 
 test "a switch's valves may have its keywords for their tags" {
   network = read_diagram("    TO    SWITCH\n[A]-X-------X-[B]").network
-  expect read_plan("switch switch to to", network).steps == [:switch(Changeover { from: 1, to: 0 })]
+  expect changes_of(read_plan("switch switch to to", network))
+    == [:switch(Changeover { from: 1, to: 0 })]
 }
 
 test "a line that begins with no keyword is told them all" {

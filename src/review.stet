@@ -96,7 +96,7 @@ fn describe_run(first: Int, last: Int) -> Text {
 
 pub fn heading(network: Network, plan: Plan, number: Size) -> Text {
   if number == 0 { return "START\n" }
-  step = match plan.steps[number - 1] {
+  step = match plan.steps[number - 1].change {
     :move(action, link) => "{action} {network.links[link].name()}"
     :switch(valves) =>
       "switch {network.links[valves.from].name()} to {network.links[valves.to].name()}"

@@ -1,7 +1,7 @@
 // Finds the unintended connections that arise only between the two moves of a switch.
 import ./connections { Connection, are_connections, find_connections }
 import ./flow { Search }
-import ./lineup { Changeover, Lineup, Step }
+import ./lineup { Change, Changeover, Lineup }
 import ./network { Network }
 import ./plan { Plan }
 import ./routes { has_route, known_routes_are_possible, opening_keeps_routes }
@@ -23,10 +23,10 @@ pub spec fn judge_transients(
   network: Network,
   plan: Plan,
   earlier: Lineup,
-  step: Step,
+  change: Change,
   later: Lineup,
 ) -> Bool {
-  :switch(valves) = step else return transients is none
+  :switch(valves) = change else return transients is none
   any partway: Lineup {
     partway.follows(earlier, :move(:open, valves.to))
       and are_transients(transients, network, plan, Lineups { earlier, partway, later })
