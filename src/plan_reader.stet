@@ -65,37 +65,32 @@ type Reader {
   under_way: Map<(Size, Size), Size> = Map(),  // Transfers, by their source and destination.
 }
 
+type Keyword = allow | initially | open | close | switch | start | stop | begin | end
+
 fn Reader.read_line(edit self, verb: Word, rest: [Word]) {
-  keyword = verb.text.lower_ascii()
-  if Action.from_name(keyword) is some(action) { return @read_move(action, verb, rest) }
-  if keyword == "switch" { return @add_step(verb, :switch(@read_switch(verb, rest))) }
-  if keyword == "begin" {
-    return @add_step(verb, :begin(@read_begin(verb, rest, "begin")))
-  }
+  keyword = Keyword.from_name(verb.text.lower_ascii()) else fail verb.mistake(
+    "a line begins with allow, initially, open, close, switch, start, stop, begin or end"
+  )
 
-  if keyword == "end" { return @add_step(verb, :end(@read_end(verb, rest))) }
-  if keyword != "allow" and keyword != "initially" {
-    fail verb.mistake(
-      "a line begins with allow, initially, open, close, switch, start, stop, begin or end"
-    )
+  match keyword {
+    :allow | :initially if not @plan.steps.is_empty() =>
+      fail verb.mistake("{keyword} has to come before the first step")
+    :allow => @read_allow(verb, rest)
+    :initially => @read_initially(verb, rest)
+    :open => @add_step(verb, @read_move(:open, :valve, verb, rest))
+    :close => @add_step(verb, @read_move(:close, :valve, verb, rest))
+    :start => @add_step(verb, @read_move(:start, :pump, verb, rest))
+    :stop => @add_step(verb, @read_move(:stop, :pump, verb, rest))
+    :switch => @add_step(verb, :switch(@read_switch(verb, rest)))
+    :begin => @add_step(verb, :begin(@read_begin(verb, rest, "begin")))
+    :end => @add_step(verb, :end(@read_end(verb, rest)))
   }
-
-  if not @plan.steps.is_empty() {
-    fail verb.mistake("{keyword} has to come before the first step")
-  }
-
-  if keyword == "allow" { @read_allow(verb, rest) } else { @read_initially(verb, rest) }
 }
 
-fn Reader.read_move(edit self, action: Action, verb: Word, rest: [Word]) {
-  fitting: Fitting = match action {
-    :open | :close => :valve
-    :start | :stop => :pump
-  }
-
+fn Reader.read_move(self, action: Action, fitting: Fitting, verb: Word, rest: [Word]) -> Change {
   // Two valves never move at quite the same moment, and their order can matter.
   [tag] = rest else fail verb.mistake("{action} takes one {fitting.noun}. Give each its own step")
-  @add_step(verb, :move(action, @find(tag, :fitting(fitting))))
+  :move(action, @find(tag, :fitting(fitting)))
 }
 
 fn Reader.read_switch(self, verb: Word, rest: [Word]) -> Changeover {
