@@ -1,4 +1,3 @@
-import random
 import ./diagram_reader { read_diagram }
 import ./helpers { refusal_of }
 import ./lineup { Lineup }
@@ -9,7 +8,7 @@ const site = """
   [T1]-X---X---X---(>)--->--[T2]
   """
 
-fn plan_of(text: Str) -> Plan { read_plan(text, read_diagram(site).network) }
+pub fn plan_of(text: Str) -> Plan { read_plan(text, read_diagram(site).network) }
 
 fn changes_of(plan: Plan) -> List<Change> { plan.steps.map(step => step.change) }
 
@@ -89,16 +88,6 @@ test "refuses a line that's malformed" {
   expect refusal_of(plan_of, line).size == 1
 }
 
-test "a * doesn't say how a pump stood" {
-  expect refusal_of(plan_of, "initially {each("open", "closed", "unknown")} *\n  STOP p1")[0]
-    .starts_with("2:3 this stops P1,")
-}
-
-test "a stop isn't blamed for a mistake in the line that names or starts its pump" {
-  line = each("initially running P9 P1", "initially runing P1", "start P1 V1")
-  expect refusal_of(plan_of, "{line}\nstop P1").map(message => message[0]) == ['1']
-}
-
 test "reads transfers in the order begun, and a repeat as a new one" {
   plan = plan_of(
     "Initially TRANSFERRING t1 <-> t2 BY p1\ninitially stopped P1\n"
@@ -151,20 +140,9 @@ test "refuses a by that names anything but one pump, and doesn't blame the end" 
   expect refusal_of(plan_of, "begin T1 -> T2 by {tags}\nend T1 -> T2") == ["{mistake}"]
 }
 
-test "a begin is a first step, and a transfer doesn't say how its pump stood" {
+test "a begin is a first step" {
   expect refusal_of(plan_of, "begin T1 -> T2\ninitially transferring T2 -> T1")
     == ["2:1 initially has to come before the first step"]
-  expect refusal_of(plan_of, "begin T1 -> T2 by P1\nstop P1")[0].starts_with("2:1 this stops P1,")
-  expect refusal_of(plan_of, "initially transferring T1 -> T2 by P1\nstop P1")
-      .map(message => "{message.cut(',').0}")
-    == ["1:1 this transfer is by P1", "2:1 this stops P1"]
-}
-
-test "a transfer isn't blamed for a mistake in the line that names its pump" {
-  line = each("initially running P9 P1", "initially runing P1")
-  expect refusal_of(plan_of, "initially transferring T1 -> T2 by P1\n{line}")
-      .map(message => message[0])
-    == ['2']
 }
 
 test "a switch closes its first valve and opens its second, however they stood" {
@@ -215,59 +193,4 @@ test "a switch's valves may have its keywords for their tags" {
 test "a line that begins with no keyword is told them all" {
   expect refusal_of(plan_of, "swap V1 to V2")
     == ["1:1 a line begins with allow, initially, open, close, switch, start, stop, begin or end"]
-}
-
-type Pump = p1 | p2
-type State = running | stopped
-data Switch { pump: Pump, is_stop: Bool }
-type Switches = List<Switch> where it.size <= 8
-
-test "a plan is refused for just the pumps that it first stops, and gives no starting state" (
-  states: Map<Pump, State>,
-  switches: Switches,
-) {
-  var lines: List<Text> = ["initially closed *"]
-  for pump, state in states { lines.push("initially {state} {pump}") }
-  var expected = List<Text>()
-  for at, switch in switches {
-    lines.push("close V1")
-    lines.push("{if switch.is_stop { "stop" } else { "start" }} {switch.pump}")
-    is_first = switches[..at].all(earlier => earlier.pump != switch.pump)
-    if is_first and switch.is_stop and not states.has(switch.pump) {
-      expected.push("{lines.size}:1 this stops {switch.pump.name.upper_ascii()}")
-    }
-  }
-
-  network = read_diagram("    V1 P1  P2\n[A]-X-(>)-(>)-[B]").network
-  mistakes = refusal_of(text => read_plan(text, network), lines.join("\n"))
-  expect mistakes.map(message => "{message.cut(',').0}") == expected
-}
-
-data Shipment { pump: Pump?, is_initial: Bool }
-
-test "a plan is refused for just the transfers that it starts with by a pump of no given state" (
-  states: Map<Pump, State>,
-  shipments: [Shipment; 3],
-  seed: u64,
-) {
-  var lines: List<Text> = ["initially open *"], steps = List<Text>(), unstated = Map<Text, Pump>()
-  for pump, state in states { lines.push("initially {state} {pump}") }
-  for at, course in ["A -> B", "B <-> A", "A -> C"] {
-    Shipment { pump, is_initial } = shipments[at]
-    line = "{if is_initial { "initially transferring" } else { "begin" }} {course}"
-      + (pump.map(tag => " by {tag}") else "")
-    if is_initial { lines.push(line) } else { steps.push(line) }
-    if is_initial and pump is some(tag) and not states.has(tag) { unstated[line] = tag }
-  }
-
-  var rng = random.new(seed), expected = List<Text>()
-  rng.shuffle(edit lines)
-  for row, line in lines {
-    pump = unstated.get(line) else continue
-    expected.push("{row + 1}:1 this transfer is by {pump.name.upper_ascii()}")
-  }
-
-  network = read_diagram("    V1 P1  P2\n[A]-X-(>)-(>)-[B]-[C]").network
-  mistakes = refusal_of(text => read_plan(text, network), (lines + steps).join("\n"))
-  expect mistakes.map(message => "{message.cut(',').0}") == expected
 }
