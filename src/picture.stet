@@ -1,12 +1,10 @@
 // Redraws the diagram for one check. The highlights are characters, so that they survive printing.
 import printf
 import ./checks { Check }
-import ./connections { Connection }
 import ./drawing { Side }
 import ./lineup { Position }
 import ./mistakes { Place }
 import ./pipework { border_at, tile_at }
-import ./pumps { BlockedPump }
 import ./tracing { Diagram }
 
 pub const key = """
@@ -15,9 +13,13 @@ pub const key = """
 
   """
 
-type Highlight = shut_off | reached | problem
+// A pipe is wet if liquid from a tank might reach it. A blocked pump's pipes are part of a problem,
+// and may still be dry.
+data Highlight { is_wet: Bool = false, is_problem: Bool = false }
 
 pub fn draw(diagram: Diagram, check: Check) -> Text {
+  claim before pipe_glyph(_, given, _, _) { are_highlights_of(check, given) }
+
   highlights = highlights_by_node(diagram, check)
   var valves = Map<Place, Position>()
   for id, link in diagram.network.links {
@@ -34,7 +36,7 @@ pub fn draw(diagram: Diagram, check: Check) -> Text {
         if valves.get(place) is some(position) {
           valve_glyph(position)
         } else {
-          pipe_glyph(diagram, check, highlights, place, Char(typed))
+          pipe_glyph(diagram, highlights, place, Char(typed))
         }
       )
     }
@@ -47,72 +49,48 @@ pub fn draw(diagram: Diagram, check: Check) -> Text {
   picture
 }
 
-spec fn highlight_of(
-  node: Size,
-  reached: Set<Size>,
-  connections: [Connection],
-  blocked_pumps: [BlockedPump],
-) -> Highlight {
-  is_on_path = any found in connections {
+// Whether a node is on the path that's shown for an unintended connection, or is among the pipes of
+// a blocked pump.
+spec fn is_in_problem(check: Check, node: Size) -> Bool {
+  (any found in check.connections {
     not found.is_allowed and any hop in found.route { hop.to == node }
-  }
-
-  is_blocked_off = any blocked in blocked_pumps { blocked.sections.has(node) }
-  if is_on_path or is_blocked_off {
-    :problem
-  } else if reached.has(node) {
-    :reached
-  } else {
-    :shut_off
-  }
+  }) or any blocked in check.blocked_pumps { blocked.sections.has(node) }
 }
 
 spec fn are_highlights_of(check: Check, highlights: [Highlight]) -> Bool {
   every node, highlight in highlights {
-    highlight == highlight_of(node, check.reached, check.connections, check.blocked_pumps)
+    highlight.is_wet == check.reached.has(node)
+      and highlight.is_problem == is_in_problem(check, node)
   }
 }
 
 fn highlights_by_node(diagram: Diagram, check: Check) -> List<Highlight> {
   claim are_highlights_of(check, result)
 
-  var highlights = List.filled(diagram.network.links_at.size, Highlight.shut_off)
+  var highlights = List.filled(diagram.network.links_at.size, Highlight {})
   for node in check.reached {
     invariant every each, highlight in highlights {
-      highlight
-        == if _rest.has(each) { :shut_off } else { highlight_of(each, check.reached, [], []) }
+      highlight == Highlight { is_wet: check.reached.has(each) and not _rest.has(each) }
     }
 
-    highlights[node] = :reached
+    highlights[node].is_wet = true
   }
 
-  for done, connection in check.connections {
-    invariant every node, highlight in highlights {
-      highlight == highlight_of(node, check.reached, check.connections[..done], [])
-    }
-
-    if not connection.is_allowed {
-      mark_problem(edit highlights, connection.route.map(hop => hop.to))
-    }
-  }
-
-  for done, blocked in check.blocked_pumps {
-    invariant every node, highlight in highlights {
-      highlight == highlight_of(node, check.reached, check.connections, check.blocked_pumps[..done])
-    }
-
-    mark_problem(edit highlights, blocked.sections)
-  }
-
+  for node in problem_nodes(check) { highlights[node].is_problem = true }
   highlights
 }
 
-fn mark_problem(edit highlights: [Highlight], nodes: [Size]) {
-  claim every node, highlight in highlights {
-    highlight == if nodes.has(node) { :problem } else { (old highlights)[node] }
+// A node may be listed more than once.
+fn problem_nodes(check: Check) -> List<Size> {
+  claim every node: Size { result.has(node) == is_in_problem(check, node) }
+
+  var nodes = List<Size>()
+  for found in check.connections {
+    if not found.is_allowed { nodes.append(found.route.map(hop => hop.to)) }
   }
 
-  for node in nodes { highlights[node] = :problem }
+  for blocked in check.blocked_pumps { nodes.extend(blocked.sections) }
+  nodes
 }
 
 table valve_glyph(position: Position) -> Char {
@@ -121,32 +99,27 @@ table valve_glyph(position: Position) -> Char {
   :unknown => '?'
 }
 
-// Whether liquid from a tank might reach the pipe that leaves a tile by one side.
-spec fn is_wet(diagram: Diagram, check: Check, place: Place, side: Side) -> Bool {
-  diagram.sections.get(border_at(place, side)) is some(section) and check.reached.has(section)
+// Whether the pipe that leaves a tile by one side is wet.
+spec fn is_wet(diagram: Diagram, highlights: [Highlight], place: Place, side: Side) -> Bool {
+  section = diagram.sections.get(border_at(place, side)) else return false
+  highlights.get(section) is some(highlight) and highlight.is_wet
 }
 
 // Anything but a pipe is left as it was typed.
-fn pipe_glyph(
-  diagram: Diagram,
-  check: Check,
-  highlights: [Highlight],
-  place: Place,
-  typed: Char,
-) -> Char {
-  proved require are_highlights_of(check, highlights)
-
+fn pipe_glyph(diagram: Diagram, highlights: [Highlight], place: Place, typed: Char) -> Char {
   // A dry pipe is never drawn as open to a tank.
-  claim result == typed or result == '#' or any side: Side { is_wet(diagram, check, place, side) }
+  claim result == typed
+    or result == '#'
+    or any side: Side { is_wet(diagram, highlights, place, side) }
 
   // At a crossing, the pipe on top is drawn that way whenever it's wet.
   spec is_crossing = tile_at(diagram.drawing, place.row, place.column) is :crossing
   claim if is_crossing and typed == '-' {
-    result == if is_wet(diagram, check, place, :east) { '═' } else { typed }
+    result == if is_wet(diagram, highlights, place, :east) { '═' } else { typed }
   }
 
   claim if is_crossing and typed == '|' {
-    result == if is_wet(diagram, check, place, :north) { '║' } else { typed }
+    result == if is_wet(diagram, highlights, place, :north) { '║' } else { typed }
   }
 
   tile = diagram.drawing.tile(place)
@@ -159,15 +132,12 @@ fn pipe_glyph(
   })
 
   section = diagram.section_at(place, arms[0]) else panic("an arm has a section")
-  doubled = double_line(arms.has(:north), arms.has(:east), arms.has(:south), arms.has(:west))
-  match highlights[section] {
-    :shut_off => typed
-    :reached => doubled
+  highlight = highlights[section]
 
-    // A # there would look like a join. A pump's pipes may be part of a problem, and still be dry.
-    :problem if tile is :crossing => if check.reached.has(section) { doubled } else { typed }
-    :problem => '#'
-  }
+  // A # at a crossing would look like a join.
+  if highlight.is_problem and tile is not :crossing { return '#' }
+  if not highlight.is_wet { return typed }
+  double_line(arms.has(:north), arms.has(:east), arms.has(:south), arms.has(:west))
 }
 
 // A pipe always has at least two arms.
