@@ -54,14 +54,14 @@ data Fate { name: Text, lined_up: List<Int>, end: Int }
 fn fates_of(trial: Trial) -> List<Fate> {
   numbers = List.filled_by(trial.steps.size, number => number)
   last = trial.steps.size - 1
-  shipments = trial.steps[last].shipments
-  List.filled_by(shipments.size, id => Fate {
-    name: shipments[id].name(),
+  transfers = trial.steps[last].transfers
+  List.filled_by(transfers.size, id => Fate {
+    name: transfers[id].name(),
     lined_up: numbers.filter(number => {
       model = trial.steps[number]
-      model.shipments.get(id) is some(shipment) and model.lines_up(shipment)
+      model.transfers.get(id) is some(transfer) and model.lines_up(transfer)
     }),
-    end: trial.steps.find_where(model => model.shipments.get(id)?.has_ended == true) else last,
+    end: trial.steps.find_where(model => model.transfers.get(id)?.has_ended == true) else last,
   })
 }
 

@@ -9,11 +9,11 @@ pub data Trail { sections: List<Int>, passes: List<Pass> = [] }
 
 pub fn Trail.end(self) -> Int { @sections[@sections.size - 1] }
 
-pub data Shipment { from: Item, to: Item, arrow: Text, pump: Item?, has_ended: Bool = false }
+pub data Transfer { from: Item, to: Item, arrow: Text, pump: Item?, has_ended: Bool = false }
 
-fn Shipment.tanks(self) -> Text { "{@from.name()} {@arrow} {@to.name()}" }
+fn Transfer.tanks(self) -> Text { "{@from.name()} {@arrow} {@to.name()}" }
 
-pub fn Shipment.name(self) -> Text {
+pub fn Transfer.name(self) -> Text {
   if @pump is some(pump) { "{@tanks()} by {pump.name()}" } else { @tanks() }
 }
 
@@ -24,7 +24,7 @@ pub data Model {
   heading: Text = "START",
   allowed: List<(Text, Text)> = [],
   states: Map<Text, Text> = Map(),
-  shipments: List<Shipment> = [],           // Every transfer that has been begun so far.
+  transfers: List<Transfer> = [],           // Every transfer that has been begun so far.
   states_partway: Map<Text, Text>? = none,  // If this step is a switch, between its two moves.
 }
 
@@ -35,27 +35,27 @@ pub fn random_trial(sheet: Sheet, edit rng: random.Rng) -> Trial {
   var model = Model { sheet, sections: sheet.sections() }
   var plan = model.allow_some(edit rng)
   plan += model.start_somehow(edit rng)
-  is_shipping = rng.chance(0.7)
-  while is_shipping and rng.chance(0.5) {
-    shipment = model.begin_one(edit rng) else break
-    plan += "initially transferring {shipment}\n"
-    if model.shipments.last()?.pump is some(pump) and not model.states.has(pump.name()) {
+  has_transfers = rng.chance(0.7)
+  while has_transfers and rng.chance(0.5) {
+    transfer = model.begin_one(edit rng) else break
+    plan += "initially transferring {transfer}\n"
+    if model.transfers.last()?.pump is some(pump) and not model.states.has(pump.name()) {
       model.states[pump.name()] = "stopped"
       plan += "initially stopped {pump.name()}\n"  // The plan would be refused without this.
     }
   }
 
   var steps: List<Model> = [model], step_lines = "", moves = 0
-  is_switching = rng.chance(0.6)
+  has_switches = rng.chance(0.6)
   loop {
-    if is_shipping and rng.chance(0.45) and model.begin_or_end(edit rng) is some(step) {
+    if has_transfers and rng.chance(0.45) and model.begin_or_end(edit rng) is some(step) {
       model.heading = "STEP {steps.size}: {step}"
       step_lines += "{step}\n"
       steps.push(model)
       continue
     }
 
-    if is_switching and rng.chance(0.35) and model.switch_one(edit rng) is some((step, partway)) {
+    if has_switches and rng.chance(0.35) and model.switch_one(edit rng) is some((step, partway)) {
       model.heading = "STEP {steps.size}: {step}"
       step_lines += "{step}\n"
       steps.push(Model { ..model, states_partway: partway })
@@ -159,18 +159,18 @@ fn Model.reaches_with(self, changes: [(Item, Text)]) -> Set<(Text, Text)> {
 
 // Returns the step, if there's one to take.
 fn Model.begin_or_end(edit self, edit rng: random.Rng) -> Text? {
-  if @shipments.is_empty() or rng.chance(0.5) { return "begin {try @begin_one(edit rng)}" }
-  edit shipment = @shipments[rng.below(@shipments.size)]
-  if shipment.has_ended { return none }
-  shipment.has_ended = true
-  "end {shipment.tanks()}"
+  if @transfers.is_empty() or rng.chance(0.5) { return "begin {try @begin_one(edit rng)}" }
+  edit transfer = @transfers[rng.below(@transfers.size)]
+  if transfer.has_ended { return none }
+  transfer.has_ended = true
+  "end {transfer.tanks()}"
 }
 
 // Returns the transfer's name. Chance alone would seldom give a repeat, or one that's lined up.
 fn Model.begin_one(edit self, edit rng: random.Rng) -> Text? {
-  var choices = List<Shipment>()
+  var choices = List<Transfer>()
   if rng.chance(0.5) {
-    choices = @shipments.map(past => Shipment { ..past, has_ended: false })
+    choices = @transfers.map(past => Transfer { ..past, has_ended: false })
   }
 
   (pairs, pumps) = (@tank_pairs(), @sheet.all_of([:pump]))
@@ -178,14 +178,14 @@ fn Model.begin_one(edit self, edit rng: random.Rng) -> Text? {
     (from, to) = try rng.choice(pairs)
     arrow: Text = if rng.chance(0.3) { "<->" } else { "->" }
     pump: Item? = if rng.chance(0.5) { rng.choice(pumps) } else { none }
-    choices.push(Shipment { from, to, arrow, pump })
+    choices.push(Transfer { from, to, arrow, pump })
   }
 
   choices.retain(
-    new => @shipments.all(past => past.has_ended or past.from != new.from or past.to != new.to)
+    new => @transfers.all(past => past.has_ended or past.from != new.from or past.to != new.to)
   )
   chosen = choices.first_where(new => @lines_up(new)) else try choices.first()
-  @shipments.push(chosen)
+  @transfers.push(chosen)
   chosen.name()
 }
 
@@ -208,17 +208,17 @@ pub fn Model.state(self, item: Item) -> Text {
 }
 
 pub fn Model.allows(self, from: Item, to: Item) -> Bool {
-  @allowed.has((from.name(), to.name())) or @shipments.any(shipment => {
-    ends = (shipment.from, shipment.to)
-    not shipment.has_ended
-      and (ends == (from, to) or (shipment.arrow == "<->" and ends == (to, from)))
+  @allowed.has((from.name(), to.name())) or @transfers.any(transfer => {
+    ends = (transfer.from, transfer.to)
+    not transfer.has_ended
+      and (ends == (from, to) or (transfer.arrow == "<->" and ends == (to, from)))
   })
 }
 
-pub fn Model.lines_up(self, shipment: Shipment) -> Bool {
-  if shipment.has_ended { return false }
-  (source, destination) = (@sections_at(shipment.from), @sections_at(shipment.to))
-  pump = shipment.pump else return @has_sure_way(source, destination)
+pub fn Model.lines_up(self, transfer: Transfer) -> Bool {
+  if transfer.has_ended { return false }
+  (source, destination) = (@sections_at(transfer.from), @sections_at(transfer.to))
+  pump = transfer.pump else return @has_sure_way(source, destination)
   @state(pump) == "running"
     and @has_sure_way(source, [@sections[Arm { cell: pump.middle(), way: pump.way.back() }]])
     and @has_sure_way([@sections[Arm { cell: pump.middle(), way: pump.way }]], destination)
