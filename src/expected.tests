@@ -2,7 +2,8 @@
 //
 // The rules leave open which of the shortest paths is shown, and the order of what holds in a pump.
 // What the program printed settles those two things, and nothing else.
-import ./model { Model, Trail, Trial }
+import ./model { Model, Trail }
+import ./planner { Trial }
 import ./sheets { Arm, Cell, Item }
 
 pub data Review { text: Text, has_problem: Bool }
@@ -11,7 +12,7 @@ pub fn expected_review(trial: Trial, printed: Str) -> Review {
   printed_steps = printed.split_text("\nST").list()
   fates = fates_of(trial)
   var body = "", problems = Map<Text, List<Int>>()
-  for number, model in trial.steps {
+  for number, model in trial.models {
     var page = Page {
       model,
       printed: (printed_steps.get(number + 1) else "").lines().map(line => "{line}"),
@@ -22,7 +23,8 @@ pub fn expected_review(trial: Trial, printed: Str) -> Review {
       page.notes.push("  No tanks are connected.")
     }
 
-    if model.states_partway is some(states) { page.note_switch(trial.steps[number - 1], states) }
+    step = trial.steps.get(number - 1)
+    if step is some(:switch(_, to)) { page.note_switch(trial.models[number - 1], to) }
 
     running = model.sheet.all_of([:pump]).filter(pump => model.state(pump) == "running")
     for pump in running { page.note_outlet(pump) }
@@ -38,7 +40,8 @@ pub fn expected_review(trial: Trial, printed: Str) -> Review {
       page.notes.push("  Position unknown: {unknown.map(valve => valve.name()).join(", ")}")
     }
 
-    body += "\n{model.heading}\n\n{page.picture()}\n{(page.problems.values() + page.notes).join("\n")}\n"
+    heading = step.map(taken => "STEP {number}: {taken.line()}") else "START"
+    body += "\n{heading}\n\n{page.picture()}\n{(page.problems.values() + page.notes).join("\n")}\n"
     for headline, _ in page.problems { problems.get_or_insert(headline, []).push(number) }
   }
 
@@ -52,16 +55,16 @@ pub fn expected_review(trial: Trial, printed: Str) -> Review {
 data Fate { name: Text, lined_up: List<Int>, end: Int }
 
 fn fates_of(trial: Trial) -> List<Fate> {
-  numbers = List.filled_by(trial.steps.size, number => number)
-  last = trial.steps.size - 1
-  transfers = trial.steps[last].transfers
+  numbers = List.filled_by(trial.models.size, number => number)
+  last = trial.models.size - 1
+  transfers = trial.models[last].transfers
   List.filled_by(transfers.size, id => Fate {
     name: transfers[id].name(),
     lined_up: numbers.filter(number => {
-      model = trial.steps[number]
+      model = trial.models[number]
       model.transfers.get(id) is some(transfer) and model.lines_up(transfer)
     }),
-    end: trial.steps.find_where(model => model.transfers.get(id)?.has_ended == true) else last,
+    end: trial.models.find_where(model => model.transfers.get(id)?.has_ended == true) else last,
   })
 }
 
@@ -73,14 +76,14 @@ const key = """
   """
 
 fn summary(trial: Trial, fates: [Fate], problems: Map<Text, List<Int>>) -> Text {
-  start = trial.steps[0]
+  start = trial.models[0]
   counts = ["tank", "valve", "pump"].map(noun => {
     start.sheet.items.count(item => item.part.name == noun).with_noun(noun, "{noun}s")
   })
 
   allowed = start.allowed.map(((from, to)) => "{from} -> {to}").join(", ")
   var text =
-    "DESK REVIEW of {(trial.steps.size - 1).with_noun("step", "steps")}, on {counts.join(", ")}\n"
+    "DESK REVIEW of {trial.steps.size.with_noun("step", "steps")}, on {counts.join(", ")}\n"
   text += "Allowed: {if allowed.is_empty() { "no connections" } else { allowed }}\n"
   for fate in fates {
     text += "Transfer: {fate.name}, "
@@ -125,11 +128,11 @@ type Page {
 }
 
 // Puts first the problems that an `open` alone would have had, and that neither step has.
-fn Page.note_switch(edit self, earlier: Model, states: Map<Text, Text>) {
+fn Page.note_switch(edit self, earlier: Model, opened: Item) {
   var previous = Page { model: earlier, printed: [] }
   previous.note_connections()
   var partway = Page {
-    model: Model { ..earlier, states },
+    model: earlier.after(:move(:open, opened)),
     printed: @printed.filter_map(line => "{try line.strip_suffix(" during the switch")}"),
   }
 

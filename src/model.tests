@@ -1,6 +1,5 @@
-// A slow, plain model of the rules in SPEC.md and NOTES.md. It works on what a sheet's author
-// meant, so it shares no tracing and no searching with the program.
-import random
+// A slow, plain model of the rules in SPEC.md, README.md and NOTES.md. It works on what a sheet's
+// author meant, so it shares no tracing and no searching with the program.
 import ./sheets { Arm, Item, Sheet, Way }
 
 // One way through a fitting, between two sections.
@@ -17,185 +16,46 @@ pub fn Transfer.name(self) -> Text {
   if @pump is some(pump) { "{@tanks()} by {pump.name()}" } else { @tanks() }
 }
 
+pub table Move | state: Str {
+  open         | "open"
+  close        | "closed"
+  start        | "running"
+  stop         | "stopped"
+}
+
+pub type Step = move(Move, Item) | switch(from: Item, to: Item) | begin(Transfer) | end(Transfer)
+
+// As it's written in a plan, and in a review's heading.
+pub fn Step.line(self) -> Text {
+  match self {
+    :move(move, item) => "{move} {item.name()}"
+    :switch(from, to) => "switch {from.name()} to {to.name()}"
+    :begin(transfer) => "begin {transfer.name()}"
+    :end(transfer) => "end {transfer.tanks()}"
+  }
+}
+
 // The terminal at one step. `states` holds a word such as "open" for each tag that has one.
 pub data Model {
   sheet: Sheet,
   sections: Map<Arm, Int>,
-  heading: Text = "START",
   allowed: List<(Text, Text)> = [],
   states: Map<Text, Text> = Map(),
-  transfers: List<Transfer> = [],           // Every transfer that has been begun so far.
-  states_partway: Map<Text, Text>? = none,  // If this step is a switch, between its two moves.
+  transfers: List<Transfer> = [],  // Every one that has been begun so far.
 }
 
-// A plan's text, and the terminal at the start and after each step.
-pub data Trial { plan: Text, steps: List<Model> }
-
-pub fn random_trial(sheet: Sheet, edit rng: random.Rng) -> Trial {
-  var model = Model { sheet, sections: sheet.sections() }
-  var plan = model.allow_some(edit rng)
-  plan += model.start_somehow(edit rng)
-  has_transfers = rng.chance(0.7)
-  while has_transfers and rng.chance(0.5) {
-    transfer = model.begin_one(edit rng) else break
-    plan += "initially transferring {transfer}\n"
-    if model.transfers.last()?.pump is some(pump) and not model.states.has(pump.name()) {
-      model.states[pump.name()] = "stopped"
-      plan += "initially stopped {pump.name()}\n"  // The plan would be refused without this.
+pub fn Model.after(self, step: Step) -> Model {
+  var next = copy self
+  match step {
+    :move(move, item) => next.states[item.name()] = move.state
+    :switch(from, to) => next = @after(:move(:open, to)).after(:move(:close, from))
+    :begin(transfer) => next.transfers.push(transfer)
+    :end(ended) => for edit transfer in next.transfers {
+      if transfer == ended { transfer.has_ended = true }
     }
   }
 
-  var steps: List<Model> = [model], step_lines = "", moves = 0
-  has_switches = rng.chance(0.6)
-  loop {
-    if has_transfers and rng.chance(0.45) and model.begin_or_end(edit rng) is some(step) {
-      model.heading = "STEP {steps.size}: {step}"
-      step_lines += "{step}\n"
-      steps.push(model)
-      continue
-    }
-
-    if has_switches and rng.chance(0.35) and model.switch_one(edit rng) is some((step, partway)) {
-      model.heading = "STEP {steps.size}: {step}"
-      step_lines += "{step}\n"
-      steps.push(Model { ..model, states_partway: partway })
-      continue
-    }
-
-    if moves == 6 { break }
-    moves += 1
-    item = rng.choice(sheet.all_of([:valve, :pump])) else break
-    (verb, state) = random_move(item, edit rng)
-    if verb == "stop" and not model.states.has(item.name()) {
-      plan += "initially stopped {item.name()}\n"  // The plan would be refused without this.
-    }
-
-    model.states[item.name()] = state
-    model.heading = "STEP {steps.size}: {verb} {item.name()}"
-    step_lines += "{verb} {item.name()}\n"
-    steps.push(model)
-  }
-
-  plan += step_lines
-  Trial { plan: [plan, plan.lower_ascii(), plan.upper_ascii()][rng.below(3)], steps }
-}
-
-// Returns the plan's lines. Some plans allow everything, so that some reviews are clean.
-fn Model.allow_some(edit self, edit rng: random.Rng) -> Text {
-  share = if rng.chance(0.25) { 1.0 } else { 0.3 }
-  var lines = ""
-  for (from, to) in @tank_pairs() {
-    if not rng.chance(share) { continue }
-    is_mutual = rng.chance(0.2)
-    @allowed.push_unique((from.name(), to.name()))
-    if is_mutual { @allowed.push_unique((to.name(), from.name())) }
-    lines += "allow {from.name()} {if is_mutual { "<->" } else { "->" }} {to.name()}\n"
-  }
-
-  lines
-}
-
-// Returns the plan's lines, in any order.
-fn Model.start_somehow(edit self, edit rng: random.Rng) -> Text {
-  others = ["open", "closed", "unknown"].get(rng.below(6))
-  var lines = List<Text>()
-  if others is some(state) { lines.push("initially {state} *\n") }
-  for item in @sheet.all_of([:valve, :pump]) {
-    if rng.chance(0.7) {
-      state: Text = if item.part is :valve and rng.chance(0.1) {
-        "unknown"
-      } else {
-        random_move(item, edit rng).1
-      }
-
-      @states[item.name()] = state
-      lines.push("initially {state} {item.name()}\n")
-    } else if item.part is :valve and others is some(state) {
-      @states[item.name()] = state
-    }
-  }
-
-  rng.shuffle(edit lines)
-  lines.join("")
-}
-
-// Returns the step, and the states between its two moves. Chance alone would seldom give a switch
-// that connects tanks only then.
-fn Model.switch_one(edit self, edit rng: random.Rng) -> (Text, Map<Text, Text>)? {
-  valves = @sheet.all_of([:valve])
-  var pairs =
-    valves.flat_map(first => valves.filter(other => other != first).map(second => (first, second)))
-  rng.shuffle(edit pairs)
-  reaches = @reaches_with([])
-  (from, to) = pairs.first_items(20).first_where(((first, second)) => {
-    if @state(first) == "closed" or @state(second) == "open" { return false }
-    gained = @reaches_with([(second, "open")]).difference(reaches)
-    not gained.is_empty()
-      and not @reaches_with([(second, "open"), (first, "closed")]).has_all(gained)
-  }) else try pairs.first()
-
-  @states[to.name()] = "open"
-  partway = @states
-  @states[from.name()] = "closed"
-  ("switch {from.name()} to {to.name()}", partway)
-}
-
-// Which tanks might reach which, if some valves stood otherwise.
-fn Model.reaches_with(self, changes: [(Item, Text)]) -> Set<(Text, Text)> {
-  var model = copy self, reaches = Set<(Text, Text)>()
-  for (valve, state) in changes { model.states[valve.name()] = state }
-  tanks = @sheet.all_of([:tank])
-  for from in tanks {
-    ends = model.trails_from_tank(from, is_unknown_open: true).map(trail => trail.end())
-    for to in tanks {
-      if @sections_at(to).any(section => ends.has(section)) {
-        reaches.add((from.name(), to.name()))
-      }
-    }
-  }
-
-  reaches
-}
-
-// Returns the step, if there's one to take.
-fn Model.begin_or_end(edit self, edit rng: random.Rng) -> Text? {
-  if @transfers.is_empty() or rng.chance(0.5) { return "begin {try @begin_one(edit rng)}" }
-  edit transfer = @transfers[rng.below(@transfers.size)]
-  if transfer.has_ended { return none }
-  transfer.has_ended = true
-  "end {transfer.tanks()}"
-}
-
-// Returns the transfer's name. Chance alone would seldom give a repeat, or one that's lined up.
-fn Model.begin_one(edit self, edit rng: random.Rng) -> Text? {
-  var choices = List<Transfer>()
-  if rng.chance(0.5) {
-    choices = @transfers.map(past => Transfer { ..past, has_ended: false })
-  }
-
-  (pairs, pumps) = (@tank_pairs(), @sheet.all_of([:pump]))
-  for _ in 0..3 {
-    (from, to) = try rng.choice(pairs)
-    arrow: Text = if rng.chance(0.3) { "<->" } else { "->" }
-    pump: Item? = if rng.chance(0.5) { rng.choice(pumps) } else { none }
-    choices.push(Transfer { from, to, arrow, pump })
-  }
-
-  choices.retain(
-    new => @transfers.all(past => past.has_ended or past.from != new.from or past.to != new.to)
-  )
-  chosen = choices.first_where(new => @lines_up(new)) else try choices.first()
-  @transfers.push(chosen)
-  chosen.name()
-}
-
-fn random_move(item: Item, edit rng: random.Rng) -> (Text, Text) {
-  match (item.part, rng.chance(0.5)) {
-    (:pump, true) => ("start", "running")
-    (:pump, false) => ("stop", "stopped")
-    (_, true) => ("open", "open")
-    (_, false) => ("close", "closed")
-  }
+  next
 }
 
 pub fn Model.tank_pairs(self) -> List<(Item, Item)> {

@@ -4,7 +4,7 @@ import server/scenarios { CommandResult }
 import ./crowded { crowded_draft }
 import ./expected { expected_review }
 import ./main { full_review_of, listing_of, review_of }
-import ./model { random_trial }
+import ./planner { random_trial }
 import ./sheets { Sheet }
 import ./terminals { random_site }
 
