@@ -1,15 +1,10 @@
 // Steps through a plan, and gathers what the checks of connections, pumps, switches and transfers
 // find at each step.
 import ./connections { Connection, are_connections, find_connections, is_reach_of }
-import ./flow { Hop, Obstacle, Search, Spread, hop_from, obstacle, spread_from }
 import ./lineup { Lineup }
-import ./network { Link, Network }
+import ./network { Network }
 import ./plan { Plan }
 import ./pumps { BlockedPump, Outlet, PumpChecker, are_blocked_pumps, are_outlets }
-import ./routes {
-  has_route, is_passable, is_route, known_routes_are_possible, opening_keeps_routes,
-  reversing_turns_routes,
-}
 import ./switches { Stage, Transients, find_transients, judge_transients }
 import ./transfers { find_lined_up, lines_up }
 

@@ -3,7 +3,7 @@
 import ./drawing { Axis, Drawing, Edge, Side, Symbol, Tile, beside, opposite }
 import ./mistakes { Mistake, Mistakes, Place }
 import ./pipework {
-  covers, has_arm, has_no_idle_joint, has_no_loose_end, is_properly_joined, joins_what_it_touches,
+  has_arm, has_no_idle_joint, has_no_loose_end, is_properly_joined, joins_what_it_touches,
 }
 
 // What a tile offers on one of its sides. A pipe has to be joined to something, and the rest don't.

@@ -4,8 +4,8 @@ import ./joins { is_joined }
 import ./mistakes { Place }
 import ./network { Link, Network }
 import ./pipework {
-  Move, are_nozzles, are_sections, border_at, covers, is_link_of, is_network_of, meets, is_join,
-  is_piped, are_connected, leads_on, pipe_leads_both_ways, has_arm, has_no_loose_end, keeps_apart,
+  Move, are_nozzles, are_sections, border_at, is_link_of, is_network_of, meets, is_join, is_piped,
+  are_connected, leads_on, pipe_leads_both_ways, has_arm, has_no_loose_end, keeps_apart,
   keeps_together, is_properly_joined, tanks_of, has_no_idle_joint,
 }
 

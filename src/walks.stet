@@ -3,12 +3,12 @@
 part walk_lemmas
 
 import ./checks { Check }
-import ./drawing { Drawing, Side, Symbol, opposite }
+import ./drawing { Drawing, Side, opposite }
 import ./flow { Hop }
 import ./lineup { Lineup }
 import ./mistakes { Place }
 import ./pipework {
-  border_at, covers, fittings_of, is_join, is_link_of, is_middle_of, is_sealed, leads_on, meets,
+  border_at, covers, fittings_of, is_join, is_middle_of, is_sealed, leads_on, meets,
   pipe_leads_both_ways, tanks_of,
 }
 import ./plan { Plan }
