@@ -1,4 +1,4 @@
-// Says what a route is, in the words of SPEC.md and NOTES.md, for the claims of other modules.
+// Says what a route is, in the words of SPEC.md and README.md, for the claims of other modules.
 // Nothing here is built into the program, and nothing here calls the search that it judges.
 import ./flow { Hop, Search }
 import ./lineup { Lineup }
