@@ -58,10 +58,6 @@ pub fn Symbol.places(self) -> List<Place> {
 
   var places = List<Place>()
   for offset in 0..@width {
-    invariant every place: Place {
-      places.has(place) == (covers(self, place) and place.column < @place.column + offset)
-    }
-
     places.push(Place { ..@place, column: @place.column + offset })
   }
 

@@ -104,6 +104,7 @@ pub fn find_transients(
     listed_if_as_open(network, plan, later, partway, found)
   }
 
+  // A route that's known is also possible, so each transient is among those that were found.
   proof known_routes_are_possible(network, partway)
   prove every from in 0..network.tanks.size, to in 0..network.tanks.size {
     if is_transient(network, plan, lineups, from, to) {
@@ -147,7 +148,10 @@ proof fn listed_if_as_open(
     found.to,
   )
 
+  // The stage's routes are all still open, so it can't be surer of the connection than `found` is.
   opening_keeps_routes(network, stage.lineup, opened)
+
+  // Any route that it has is a possible one, so it lists the two tanks.
   known_routes_are_possible(network, stage.lineup)
   prove if has_route(network, stage.lineup, :possible, found.from, found.to) {
     any other in stage.connections { other.from == found.from and other.to == found.to }
